@@ -1,0 +1,49 @@
+// Points in a plane where y goes down, as it does in SVG.
+
+pub data Point { x: F64, y: F64 }
+
+pub fn Point.new(x: F64, y: F64) -> Point { Point { x, y } }
+
+// The point one unit from the origin, `angle` radians clockwise from the right.
+pub fn heading(angle: F64) -> Point { Point(angle.cos(), angle.sin()) }
+
+pub fn Point.plus(self, other: Point) -> Point { Point(@x + other.x, @y + other.y) }
+pub fn Point.minus(self, other: Point) -> Point { Point(@x - other.x, @y - other.y) }
+pub fn Point.times(self, factor: F64) -> Point { Point(@x * factor, @y * factor) }
+pub fn Point.dot(self, other: Point) -> F64 { @x * other.x + @y * other.y }
+pub fn Point.cross(self, other: Point) -> F64 { @x * other.y - @y * other.x }
+pub fn Point.length(self) -> F64 { @dot(self).sqrt() }
+pub fn Point.distance_to(self, other: Point) -> F64 { @minus(other).length() }
+pub fn Point.angle(self) -> F64 { @y.atan2(@x) }
+
+// Turns by the angle of `turn`, and scales by its length.
+pub fn Point.turned_by(self, turn: Point) -> Point {
+  Point(@x * turn.x - @y * turn.y, @x * turn.y + @y * turn.x)
+}
+
+pub fn Point.toward(self, other: Point, share: F64) -> Point {
+  Point(mix(@x, other.x, share), mix(@y, other.y, share))
+}
+
+pub fn mix(from: F64, to: F64, share: F64) -> F64 { from + (to - from) * share }
+
+// The numbers from 0 to 1, in this many equal steps.
+pub fn shares(steps: Int) -> List<F64> { List.filled_by(steps + 1, i => F64(i) / F64(steps)) }
+
+pub data Bounds { low: Point, high: Point }
+
+pub fn bounds(points: [Point]) -> Bounds {
+  var low = points[0], high = points[0]
+  for point in points {
+    low = Point(min(low.x, point.x), min(low.y, point.y))
+    high = Point(max(high.x, point.x), max(high.y, point.y))
+  }
+
+  Bounds { low, high }
+}
+
+pub fn Bounds.middle(self) -> Point { @low.toward(@high, 0.5) }
+pub fn Bounds.extent(self) -> Point { @high.minus(@low) }
+
+// The corners of one closed shape, in order.
+pub type Outline = List<Point>
