@@ -1,6 +1,7 @@
 // Plain geometry for the tests, which shares nothing with the code that draws.
 import ./point { Outline, Point }
 import ./shape { Shape }
+import ./spiral { Guide, Width, base }
 
 // Whether a closed outline crosses itself.
 pub fn crosses_itself(outline: [Point]) -> Bool {
@@ -51,4 +52,18 @@ pub fn expect_nothing_drops_out(shape: Shape) {
       expect hole.all(p => not encloses(other, p) and distance_to_edge(other, p) >= 3.0)
     }
   }
+}
+
+// A hand that holds the knife at each width in turn, for an equal part of the way down.
+pub fn guides_for(widths: [Width]) -> List<Guide> {
+  List.filled_by(widths.size, i => Guide { depth: base * i / widths.size, width: widths[i] })
+}
+
+pub fn area_of(outline: [Point]) -> F64 {
+  var twice = 0.0
+  for i, point in outline {
+    twice += side(outline[0], point, outline[(i + 1) % outline.size])
+  }
+
+  twice / 2.0
 }
