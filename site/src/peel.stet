@@ -1,0 +1,127 @@
+// One whole peel, with its words and cutouts. Every picture of it is drawn from the same snips.
+import math { pi }
+import ./flat { Flat }
+import ./lettering { Block, length_of, set_letters }
+import ./motifs { Punch }
+import ./nudging { room_near }
+import ./point { Point }
+import ./ribbon { Place, Ribbon, Spot }
+import ./shape { Shape }
+import ./spelling { Letter }
+import ./spiral { Guide, Spiral, Width, widest_for }
+import ./stencil { Mark, Patch, Stencil }
+
+// These are in the stencil's squares. There's room for a leaf between two words.
+const letter_gap = 7
+const word_gap = 52
+
+// How far a new cutout may slide to find room, and how far an old one may when the peel changes.
+const gentle_reach = 16
+const long_reach = 600
+
+// A cutout belongs to the apple, so it stays about where it was put however the apple is pared.
+pub data Cutout { punch: Punch, place: Place }
+
+// A mark's holes, which lie between the ribs `from` and `to`.
+pub data Snip { mark: Mark, holes: List<List<Spot>>, from: F64, to: F64 }
+
+pub type Peel {
+  pub readonly ribbon: Ribbon,
+  pub readonly flat: Flat,
+  pub readonly snips: List<Snip> = [],
+  // How many cutouts found no room.
+  pub readonly set_aside: Int = 0,
+  strip: Stencil,
+}
+
+pub fn Peel.new(letters: [Letter], guides: [Guide], cutouts: [Cutout]) -> Peel {
+  var blocks = letters.map(block_for)
+  ribbon = Ribbon(Spiral(guides, widest_for(length_of(blocks))))
+  spread_words(edit blocks, ribbon)
+
+  var peel = Peel { flat: Flat(ribbon), strip: set_letters(blocks, ribbon.length()), ribbon }
+  for i, mark in peel.strip.marks {
+    peel.snips.push(snip_for(mark, letters[i].shape.value, ribbon))
+  }
+
+  for i, cutout in cutouts { peel.add(i, cutout) }
+  peel
+}
+
+pub fn Peel.widest(self) -> Width { @ribbon.spiral.widest }
+
+fn block_for(letter: Letter) -> Block {
+  shape = letter.shape
+  gap = if letter.follows_space { word_gap } else { letter_gap }
+  Block { width: shape.width, top: shape.top, bottom: shape.top + shape.height, gap }
+}
+
+// On the widest peel, the message is centered. On a thinner one, each word starts just as far down
+// the apple as it did there. So guiding the knife doesn't move the words that it has passed.
+fn spread_words(edit blocks: List<Block>, ribbon: Ribbon) {
+  room = F64(Ribbon(Spiral([], ribbon.spiral.widest)).length())
+  var from_middle = -F64(length_of(blocks)) / 2.0
+  for i, edit block in blocks {
+    if i == 0 or block.gap == word_gap {
+      // Equal heights of a sphere have equal areas of skin.
+      down = (-2.0 * from_middle / room).acos()
+      start = Spot { rib: ribbon.rib_down(down / pi), across: 0.5 }
+      block.wish = ribbon.square_at(start).x.to_int_clamped()
+    }
+
+    from_middle += F64(block.gap + block.width)
+  }
+}
+
+fn snip_for(mark: Mark, shape: Shape, ribbon: Ribbon) -> Snip {
+  corner = Point(F64(mark.patch.left), F64(mark.patch.top))
+  Snip {
+    mark,
+    holes: shape.holes.map(hole => hole.map(point => ribbon.spot_of(corner.plus(point)))),
+    from: ribbon.spot_of(corner).rib,
+    to: ribbon.spot_of(Point(F64(mark.patch.right), 0.0)).rib,
+  }
+}
+
+fn Peel.add(edit self, index: Int, cutout: Cutout) {
+  shape = cutout.punch.shape()
+  wish = @patch_round(@ribbon.spot_at(cutout.place), shape)
+  patch = room_near(@strip, wish, long_reach) else {
+    @set_aside += 1
+    return
+  }
+
+  mark = Mark { source: :cutout(index), patch }
+  @strip.snip(mark) catch _ { panic("room was found for it") }
+  @snips.push(snip_for(mark, shape, @ribbon))
+}
+
+fn Peel.patch_round(self, spot: Spot, shape: Shape) -> Patch {
+  middle = @ribbon.square_at(spot)
+  left = (middle.x - F64(shape.width) / 2.0).round().to_int_clamped()
+  top = (middle.y - F64(shape.height) / 2.0).round().to_int_clamped()
+  Patch { left, top, right: left + shape.width, bottom: top + shape.height }
+}
+
+// What would come of punching a spot: where the cutout would go, and why it can't, if it can't.
+pub data Trial { cutout: Cutout, snip: Snip, refusal: stencil.Refusal? }
+
+pub fn Peel.try_punch(self, punch: Punch, spot: Spot) -> Trial {
+  shape = punch.shape()
+  wish = @patch_round(spot, shape)
+  patch = room_near(@strip, wish, gentle_reach) else wish
+  middle = Point(F64(patch.left + patch.right), F64(patch.top + patch.bottom)).times(0.5)
+  next = @strip.marks.count(mark => mark.source is :cutout(_)) + @set_aside
+  Trial {
+    cutout: Cutout { punch, place: @ribbon.place_of(@ribbon.spot_of(middle)) },
+    snip: snip_for(Mark { source: :cutout(next), patch }, shape, @ribbon),
+    refusal: @strip.refusal(patch),
+  }
+}
+
+pub fn Peel.snip_at(self, spot: Spot) -> Snip? {
+  square = @ribbon.square_at(spot)
+  @snips.first_where(
+    snip => snip.mark.patch.has(square.x.to_int_clamped(), square.y.to_int_clamped())
+  )
+}

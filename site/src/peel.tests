@@ -1,0 +1,91 @@
+import ./helpers { crosses_itself, encloses, guides_for }
+import ./point { bounds }
+import ./spelling { longest_message, spell }
+import ./spiral { base }
+
+fn peel_of(message: Str, widths: [Width] = [], cutouts: [Cutout] = []) -> Peel {
+  Peel(spell(message).letters, guides_for(widths), cutouts)
+}
+
+fn try_at(peel: Peel, punch: Punch, along: Int, across: Int) -> Trial {
+  peel.try_punch(punch, peel.ribbon.spot_of(Point(F64(along), F64(across))))
+}
+
+const leaf = Punch { motif: :leaf }
+
+test "the longest messages are cut in full" {
+  (typed, letters) = each(("W", 1), ("ﬄ", 3), ("i", 1), ("ß", 2))
+  expect peel_of(typed.repeat(longest_message)).snips.size == letters * longest_message
+}
+
+test "the words are centered on the widest peel" {
+  peel = peel_of("For you, in one piece")
+  before = peel.snips[0].mark.patch.left
+  after = peel.ribbon.length() - peel.snips[16].mark.patch.right
+  expect (before - after).abs() < 30
+}
+
+test "guiding the knife doesn't move a letter that it has passed" (early: Width, late: Width) {
+  message = "I would peel you an apple every day of the week"
+  (steady, guided) = (peel_of(message, [early]), peel_of(message, [early, late]))
+  knife = F64(base / 2 / min(early, steady.widest()))
+  passed = steady.snips.filter(snip => snip.to <= knife)
+  expect passed.size > 5 and guided.snips[..passed.size] == passed
+}
+
+test "a leaf fits between two words, but not on a letter or over the edge" {
+  peel = peel_of("MUM MUM")
+  (u, m) = (peel.snips[1].mark, peel.snips[2].mark)
+  expect try_at(peel, leaf, m.patch.right + 20, 50).refusal is none
+  expect try_at(peel, leaf, u.patch.left + 21, 50).refusal == some(:too_near(u))
+  expect try_at(peel, leaf, m.patch.right + 26, 5).refusal == some(:too_near_edge)
+}
+
+test "a cutout is cut just where its trial showed it" (
+  punch: Punch,
+  width: Width,
+  along: u8,
+  across: u8,
+) {
+  peel = peel_of("Hello you", [width])
+  trial = try_at(peel, punch, peel.ribbon.length() * along / 255, 25 + Int(across) / 5)
+  if trial.refusal is none {
+    expect peel_of("Hello you", [width], [trial.cutout]).snips.last() == some(trial.snip)
+  }
+}
+
+test "a cutout stays on its part of the apple when the peel is pared thinner" {
+  cutout = Cutout { punch: leaf, place: Place { round: 2.0, down: 1.0 } }
+  peel = peel_of("", [each(70, 130, 250)], [cutout])
+  place = peel.ribbon.place_of(peel.snips[0].holes[0][6])
+  expect place.round.floor_mod(2.0 * pi).is_near(2.0, 0.05)
+  expect place.down.is_near(1.0, 0.25)
+}
+
+test "cutouts that find no room are counted" {
+  cutout = Cutout { punch: leaf, place: Place { round: 2.0, down: 1.5 } }
+  peel = peel_of("W".repeat(100), [], [cutout])
+  expect (peel.snips.size, peel.set_aside) == (100, 1)
+}
+
+// The proof is about the straight strip, so this looks at the paper once it's bent.
+test "on the flat peel, no hole reaches the edge, itself or another" (
+  widths: [Width],
+  tries: [(Punch, u8, u8)],
+) {
+  set_time_limit(120s)
+  cutouts = tries.map(((punch, round, down)) => Cutout {
+    punch,
+    place: Place { round: F64(round), down: F64(down) / 255.0 * pi },
+  })
+
+  peel = peel_of("Bob & Zoë", widths, cutouts)
+  holes = peel.snips.flat_map(snip => snip.holes.map(hole => hole.map(spot => peel.flat.at(spot))))
+  for i, hole in holes {
+    expect not crosses_itself(hole) and hole.all(point => encloses(peel.flat.outline, point))
+    for j, other in holes {
+      if i == j or bounds(hole).middle().distance_to(other[0]) > 1.0 { continue }
+      expect not hole.any(point => encloses(other, point))
+    }
+  }
+}
