@@ -67,3 +67,15 @@ pub fn area_of(outline: [Point]) -> F64 {
 
   twice / 2.0
 }
+
+// Reads SVG path data back into its outlines.
+pub fn outlines_in(path: Str) -> List<Outline> {
+  shapes =
+    path.replace("Z", "").split('M').list().map(shape => shape.words().list().filter_map(corner))
+  shapes.filter(outline => not outline.is_empty())
+}
+
+fn corner(pair: Str) -> Point? {
+  (x, y) = pair.cut(',')
+  Point(try x.to_float(), try (try y).to_float())
+}

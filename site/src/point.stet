@@ -47,3 +47,27 @@ pub fn Bounds.extent(self) -> Point { @high.minus(@low) }
 
 // The corners of one closed shape, in order.
 pub type Outline = List<Point>
+
+// A turn and a change of scale about the origin, and then a shift.
+pub data Placement { turn: Point, shift: Point }
+
+pub fn Placement.of(self, point: Point) -> Point { point.turned_by(@turn).plus(@shift) }
+
+// Turns an outline by `angle`, and centers it in the frame, as large as will fit.
+pub fn fit(outline: [Point], angle: F64, frame: Bounds) -> Placement {
+  turn = heading(angle)
+  box = bounds(outline.map(point => point.turned_by(turn)))
+  scale = min(frame.extent().x / box.extent().x, frame.extent().y / box.extent().y)
+  Placement { turn: turn.times(scale), shift: frame.middle().minus(box.middle().times(scale)) }
+}
+
+// An outline as SVG's path data.
+pub fn path(outline: [Point]) -> Text {
+  if outline.is_empty() { return "" }
+  var text = "M"
+  for point in outline { text.add("{whole(point.x)},{whole(point.y)} ") }
+  text + "Z"
+}
+
+// The pictures are some ten thousand units wide, since whole numbers are much quicker to write.
+fn whole(coordinate: F64) -> Int { coordinate.round().to_int_clamped() }

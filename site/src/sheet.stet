@@ -1,0 +1,32 @@
+// Pictures to keep. Each is a sheet of A4, in fortieths of a millimetre.
+import ./peel { Peel }
+import ./point { Bounds, Placement, Point, fit, path }
+import ./variety { Variety }
+
+pub const width = 11_880.0
+pub const height = 8400.0
+const margin = 600.0
+
+pub const cream: Literal = "#fbf3df"
+
+// One piece of paper, and the holes in it, through which its cream backing shows.
+pub data Piece { outline: Text, holes: Text = "", paper: Variety }
+
+// The peel by itself, turned so that it's as large as the sheet allows.
+pub fn ornament(peel: Peel, paper: Variety) -> List<Piece> {
+  frame = Bounds { low: Point(margin, margin), high: Point(width - margin, height - margin) }
+  choices = List.filled_by(10, i => fit(peel.flat.outline, F64(i) * 0.08 - peel.flat.axis(), frame))
+  largest = choices.max_by(choice => choice.turn.length()) else panic("there are ten choices")
+  [piece_of(peel, largest, paper)]
+}
+
+fn piece_of(peel: Peel, placement: Placement, paper: Variety) -> Piece {
+  var holes = ""
+  for snip in peel.snips {
+    for hole in snip.holes {
+      holes.add(path(hole.map(spot => placement.of(peel.flat.at(spot)))))
+    }
+  }
+
+  Piece { outline: path(peel.flat.outline.map(point => placement.of(point))), holes, paper }
+}

@@ -1,0 +1,30 @@
+import test_tabs { css, open_tab }
+import ./steps { drawn, write }
+import ./variety { Variety }
+
+with test_tabs
+
+test "what's typed is snipped along the peel" {
+  tab = open_tab("/")
+  write(tab, "Oh, hi")
+  expect tab.name_of(css(".sheet")) == "A peel that says: OH, HI"
+  expect drawn(tab, ".sheet .holes").size == 2 + 3 + 1 + 3 + 1
+  expect tab.texts(css(".count")) == ["6 of 240"]
+  write(tab, "")
+  expect drawn(tab, ".sheet .holes").is_empty() and drawn(tab, ".sheet .paper").size == 1
+}
+
+test "the page says what it couldn't cut" {
+  tab = open_tab("/")
+  write(tab, "Việt 🍎")
+  expect tab.texts(css(".writing .notes p"))
+    == ["The stencil can’t cut these, so they’re left out: 🍎", "These lose an accent: Ệ"]
+  write(tab, "Zoë")
+  expect tab.count(css(".writing .notes p")) == 0
+}
+
+test "the paper can be another color" {
+  tab = open_tab("/")
+  tab.click("Green paper")
+  expect tab.attribute(css(".sheet .paper"), "fill") == some("url(#paper-{Int(Variety.green)})")
+}
