@@ -40,10 +40,38 @@ body, .studio { background: none; color: var(--ink) }
 .papers button { width: 1.5rem; height: 1.5rem; min-height: 0; border-radius: 50% }
 .papers [aria-pressed="true"] { box-shadow: 0 0 0 2px var(--cream), 0 0 0 3.5px var(--ink) }
 
-.easel { grid-area: 1 / 2 / -1; position: sticky; top: 1.25rem; align-self: start }
+/* It's no wider than lets the picture and its buttons fit the window's height. */
+.easel {
+  grid-area: 1 / 2 / -1;
+  place-self: start center;
+  position: sticky;
+  top: 1.25rem;
+  width: min(100%, max(34rem, (100dvh - 10rem) * 1.414));
+}
 
-.sheet { display: block; width: 100%; background: var(--cream) }
-.sheet .paper { filter: drop-shadow(14px 26px 22px rgb(70 35 10 / 0.4)) }
+
+.easel [role="tab"] { font: 600 1.05rem var(--font-heading) }
+.easel [role="tabpanel"] { display: grid; gap: 0.75rem; padding: 0.75rem 0 0 }
+
+/* The grain lies over the whole picture, so that everything in it looks like paper. */
+.frame { position: relative; background: var(--cream); box-shadow: 0 1px 2px #46230a40, 0 8px 24px #46230a26 }
+.frame::after { content: ""; position: absolute; inset: 0; background: url(./grain.svg); pointer-events: none }
+.stage, .sheet { display: block; width: 100% }
+
+.sheet .paper, .landed .paper { filter: drop-shadow(14px 28px 22px #46230a66) }
+.hanging { filter: drop-shadow(30px 60px 45px #46230a59) }
+.knife { filter: drop-shadow(3px 7px 4px #46230a59); transition: transform 0.3s ease-out }
+
+.stage .holes { fill: var(--cream) }
+.landed .paper, .hanging .paper { fill: url(#peel-skin); stroke: url(#peel-skin); stroke-width: 6 }
+.hanging .back { fill: #f1dfb4; stroke-width: 14 }
+.hanging .back + .holes { fill: #cdb485 }
+.plan .paper { fill: #f4e8cc; stroke: var(--pencil); stroke-width: 10; stroke-opacity: 0.7 }
+.plan .holes { fill: #c2ab84 }
+.flesh { fill: #fbecbb }
+.bare .paper { fill: none; stroke: #dcc283; stroke-width: 10 }
+.bare .holes { fill: #d6b574 }
+.skin .paper { fill: url(#apple-skin) }
 
 @media (max-width: 56rem) {
   .studio { display: flex; flex-direction: column; padding: 1rem 0.75rem }

@@ -1,6 +1,4 @@
-import ./sheet
-import ./sheet_view { Sheet }
-import ./studio
+import ./easel { Easel }
 import ./writing { Writing }
 
 view Page() {
@@ -10,11 +8,6 @@ view Page() {
       <p>"Think of someone you would peel an apple for."</p>
     </header>
     <Writing/>
-    <div class="easel">
-      <Sheet
-        pieces={sheet.ornament(studio.peel, studio.design.variety)}
-        label="A peel that says: {studio.spelling.words()}"
-      />
-    </div>
+    <Easel/>
   </main>
 }

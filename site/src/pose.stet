@@ -70,9 +70,9 @@ fn plan_for(peel: Peel) -> Placement {
 }
 
 // Where the part that has landed is, when it has drifted this share of the way from the knife to
-// the plan. Until half has landed, it swivels so that its loose end points at the apple.
+// the plan. Until nearly half has landed, it swivels to keep its loose end toward the apple.
 fn Pose.drifted(self, peel: Peel, drift: F64) -> Placement {
-  goal = Spot { rib: max(@landed, peel.ribbon.rib_down(0.5)), across: 0.5 }
+  goal = Spot { rib: max(@landed, peel.ribbon.rib_down(0.44)), across: 0.5 }
   slope = (peel.flat.heading_at(goal.rib) + @plan.turn.angle()) * drift
   scale = mix(globe.radius, @plan.turn.length(), drift.sqrt())
   turn = heading(slope - peel.flat.heading_at(@landed)).times(scale)

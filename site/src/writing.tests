@@ -6,6 +6,7 @@ with test_tabs
 
 test "what's typed is snipped along the peel" {
   tab = open_tab("/")
+  tab.click("Ornament")
   write(tab, "Oh, hi")
   expect tab.name_of(css(".sheet")) == "A peel that says: OH, HI"
   expect drawn(tab, ".sheet .holes").size == 2 + 3 + 1 + 3 + 1
@@ -25,6 +26,7 @@ test "the page says what it couldn't cut" {
 
 test "the paper can be another color" {
   tab = open_tab("/")
+  tab.click("Ornament")
   tab.click("Green paper")
   expect tab.attribute(css(".sheet .paper"), "fill") == some("url(#paper-{Int(Variety.green)})")
 }

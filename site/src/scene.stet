@@ -1,0 +1,78 @@
+// The paths that draw a peel in some pose.
+import ./peel { Peel }
+import ./point { path }
+import ./pose { Pose, Surface }
+import ./ribbon { Spot }
+
+// Some of the ribbon, and the holes in it.
+pub data Stretch { outline: Text = "", holes: Text = "", shows_back: Bool = false }
+
+data Run { from: F64, to: F64, is_facing: Bool }
+
+pub fn stretch(peel: Peel, pose: Pose, surface: Surface, from: F64, to: F64) -> Stretch {
+  if from >= to { return Stretch {} }
+  border = peel.ribbon.border(from, to, stride(surface))
+  var holes = ""
+  for snip in peel.snips {
+    if snip.to <= from or to <= snip.from { continue }
+    for hole in snip.holes {
+      trimmed = hole.map(spot => Spot { ..spot, rib: spot.rib.clamp(from, to) })
+      holes.add(path(trimmed.map(spot => pose.at(peel, surface, spot))))
+    }
+  }
+
+  Stretch { outline: path(border.map(spot => pose.at(peel, surface, spot))), holes }
+}
+
+// The peel bends most sharply in the air.
+fn stride(surface: Surface) -> F64 {
+  if surface == :air { 0.25 } else { 1.0 }
+}
+
+// The parts of these ribs that are on the front of the apple.
+pub fn on_apple(peel: Peel, pose: Pose, from: F64, to: F64) -> Stretch {
+  var front = Stretch {}
+  for run in runs(from, to, 1.0, rib => is_in_front(peel, pose, rib)) {
+    if not run.is_facing { continue }
+    part = stretch(peel, pose, :apple, run.from, run.to)
+    front.outline.add(part.outline)
+    front.holes.add(part.holes)
+  }
+
+  front
+}
+
+// This reaches a little past the rim, so that no sliver is left bare there.
+fn is_in_front(peel: Peel, pose: Pose, rib: F64) -> Bool {
+  [0.0, 1.0].any(across => pose.globe.facing(peel.ribbon.place_of(Spot { rib, across })) > -0.11)
+}
+
+// The hanging length, from the table upward, in a piece for each time that it turns over.
+pub fn in_air(peel: Peel, pose: Pose) -> List<Stretch> {
+  runs(pose.landed, pose.knife, stride(:air), rib => shows_skin(peel, pose, rib)).map(run => {
+    Stretch { ..stretch(peel, pose, :air, run.from, run.to), shows_back: not run.is_facing }
+  })
+}
+
+fn shows_skin(peel: Peel, pose: Pose, rib: F64) -> Bool {
+  here = pose.at(peel, :air, Spot { rib, across: 0.5 })
+  onward = pose.at(peel, :air, Spot { rib: rib + 0.1, across: 0.5 }).minus(here)
+  onward.cross(pose.at(peel, :air, Spot { rib, across: 0.6 }).minus(here)) >= 0.0
+}
+
+// Splits the ribs wherever the answer to `is_facing` changes.
+fn runs(from: F64, to: F64, step: F64, is_facing: fn(F64) -> Bool) -> List<Run> {
+  var found = List<Run>(), rib = from
+  while rib < to {
+    run = Run { from: rib, to: min(rib + step, to), is_facing: is_facing(rib) }
+    if found.last()?.is_facing == some(run.is_facing) {
+      found[found.size - 1].to = run.to
+    } else {
+      found.push(run)
+    }
+
+    rib = run.to
+  }
+
+  found
+}

@@ -1,0 +1,35 @@
+import math { tau }
+import ./globe { Globe }
+import ./helpers { area_of, guides_for, outlines_in }
+import ./pose { settled }
+import ./spelling { spell }
+import ./spiral { Width }
+
+fn area_in(path: Str) -> F64 { outlines_in(path).sum(outline => area_of(outline)) }
+
+test "a peel that's wound on covers the apple from any side, but for its cut" (
+  width: Width,
+  spin: u8,
+  tilt: i8,
+) {
+  peel = Peel([], guides_for([width]), [])
+  pose = Pose(peel, 0.0, Globe { spin: F64(spin), tilt: F64(tilt) / 128.0 })
+  covered = area_in(on_apple(peel, pose, 0.0, peel.ribbon.last_rib()).outline)
+  expect (covered / area_of(globe.rim())).is_near(0.976, 0.005)
+}
+
+test "a mark shows on the side of the apple that it's on, and isn't mirrored there" {
+  peel = Peel(spell("S").letters, [], [])
+  (end, round) = (peel.ribbon.last_rib(), peel.snips[0].from / 60.0 * tau)
+  front = on_apple(peel, Pose(peel, 0.0, Globe { spin: round }), 0.0, end)
+  back = on_apple(peel, Pose(peel, 0.0, Globe { spin: round + tau / 2.0 }), 0.0, end)
+  laid = stretch(peel, Pose(peel, settled), :table, 0.0, end)
+  expect area_in(front.holes) > 0.0 and area_in(laid.holes) > 0.0
+  expect back.holes == ""
+}
+
+test "nothing hangs in the air before the first cut, or once the peel has settled" {
+  peel = Peel([], [], [])
+  expect in_air(peel, Pose(peel, each(0.0, settled))).is_empty()
+  expect in_air(peel, Pose(peel, 0.5)).map(part => part.shows_back) == [false]
+}
