@@ -30,6 +30,7 @@ body, .studio { background: none; color: var(--ink) }
 .studio > section { display: grid; gap: 0.5rem; align-content: start; counter-increment: step }
 .studio h2 { display: flex; gap: 0.5rem; font: 600 1.15rem var(--font-heading); margin: 0 }
 .studio h2::before { content: counter(step) / ""; color: #a31d26; font-style: italic }
+.studio small { color: #624a38 }
 .studio h2 label { font: inherit; color: inherit }
 
 .writing textarea { font: 1.1rem/1.3 var(--font-heading); min-height: 4rem; background: var(--cream) }
@@ -39,6 +40,11 @@ body, .studio { background: none; color: var(--ink) }
 .papers { display: flex; gap: 0.55rem; padding-left: 0.25rem }
 .papers button { width: 1.5rem; height: 1.5rem; min-height: 0; border-radius: 50% }
 .papers [aria-pressed="true"] { box-shadow: 0 0 0 2px var(--cream), 0 0 0 3.5px var(--ink) }
+
+.slider { display: grid; grid-template-columns: 2.6rem 1fr 4rem; gap: 0.5rem; align-items: center }
+.slider input { width: 100%; min-width: 0 }
+.slider span { text-align: end; font-variant-numeric: tabular-nums; white-space: nowrap }
+.paring .primary { min-width: 4.6rem }
 
 /* It's no wider than lets the picture and its buttons fit the window's height. */
 .easel {
@@ -72,6 +78,18 @@ body, .studio { background: none; color: var(--ink) }
 .bare .paper { fill: none; stroke: #dcc283; stroke-width: 10 }
 .bare .holes { fill: #d6b574 }
 .skin .paper { fill: url(#apple-skin) }
+
+/* The stroke closes the kerf, where the knife hasn't been yet. */
+.uncut .paper { stroke: url(#apple-skin); stroke-width: 36; stroke-linejoin: round }
+.uncut .holes { fill-opacity: 0.55 }
+.guideline { fill: none; stroke: var(--cream); stroke-width: 14; stroke-dasharray: 50 70; opacity: 0.6 }
+
+.stage { touch-action: none; user-select: none; -webkit-user-select: none }
+.apple { cursor: grab }
+.twins { fill: none; stroke: #2f2018; stroke-width: 22; pointer-events: none }
+.twins line { stroke-width: 14; stroke-dasharray: 14 60; stroke-linecap: round }
+
+#hint { margin: 0; min-height: 2.6em; font: italic 1.1rem/1.3 var(--font-heading); text-align: center }
 
 @media (max-width: 56rem) {
   .studio { display: flex; flex-direction: column; padding: 1rem 0.75rem }

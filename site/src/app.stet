@@ -1,4 +1,5 @@
 import ./easel { Easel }
+import ./paring { Paring }
 import ./writing { Writing }
 
 view Page() {
@@ -9,5 +10,6 @@ view Page() {
     </header>
     <Writing/>
     <Easel/>
+    <Paring/>
   </main>
 }

@@ -3,7 +3,7 @@ import ./bench
 import ./globe { middle, radius }
 import ./point { Point, path }
 import ./ribbon { Place, Spot }
-import ./scene { on_apple }
+import ./scene { guideline, on_apple }
 import ./stage { Paper }
 import ./studio
 
@@ -13,6 +13,7 @@ const knife_rest = Point(900.0, 7550.0)
 
 pub view Apple() {
   live paper = studio.design.variety
+  live uncut = max(bench.pose.knife, studio.cut_rib)
   live is_stalk_in_front = bench.pose.globe.facing(stalk) > 0.0
 
   <radialGradient
@@ -47,10 +48,13 @@ pub view Apple() {
     if not @is_stalk_in_front { <Stalk/> }
     <path class="flesh" d={rim}/>
     <g class="bare"><Paper stretch={on_apple(studio.peel, bench.pose, 0.0, bench.pose.knife)}/></g>
-    <g class="skin">
-      <Paper
-        stretch={on_apple(studio.peel, bench.pose, bench.pose.knife, studio.peel.ribbon.last_rib())}
-      />
+    <g class="skin wound">
+      <Paper stretch={on_apple(studio.peel, bench.pose, bench.pose.knife, @uncut)}/>
+    </g>
+    <g class="skin uncut">
+      rest = on_apple(studio.peel, bench.pose, @uncut, studio.peel.ribbon.last_rib())
+      <Paper stretch={rest}/>
+      <path class="guideline" d={guideline(studio.peel, bench.pose, @uncut)}/>
     </g>
     <path class="glaze" d={rim} fill="url(#apple-light)"/>
     if @is_stalk_in_front { <Stalk/> }
@@ -71,10 +75,10 @@ view Stalk() {
 
 // Its point is on the cut while there's peel to lift, and otherwise it lies on the table.
 pub view Knife() {
-  live is_in_use = bench.off < 1.0
+  live is_in_use = not studio.is_pared and not bench.is_wound
   live cut = bench.pose.at(studio.peel, :apple, Spot { rib: bench.pose.knife, across: 1.0 })
   live tip = if @is_in_use { @cut } else { knife_rest }
-  live slant = if @is_in_use { 34.0 - 22.0 * bench.off } else { -9.0 }
+  live slant = if @is_in_use { 30.0 } else { -9.0 }
 
   <g
     class="knife"

@@ -1,12 +1,23 @@
 // All that someone has chosen. The peel is worked out from this, so any design makes a whole one.
 import ./peel { Cutout }
 import ./spelling { Message }
-import ./spiral { Guide }
+import ./spiral { Guide, Width }
 import ./variety { Variety }
+
+// A share of the way from the stalk to the base.
+pub type Progress = F64 where 0.0 <= it <= 1.0
 
 pub data Design {
   message: Message = "I would peel you an apple every day of my life",
   variety: Variety = :scarlet,
   guides: List<Guide> = [],
+  // A first visit finds the peel begun, which shows what the page is for.
+  pared: Progress = 0.55,
   cutouts: List<Cutout> = [],
+}
+
+// Holds the knife at this width from `depth` down to the base.
+pub fn Design.guide(edit self, depth: Int, width: Width) {
+  @guides.retain(guide => guide.depth < depth)
+  @guides.push(Guide { depth, width })
 }

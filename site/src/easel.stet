@@ -1,5 +1,6 @@
 // The pictures, each under its tab.
 import widgets/tabs
+import ./hand
 import ./sheet
 import ./sheet_view { Sheet }
 import ./stage { Stage }
@@ -12,6 +13,16 @@ pub table Picture | label: Str {
 
 pub var picture = Picture.apple
 
+live hint: Text = match @picture {
+  :apple => hand.hint
+  :ornament => "The whole peel, as it lies when it’s flat."
+}
+
+pub fn show(wanted: Picture) {
+  hand.let_go()
+  @picture = wanted
+}
+
 pub view Easel() {
   <div class="easel">
     <tabs.Tabs
@@ -19,7 +30,7 @@ pub view Easel() {
       aria-label="Pictures"
       items={Picture.all}
       selected={@picture}
-      on.select={@picture = value}
+      on.select={show(value)}
     >
       view label(tab) { {tab.label} }
     </tabs.Tabs>
@@ -33,6 +44,7 @@ pub view Easel() {
           />
         }
       </div>
+      <p id="hint" role="status">{@hint}</p>
     </tabs.Panel>
   </div>
 }

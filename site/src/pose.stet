@@ -9,7 +9,7 @@ import ./ribbon { Spot }
 
 // How much has come off runs from 0, through 1 as the knife leaves the base, to this once the tail
 // has fallen.
-pub const settled = 1.15
+pub const settled = 1.45
 
 const table_frame = Bounds { low: Point(450.0, 900.0), high: Point(10_900.0, 8050.0) }
 const table_slope = 0.62
@@ -37,7 +37,7 @@ pub type Pose {
 pub fn globe_for(peel: Peel, off: F64) -> Globe {
   nod = min(off, 1.0) - eased((off - 1.0) / (settled - 1.0))
   knife = peel.ribbon.place_of(Spot { rib: peel.ribbon.rib_down(off), across: 0.5 })
-  Globe { spin: knife.round + 0.35, tilt: mix(0.42, -0.42, nod) }
+  Globe { spin: knife.round + 0.35, tilt: mix(0.34, -0.4, nod) }
 }
 
 // `turned` is how far the apple has been turned by hand.
@@ -45,7 +45,7 @@ pub fn Pose.new(peel: Peel, off: F64, turned: Globe = Globe {}) -> Pose {
   held = globe_for(peel, off)
   knife = peel.ribbon.rib_down(off)
   drift = eased(off / 0.45)
-  span = longest_span * drift
+  span = longest_span * drift * (1.0 - 0.45 * eased((off - 0.7) / 0.3))
   fallen = max(off - 1.0, 0.0) / (settled - 1.0)
   landed = min(peel.flat.rib_after(peel.flat.distance_to(knife) - span * (1.0 - fallen)), knife)
   plan = plan_for(peel)
@@ -73,7 +73,7 @@ fn plan_for(peel: Peel) -> Placement {
 // the plan. Until nearly half has landed, it swivels to keep its loose end toward the apple.
 fn Pose.drifted(self, peel: Peel, drift: F64) -> Placement {
   goal = Spot { rib: max(@landed, peel.ribbon.rib_down(0.44)), across: 0.5 }
-  slope = (peel.flat.heading_at(goal.rib) + @plan.turn.angle()) * drift
+  slope = heading(peel.flat.heading_at(goal.rib)).turned_by(@plan.turn).angle() * drift
   scale = mix(globe.radius, @plan.turn.length(), drift.sqrt())
   turn = heading(slope - peel.flat.heading_at(@landed)).times(scale)
 

@@ -3,6 +3,7 @@ import ./peel { Peel }
 import ./point { path }
 import ./pose { Pose, Surface }
 import ./ribbon { Spot }
+import ./spiral { steps_per_turn }
 
 // Some of the ribbon, and the holes in it.
 pub data Stretch { outline: Text = "", holes: Text = "", shows_back: Bool = false }
@@ -45,6 +46,23 @@ pub fn on_apple(peel: Peel, pose: Pose, from: F64, to: F64) -> Stretch {
 // This reaches a little past the rim, so that no sliver is left bare there.
 fn is_in_front(peel: Peel, pose: Pose, rib: F64) -> Bool {
   [0.0, 1.0].any(across => pose.globe.facing(peel.ribbon.place_of(Spot { rib, across })) > -0.11)
+}
+
+// The line that the knife has yet to cut, from this rib on, where it's on the front of the apple.
+pub fn guideline(peel: Peel, pose: Pose, from: F64) -> Text {
+  var text = "", is_drawing = false
+  for rib in from.ceil().to_int_clamped()..=peel.ribbon.spiral.last_rib() - steps_per_turn {
+    place = peel.ribbon.place_of(Spot { rib: F64(rib), across: 1.0 })
+    point = pose.globe.at(place)
+    is_seen = pose.globe.facing(place) > 0.0
+    if is_seen {
+      text.add("{if is_drawing { "L" } else { "M" }}{point.x.round()},{point.y.round()}")
+    }
+
+    is_drawing = is_seen
+  }
+
+  text
 }
 
 // The hanging length, from the table upward, in a piece for each time that it turns over.

@@ -1,44 +1,68 @@
 // The picture of the table, with the apple and its peel.
 import ./apple { Apple, Knife }
 import ./bench
+import ./hand
+import ./pose { Pose, settled }
 import ./scene { Stretch, in_air, stretch }
 import ./sheet { height, width }
 import ./studio
+import ./ribbon { Spot }
 
 pub view Stage() {
   live paper = studio.design.variety
+  live plan =
+    stretch(studio.peel, Pose(studio.peel, 0.0), :plan, 0.0, studio.peel.ribbon.last_rib())
 
   <svg
     class="stage"
     viewBox="0 0 {width} {height}"
-    role="img"
+    role="application"
+    tabindex="0"
     aria-label="An apple whose peel says: {studio.spelling.words()}"
+    aria-describedby="hint"
+    on.pointerdown={hand.press(event)}
+    on.pointermove={hand.move(event)}
+    on.pointerup={hand.release(event)}
+    on.pointercancel={hand.let_go()}
+    on.pointerleave={hand.look_away()}
+    on.blur={hand.look_away()}
+    on.keydown.left.prevent={hand.step_aim(-25.0, 0.0)}
+    on.keydown.right.prevent={hand.step_aim(25.0, 0.0)}
+    on.keydown.up.prevent={hand.step_aim(0.0, -10.0)}
+    on.keydown.down.prevent={hand.step_aim(0.0, 10.0)}
   >
     <linearGradient id="peel-skin" gradientUnits="userSpaceOnUse" x2={width} y2={height}>
       <stop offset="0.1" stop-color={@paper.blush}/>
       <stop offset="0.5" stop-color={@paper.skin}/>
       <stop offset="0.95" stop-color={@paper.deep}/>
     </linearGradient>
-    <g class="plan">
-      <Paper
-        stretch={stretch(
-          studio.peel,
-          bench.pose,
-          :plan,
-          bench.pose.landed,
-          studio.peel.ribbon.last_rib(),
-        )}
-      />
-    </g>
+    if bench.off < settled {
+      <g class="plan"><Paper stretch={@plan}/></g>
+    }
+    <Apple/>
+    <Knife/>
     <g class="landed">
       <Paper stretch={stretch(studio.peel, bench.pose, :table, 0.0, bench.pose.landed)}/>
     </g>
-    <Apple/>
-    <Knife/>
     <g class="hanging">
       for i, part in in_air(studio.peel, bench.pose) key i { <Paper stretch={part}/> }
     </g>
+    if hand.aim is some(spot) { <Twins spot={spot}/> }
   </svg>
+}
+
+// Rings one spot on the ribbon and on the apple, and runs a thread between the two.
+view Twins(spot: Spot) {
+  live on_ribbon = bench.pose.at(studio.peel, bench.pose.surface_beside(spot.rib), spot)
+  live on_apple = bench.pose.at(studio.peel, :apple, spot)
+
+  <g class="twins">
+    <circle class="on-ribbon" cx={@on_ribbon.x} cy={@on_ribbon.y} r="70"/>
+    if bench.pose.globe.facing(studio.peel.ribbon.place_of(spot)) > 0.0 {
+      <line x1={@on_ribbon.x} y1={@on_ribbon.y} x2={@on_apple.x} y2={@on_apple.y}/>
+      <circle class="on-apple" cx={@on_apple.x} cy={@on_apple.y} r="70"/>
+    }
+  </g>
 }
 
 pub view Paper(stretch: Stretch) {

@@ -1,7 +1,7 @@
 // Steps and questions that the page's tests share.
-import test_tabs { BrowserTab, css }
+import test_tabs { BrowserTab, css, open_tab, wait }
 import ./helpers { outlines_in }
-import ./point { Outline }
+import ./point { Outline, Point }
 
 pub fn write(tab: BrowserTab, message: Str) { tab.type("Write them a sentence", message) }
 
@@ -9,3 +9,21 @@ pub fn write(tab: BrowserTab, message: Str) { tab.type("Write them a sentence", 
 pub fn drawn(tab: BrowserTab, selector: Str) -> List<Outline> {
   outlines_in(tab.attribute(css(selector), "d") else panic("a path has no data"))
 }
+
+// Few frames make a long animation quick to test.
+pub fn open_studio() -> BrowserTab {
+  tab = open_tab("/")
+  tab.set_frame_rate(4)
+  tab
+}
+
+// A page on which this message has been pared, and has settled.
+pub fn open_pared(message: Str) -> BrowserTab {
+  tab = open_studio()
+  write(tab, message)
+  tab.click("Pare")
+  wait(20s)
+  tab
+}
+
+pub fn point_at(tab: BrowserTab, point: Point) { tab.point_at(css(".stage"), point.x, point.y) }

@@ -1,0 +1,110 @@
+// What the pointer and the keys do on the table.
+import ./bench
+import ./globe
+import ./picking { pick }
+import ./point { Point }
+import ./ribbon { Spot }
+import ./sheet
+import ./stencil { breadth }
+import ./studio
+
+// These are in the picture's units: how far the knife is moved to change the width by a tenth of a
+// millimetre, and how far a press may wander and still be a click.
+const travel_per_width = 9.0
+const click_slop = 110.0
+
+type Gesture = guiding(first_width: Int) | clicking | dragging
+
+data Grip { pointer: Int, gesture: Gesture, start: Point, last: Point }
+
+var grip: Grip? = none
+
+// The spot of the ribbon that's being pointed at.
+pub var aim: Spot? = none
+
+pub live can_pare = not studio.is_pared and not bench.is_wound
+
+pub live hint: Text = if @can_pare {
+  "Press and hold the apple to pare it. Slide up for a thinner cut, and down for a wider one."
+} else {
+  "Drag the apple to turn it. Point at any mark to find its matching place."
+}
+
+fn point_of(event: PointerEvent) -> Point {
+  Point(event.x, event.y).times(sheet.width / event.width)
+}
+
+// This takes in the knife too.
+fn is_near_apple(point: Point) -> Bool { point.distance_to(globe.middle) < 1.6 * globe.radius }
+
+pub fn press(event: PointerEvent) {
+  if event.button != 0 or @grip is not none { return }
+  point = point_of(event)
+  var gesture = Gesture.clicking
+  if @can_pare and is_near_apple(point) {
+    gesture = :guiding(studio.width)
+    @aim = none
+    bench.start_paring()
+  } else {
+    aim_at(point)
+  }
+
+  @grip = Grip { pointer: event.id, gesture, start: point, last: point }
+}
+
+pub fn move(event: PointerEvent) {
+  point = point_of(event)
+  held = @grip else return aim_at(point)
+  if held.pointer != event.id { return }
+
+  if held.gesture is :guiding(first_width) {
+    studio.hold_knife(
+      first_width + ((point.y - held.start.y) / travel_per_width).round().to_int_clamped()
+    )
+  } else if held.gesture == :dragging or point.distance_to(held.start) > click_slop {
+    drag(held, point)
+    @grip = Grip { ..held, gesture: :dragging, last: point }
+  }
+}
+
+fn drag(held: Grip, point: Point) {
+  if not is_near_apple(held.start) { return aim_at(point) }
+  @aim = none
+  bench.turn_by(point.minus(held.last).times(1.0 / globe.radius))
+}
+
+pub fn release(event: PointerEvent) {
+  if @grip?.pointer == some(event.id) { let_go() }
+}
+
+pub fn let_go() {
+  if @grip?.gesture is some(:guiding(_)) { bench.stop_paring() }
+  @grip = none
+}
+
+pub fn look_away() { @aim = none }
+
+fn aim_at(point: Point) {
+  hit = pick(studio.peel, bench.pose, point) else return look_away()
+  @aim = hit.spot
+  if hit.surface != :apple { bench.face(hit.spot) }
+}
+
+// Moves the aim by some of the stencil's squares. It starts in the middle of the ribbon.
+pub fn step_aim(along: F64, across: F64) {
+  ribbon = studio.peel.ribbon
+  size = Point(F64(ribbon.length()), F64(breadth))
+  from = @aim.map(spot => ribbon.square_at(spot)) else size.times(0.5)
+  spot =
+    ribbon.spot_of(Point((from.x + along).clamp(0.0, size.x), (from.y + across).clamp(0.0, size.y)))
+  @aim = spot
+  bench.face(spot)
+}
+
+// A button that's let go in another window is never reported.
+task lose_grip {
+  loop {
+    await Window.wait_for(["blur"])
+    let_go()
+  }
+}

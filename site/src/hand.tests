@@ -1,0 +1,70 @@
+import test_tabs { BrowserTab, css, wait }
+import ./helpers { encloses }
+import ./point { bounds }
+import ./steps { drawn, open_pared, open_studio, point_at }
+
+with test_tabs
+
+fn ring(tab: BrowserTab, selector: Str) -> Point {
+  [x, y] = ["cx", "cy"].filter_map(name => tab.attribute(css(selector), name)?.to_float()) else {
+    panic("a ring has no middle")
+  }
+
+  Point(x, y)
+}
+
+test "holding the apple pares it, sliding guides the width, and letting go stops" {
+  tab = open_studio()
+  point_at(tab, globe.middle)
+  tab.pointer_down()
+  point_at(tab, globe.middle.minus(Point(0.0, 2000.0)))
+  wait(1s)
+  expect tab.texts(css(".width")) == ["7.0 mm"] and tab.is_visible("Pause")
+
+  // The words allow no wider cut than this, however far the hand goes.
+  point_at(tab, globe.middle.plus(Point(0.0, 3000.0)))
+  expect tab.texts(css(".width")) == ["20.5 mm"]
+  tab.pointer_up()
+  stopped = drawn(tab, ".landed .paper")
+  wait(2s)
+  expect drawn(tab, ".landed .paper") == stopped
+}
+
+test "a second finger doesn't take the knife, and an interrupted touch puts it down" {
+  tab = open_studio()
+  tab.finger_down(css(".stage"), globe.middle.x, globe.middle.y)
+  tab.finger_down(css(".stage"), 3000.0, 7000.0, finger: 2)
+  tab.finger_move(css(".stage"), 3000.0, 500.0, finger: 2)
+  tab.finger_up(finger: 2)
+  expect tab.texts(css(".width")) == ["20.5 mm"] and tab.is_visible("Pause")
+  tab.cancel_touch()
+  expect tab.is_enabled("Pare")
+}
+
+test "pointing at a letter on the ribbon turns the apple to the same letter, and back" {
+  tab = open_pared("I")
+  on_ribbon = drawn(tab, ".landed .holes")[0]
+  point_at(tab, bounds(on_ribbon).middle())
+  wait(2s)
+  on_apple = drawn(tab, ".bare .holes")[0]
+  expect encloses(on_apple, ring(tab, ".on-apple"))
+
+  point_at(tab, Point(500.0, 6000.0))
+  expect tab.count(css(".twins")) == 0
+  point_at(tab, bounds(on_apple).middle())
+  expect encloses(on_ribbon, ring(tab, ".on-ribbon"))
+}
+
+test "dragging a pared apple carries its marks along with the hand" {
+  tab = open_pared("I")
+  tab.press_in(css(".stage"), "up")
+  wait(2s)
+  before = bounds(drawn(tab, ".bare .holes")[0]).middle()
+  point_at(tab, before)
+  tab.pointer_down()
+  point_at(tab, before.plus(Point(500.0, 300.0)))
+  tab.pointer_up()
+  wait(2s)
+  after = bounds(drawn(tab, ".bare .holes")[0]).middle()
+  expect after.distance_to(before.plus(Point(500.0, 300.0))) < 80.0
+}

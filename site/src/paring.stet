@@ -1,0 +1,55 @@
+// The controls for the knife.
+import math { pi }
+import ./bench
+import ./easel
+import ./spiral { stalk_to_base, steps_per_turn, thinnest }
+import ./studio
+
+const apple_radius_cm = F64(stalk_to_base) / pi / 100.0
+
+pub view Paring() {
+  live turns = studio.peel.ribbon.last_rib() / F64(steps_per_turn) - 1.0
+  live length = studio.peel.flat.length() * apple_radius_cm
+
+  <section class="paring">
+    <h2>"Pare it in one ribbon"</h2>
+    <div class="slider">
+      <label for="width">"Width"</label>
+      <input
+        id="width"
+        type="range"
+        min={thinnest}
+        max={studio.peel.widest()}
+        aria-valuetext={millimetres(studio.width)}
+        disabled={studio.is_pared}
+        value={Int(studio.width)}
+        on.input={studio.hold_knife(value)}
+      />
+      <span class="width">{millimetres(studio.width)}</span>
+    </div>
+    <small class="measures">
+      "Your words allow {millimetres(studio.peel.widest())} at most. "
+      "The whole peel is {@length.to_fixed(0)} cm long, and goes {@turns.to_fixed(1)} times round."
+    </small>
+    <div class="row" on.click={easel.show(:apple)}>
+      <button
+        class="primary"
+        disabled={studio.is_pared}
+        on.click={if bench.is_paring { bench.stop_paring() } else { bench.start_paring() }}
+      >
+        if bench.is_paring { "Pause" } else { "Pare" }
+      </button>
+      <button
+        disabled={studio.is_whole}
+        on.click={if bench.is_wound { bench.unwind() } else { bench.wind_back() }}
+      >
+        if bench.is_wound { "Lay it flat" } else { "Wind it back" }
+      </button>
+      <button class="ghost" disabled={studio.is_whole} on.click={bench.pare_again()}>
+        "Pare afresh"
+      </button>
+    </div>
+  </section>
+}
+
+fn millimetres(width: Int) -> Text { "{width / 10}.{width % 10} mm" }

@@ -1,0 +1,89 @@
+import test_tabs { css, wait }
+import ./steps { drawn, open_pared, open_studio, write }
+
+with test_tabs
+
+test "one's own words get a whole apple, and paring lays them all on the table" {
+  tab = open_studio()
+  expect drawn(tab, ".landed .paper").size == 1
+  write(tab, "Hi you")
+  wait(3s)
+  expect drawn(tab, ".landed .paper").is_empty() and tab.is_disabled("Wind it back")
+
+  tab.click("Pare")
+  wait(20s)
+  expect drawn(tab, ".landed .paper").size == 1
+  expect drawn(tab, ".landed .holes").size == 3 + 1 + 2 + 2 + 2
+  expect drawn(tab, ".uncut .paper").is_empty() and tab.count(css(".hanging path")) == 0
+  expect tab.is_disabled("Pare") and tab.is_disabled("Width")
+}
+
+// The skin is 199 square cm, and 12.5 cm from stalk to base. Each end of the peel tapers, which
+// adds half a width to its length.
+test "the peel's measurements follow its width" {
+  tab = open_studio()
+  write(tab, "Hi")
+  tab.type("Width", "100")
+  expect tab.texts(css(".width")) == ["10.0 mm"]
+  expect tab.texts(css(".measures")) == [
+    "Your words allow 25.0 mm at most. The whole peel is 200 cm long, and goes 12.5 times round.",
+  ]
+}
+
+test "more words hold the knife to a thinner cut" {
+  tab = open_studio()
+  var last = 251
+  for count in [1, 10, 25] {
+    write(tab, "apple ".repeat(count))
+    width = tab.value("Width").to_int() else panic("a slider holds a number")
+    expect width < last and tab.attribute("Width", "max") == some("{width}")
+    last = width
+  }
+}
+
+test "Pause stops the knife, and so does hiding the tab" {
+  tab = open_studio()
+  tab.click("Pare")
+  tab.hide()
+  wait(1m)
+  tab.show()
+  wait(1s)
+  tab.click("Pause")
+  paused = drawn(tab, ".landed .paper")
+  wait(5s)
+  expect drawn(tab, ".landed .paper") == paused and tab.is_enabled("Pare")
+}
+
+test "the peel winds back round the apple, and lies flat again just as it did" {
+  tab = open_pared("For my dear old friend")
+  flat = drawn(tab, ".landed .holes")
+  tab.click("Wind it back")
+  wait(10s)
+  expect drawn(tab, ".landed .paper").is_empty() and drawn(tab, ".bare .paper").is_empty()
+  expect not drawn(tab, ".wound .holes").is_empty()
+  tab.click("Lay it flat")
+  wait(10s)
+  expect drawn(tab, ".landed .holes") == flat
+}
+
+test "correcting a word keeps the paring, and paring afresh keeps the words" {
+  tab = open_pared("Ho")
+  write(tab, "Hi")
+  wait(5s)
+  expect drawn(tab, ".landed .holes").size == 4
+  tab.click("Pare afresh")
+  wait(5s)
+  expect drawn(tab, ".landed .paper").is_empty() and drawn(tab, ".wound .paper").is_empty()
+  expect drawn(tab, ".plan .holes").size == 4
+}
+
+test "winding back stops the knife, and paring goes on from where it was" {
+  tab = open_studio()
+  tab.click("Pare")
+  tab.click("Wind it back")
+  wait(3s)
+  expect drawn(tab, ".landed .paper").is_empty()
+  tab.click("Pare")
+  wait(10s)
+  expect tab.is_disabled("Pare")
+}
