@@ -30,6 +30,7 @@ body, .studio { background: none; color: var(--ink) }
 .studio > section { display: grid; gap: 0.5rem; align-content: start; counter-increment: step }
 .studio h2 { display: flex; gap: 0.5rem; font: 600 1.15rem var(--font-heading); margin: 0 }
 .studio h2::before { content: counter(step) / ""; color: #a31d26; font-style: italic }
+.studio button:not(.primary, .plain, .ghost, [role="tab"]) { background: var(--cream); border-color: #c2ab84 }
 .studio small { color: #624a38 }
 .studio h2 label { font: inherit; color: inherit }
 
@@ -45,6 +46,16 @@ body, .studio { background: none; color: var(--ink) }
 .slider input { width: 100%; min-width: 0 }
 .slider span { text-align: end; font-variant-numeric: tabular-nums; white-space: nowrap }
 .paring .primary { min-width: 4.6rem }
+
+.tools { display: grid; grid-auto-flow: column; gap: 2px }
+.tools button { display: grid; justify-items: center; justify-content: center; gap: 0.1rem; padding: 0.3rem 0.2rem; border-radius: var(--radius); font-size: 0.72rem }
+.tools svg { width: 1.75rem; height: 1.75rem; color: #a31d26; stroke-width: 1.5; overflow: visible }
+.tools [aria-pressed="true"] { background: #a31d26; color: var(--cream) }
+.tools [aria-pressed="true"] svg { color: inherit }
+
+.dials { display: flex; gap: 0.75rem; align-items: end }
+.dials label { flex: 1; gap: 0; min-width: 0 }
+.dials input { width: 100%; min-width: 0 }
 
 /* It's no wider than lets the picture and its buttons fit the window's height. */
 .easel {
@@ -65,8 +76,8 @@ body, .studio { background: none; color: var(--ink) }
 .stage, .sheet { display: block; width: 100% }
 
 .sheet .paper, .landed .paper { filter: drop-shadow(14px 28px 22px #46230a66) }
-.hanging { filter: drop-shadow(30px 60px 45px #46230a59) }
-.knife { filter: drop-shadow(3px 7px 4px #46230a59); transition: transform 0.3s ease-out }
+.hanging, .knife { filter: drop-shadow(30px 60px 45px #46230a59) }
+.knife { transition: transform 0.3s ease-out }
 
 .stage .holes { fill: var(--cream) }
 .landed .paper, .hanging .paper { fill: url(#peel-skin); stroke: url(#peel-skin); stroke-width: 6 }
@@ -85,11 +96,16 @@ body, .studio { background: none; color: var(--ink) }
 .guideline { fill: none; stroke: var(--cream); stroke-width: 14; stroke-dasharray: 50 70; opacity: 0.6 }
 
 .stage { touch-action: none; user-select: none; -webkit-user-select: none }
-.apple { cursor: grab }
+.with-knife :is(.apple, .knife) { cursor: grab }
+.with-punch, .with-mend { cursor: crosshair }
+.preview { fill: #fffdf5b0; stroke: var(--leaf); stroke-width: 14; pointer-events: none }
+.preview.refused { fill: #2f201840; stroke: #2f2018; stroke-dasharray: 30 30 }
+.preview + .twins circle { visibility: hidden }
 .twins { fill: none; stroke: #2f2018; stroke-width: 22; pointer-events: none }
 .twins line { stroke-width: 14; stroke-dasharray: 14 60; stroke-linecap: round }
 
 #hint { margin: 0; min-height: 2.6em; font: italic 1.1rem/1.3 var(--font-heading); text-align: center }
+#hint.remark { color: #a31d26; font-weight: 600 }
 
 @media (max-width: 56rem) {
   .studio { display: flex; flex-direction: column; padding: 1rem 0.75rem }

@@ -1,3 +1,4 @@
+import ./decorating { Decorating }
 import ./easel { Easel }
 import ./paring { Paring }
 import ./writing { Writing }
@@ -11,5 +12,6 @@ view Page() {
     <Writing/>
     <Easel/>
     <Paring/>
+    <Decorating/>
   </main>
 }

@@ -80,16 +80,15 @@ pub view Knife() {
   live tip = if @is_in_use { @cut } else { knife_rest }
   live slant = if @is_in_use { 30.0 } else { -9.0 }
 
-  <g
-    class="knife"
-    style.transform="translate({@tip.x}px, {@tip.y}px) rotate({@slant}deg) scale(10)"
-  >
-    <path d="M0 0Q50-20 132-19V15Q52 21 0 0Z" fill="#b4bbc0"/>
-    <path d="M0 0Q54 11 132 7V15Q52 21 0 0Z" fill="#eef1f2"/>
-    <path d="M138-20H246Q268-19 268 1Q267 22 246 19Q196 8 138 14Z" fill="#7a4b2b"/>
-    <path d="M138-20H246Q262-19 266-9Q200-14 138-11Z" fill="#96623b"/>
-    <rect x="129" y="-21" width="11" height="37" rx="3" fill="#d3a94e"/>
-    <circle cx="172" cy="-3" r="3.5" fill="#ecd28f"/>
-    <circle cx="234" cy="-1" r="3.5" fill="#ecd28f"/>
+  <g class="knife" style.transform="translate({@tip.x}px, {@tip.y}px) rotate({@slant}deg)">
+    <g transform="scale(10)">
+      <path d="M0 0Q50-20 132-19V15Q52 21 0 0Z" fill="#b4bbc0"/>
+      <path d="M0 0Q54 11 132 7V15Q52 21 0 0Z" fill="#eef1f2"/>
+      <path d="M138-20H246Q268-19 268 1Q267 22 246 19Q196 8 138 14Z" fill="#7a4b2b"/>
+      <path d="M138-20H246Q262-19 266-9Q200-14 138-11Z" fill="#96623b"/>
+      <rect x="129" y="-21" width="11" height="37" rx="3" fill="#d3a94e"/>
+      <circle cx="172" cy="-3" r="3.5" fill="#ecd28f"/>
+      <circle cx="234" cy="-1" r="3.5" fill="#ecd28f"/>
+    </g>
   </g>
 }

@@ -1,6 +1,7 @@
 // The pictures, each under its tab.
 import widgets/tabs
 import ./hand
+import ./punching
 import ./sheet
 import ./sheet_view { Sheet }
 import ./stage { Stage }
@@ -44,7 +45,9 @@ pub view Easel() {
           />
         }
       </div>
-      <p id="hint" role="status">{@hint}</p>
+      <p id="hint" role="status" class.remark={punching.remark is not none}>
+        {punching.remark else @hint}
+      </p>
     </tabs.Panel>
   </div>
 }

@@ -3,6 +3,7 @@ import ./bench
 import ./globe
 import ./picking { pick }
 import ./point { Point }
+import ./punching
 import ./ribbon { Spot }
 import ./sheet
 import ./stencil { breadth }
@@ -22,12 +23,24 @@ var grip: Grip? = none
 // The spot of the ribbon that's being pointed at.
 pub var aim: Spot? = none
 
-pub live can_pare = not studio.is_pared and not bench.is_wound
+// Whether the tool has been used since the aim last moved.
+var has_acted = false
 
-pub live hint: Text = if @can_pare {
-  "Press and hold the apple to pare it. Slide up for a thinner cut, and down for a wider one."
+// A cutout that has just been made would otherwise be shown refusing itself.
+pub live trial = if punching.tool != :punch or (@has_acted and punching.remark is none) {
+  none
 } else {
-  "Drag the apple to turn it. Point at any mark to find its matching place."
+  @aim.map(spot => studio.peel.try_punch(punching.punch, spot))
+}
+
+live can_pare = punching.tool == :knife and not studio.is_pared and not bench.is_wound
+
+pub live hint: Text = match punching.tool {
+  :knife if @can_pare =>
+    "Press and hold the apple to pare it. Slide up for a thinner cut, and down for a wider one."
+  :knife => "Drag the apple to turn it. Point at any mark to find its matching place."
+  :punch => "Press the peel or the apple to cut a {punching.punch.motif.name} there, or use the arrow keys and Enter."
+  :mend => "Press a cutout to close it up again."
 }
 
 fn point_of(event: PointerEvent) -> Point {
@@ -74,7 +87,15 @@ fn drag(held: Grip, point: Point) {
 }
 
 pub fn release(event: PointerEvent) {
-  if @grip?.pointer == some(event.id) { let_go() }
+  held = @grip else return
+  if held.pointer != event.id { return }
+  let_go()
+  if held.gesture == :clicking { use_tool() }
+}
+
+pub fn use_tool() {
+  if @aim is some(spot) { punching.use_tool(spot) }
+  @has_acted = true
 }
 
 pub fn let_go() {
@@ -87,6 +108,7 @@ pub fn look_away() { @aim = none }
 fn aim_at(point: Point) {
   hit = pick(studio.peel, bench.pose, point) else return look_away()
   @aim = hit.spot
+  @has_acted = false
   if hit.surface != :apple { bench.face(hit.spot) }
 }
 
@@ -98,6 +120,7 @@ pub fn step_aim(along: F64, across: F64) {
   spot =
     ribbon.spot_of(Point((from.x + along).clamp(0.0, size.x), (from.y + across).clamp(0.0, size.y)))
   @aim = spot
+  @has_acted = false
   bench.face(spot)
 }
 

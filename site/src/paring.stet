@@ -2,6 +2,7 @@
 import math { pi }
 import ./bench
 import ./easel
+import ./punching
 import ./spiral { stalk_to_base, steps_per_turn, thinnest }
 import ./studio
 
@@ -45,11 +46,16 @@ pub view Paring() {
       >
         if bench.is_wound { "Lay it flat" } else { "Wind it back" }
       </button>
-      <button class="ghost" disabled={studio.is_whole} on.click={bench.pare_again()}>
+      <button class="ghost" disabled={studio.is_whole} on.click={pare_afresh()}>
         "Pare afresh"
       </button>
     </div>
   </section>
+}
+
+fn pare_afresh() {
+  punching.take_up(:knife)
+  bench.pare_again()
 }
 
 fn millimetres(width: Int) -> Text { "{width / 10}.{width % 10} mm" }

@@ -9,7 +9,7 @@ import ./ribbon { Place, Ribbon, Spot }
 import ./shape { Shape }
 import ./spelling { Letter }
 import ./spiral { Guide, Spiral, Width, widest_for }
-import ./stencil { Mark, Patch, Stencil }
+import ./stencil { Mark, Patch, Refusal, Stencil, breadth }
 
 // These are in the stencil's squares. There's room for a leaf between two words.
 const letter_gap = 7
@@ -104,7 +104,7 @@ fn Peel.patch_round(self, spot: Spot, shape: Shape) -> Patch {
 }
 
 // What would come of punching a spot: where the cutout would go, and why it can't, if it can't.
-pub data Trial { cutout: Cutout, snip: Snip, refusal: stencil.Refusal? }
+pub data Trial { cutout: Cutout, snip: Snip, refusal: Refusal? }
 
 pub fn Peel.try_punch(self, punch: Punch, spot: Spot) -> Trial {
   shape = punch.shape()
@@ -117,6 +117,35 @@ pub fn Peel.try_punch(self, punch: Punch, spot: Spot) -> Trial {
     snip: snip_for(Mark { source: :cutout(next), patch }, shape, @ribbon),
     refusal: @strip.refusal(patch),
   }
+}
+
+// Cutouts that are spaced evenly through each bare length of the ribbon. A gap that one would only
+// just fit is left bare, so that the words stay easy to read.
+pub fn Peel.fillers(self, punch: Punch) -> List<Cutout> {
+  roomy = punch.shape().width + 26
+  pitch = max(roomy + 20, @strip.length / 50)
+  var cutouts = List<Cutout>()
+  for (left, right) in @gaps() {
+    if right - left < roomy { continue }
+    count = max((right - left) / pitch, 1)
+    for i in 0..count {
+      along = F64(left) + F64(right - left) * (F64(i) + 0.5) / F64(count)
+      trial = @try_punch(punch, @ribbon.spot_of(Point(along, F64(breadth) / 2.0)))
+      if trial.refusal is none { cutouts.push(trial.cutout) }
+    }
+  }
+
+  cutouts
+}
+
+fn Peel.gaps(self) -> List<(Int, Int)> {
+  var gaps = List<(Int, Int)>(), edge = 0
+  for mark in @strip.marks.sorted_by(mark => mark.patch.left) {
+    if mark.patch.left > edge { gaps.push((edge, mark.patch.left)) }
+    edge = max(edge, mark.patch.right)
+  }
+
+  gaps + [(edge, @strip.length)]
 }
 
 pub fn Peel.snip_at(self, spot: Spot) -> Snip? {

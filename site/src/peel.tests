@@ -89,3 +89,13 @@ test "on the flat peel, no hole reaches the edge, itself or another" (
     }
   }
 }
+
+test "filling the gaps puts a pip between each two words, and moves no letter" {
+  plain = peel_of("one two three")
+  filled = peel_of("one two three", [], plain.fillers(Punch { motif: :pip }))
+  expect filled.set_aside == 0 and filled.snips[..11] == plain.snips
+  for (before, after) in [(2, 3), (5, 6)] {
+    (from, to) = (plain.snips[before].to, plain.snips[after].from)
+    expect filled.snips.count(snip => from < snip.from and snip.to < to) == 1
+  }
+}

@@ -1,5 +1,5 @@
 // The paths that draw a peel in some pose.
-import ./peel { Peel }
+import ./peel { Peel, Snip }
 import ./point { path }
 import ./pose { Pose, Surface }
 import ./ribbon { Spot }
@@ -23,6 +23,10 @@ pub fn stretch(peel: Peel, pose: Pose, surface: Surface, from: F64, to: F64) -> 
   }
 
   Stretch { outline: path(border.map(spot => pose.at(peel, surface, spot))), holes }
+}
+
+pub fn holes_of(snip: Snip, peel: Peel, pose: Pose, surface: Surface) -> Text {
+  snip.holes.map(hole => path(hole.map(spot => pose.at(peel, surface, spot)))).join("")
 }
 
 // The peel bends most sharply in the air.

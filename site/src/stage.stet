@@ -2,10 +2,12 @@
 import ./apple { Apple, Knife }
 import ./bench
 import ./hand
+import ./peel { Trial }
 import ./pose { Pose, settled }
-import ./scene { Stretch, in_air, stretch }
+import ./scene { Stretch, holes_of, in_air, stretch }
 import ./sheet { height, width }
 import ./studio
+import ./punching
 import ./ribbon { Spot }
 
 pub view Stage() {
@@ -14,7 +16,7 @@ pub view Stage() {
     stretch(studio.peel, Pose(studio.peel, 0.0), :plan, 0.0, studio.peel.ribbon.last_rib())
 
   <svg
-    class="stage"
+    class="stage with-{punching.tool.name}"
     viewBox="0 0 {width} {height}"
     role="application"
     tabindex="0"
@@ -26,6 +28,7 @@ pub view Stage() {
     on.pointercancel={hand.let_go()}
     on.pointerleave={hand.look_away()}
     on.blur={hand.look_away()}
+    on.keydown.enter={hand.use_tool()}
     on.keydown.left.prevent={hand.step_aim(-25.0, 0.0)}
     on.keydown.right.prevent={hand.step_aim(25.0, 0.0)}
     on.keydown.up.prevent={hand.step_aim(0.0, -10.0)}
@@ -47,6 +50,7 @@ pub view Stage() {
     <g class="hanging">
       for i, part in in_air(studio.peel, bench.pose) key i { <Paper stretch={part}/> }
     </g>
+    if hand.trial is some(trial) { <Preview trial={trial}/> }
     if hand.aim is some(spot) { <Twins spot={spot}/> }
   </svg>
 }
@@ -68,4 +72,16 @@ view Twins(spot: Spot) {
 pub view Paper(stretch: Stretch) {
   <path class="paper" class.back={stretch.shows_back} d={stretch.outline}/>
   <path class="holes" d={stretch.holes}/>
+}
+
+// Shows where a cutout would go, on the ribbon and on the apple.
+view Preview(trial: Trial) {
+  live beside = bench.pose.surface_beside(trial.snip.to)
+
+  <g class="preview" class.refused={trial.refusal is not none}>
+    <path d={holes_of(trial.snip, studio.peel, bench.pose, @beside)}/>
+    if bench.pose.globe.facing(trial.cutout.place) > 0.0 {
+      <path d={holes_of(trial.snip, studio.peel, bench.pose, :apple)}/>
+    }
+  </g>
 }

@@ -27,3 +27,9 @@ pub fn open_pared(message: Str) -> BrowserTab {
 }
 
 pub fn point_at(tab: BrowserTab, point: Point) { tab.point_at(css(".stage"), point.x, point.y) }
+
+pub fn press_at(tab: BrowserTab, point: Point) {
+  point_at(tab, point)
+  tab.pointer_down()
+  tab.pointer_up()
+}

@@ -1,6 +1,6 @@
 // The design that's being worked on, and its peel.
 import ./design { Design, Progress }
-import ./peel { Peel }
+import ./peel { Cutout, Peel }
 import ./spelling { message_from, spell }
 import ./spiral { thinnest, width_at }
 import ./variety { Variety }
@@ -45,3 +45,7 @@ pub fn pare_again() {
   @design.pared = 0.0
   @design.guides = []
 }
+
+pub fn add_cutouts(added: [Cutout]) { @design.cutouts.extend(added) }
+
+pub fn remove_cutout(index: Int) { _ = @design.cutouts.remove(index) }

@@ -1,0 +1,81 @@
+// The controls for the cutouts.
+import icons { Icon }
+import ./easel
+import ./motifs { Motif, Punch }
+import ./point { path }
+import ./punching
+import ./studio
+
+pub view Decorating() {
+  <section class="decorating">
+    <h2>"Add cutouts"</h2>
+    <div class="tools" role="group" aria-label="Tools" on.click={easel.show(:apple)}>
+      <button
+        class="plain"
+        aria-pressed={punching.tool == :knife}
+        on.click={punching.take_up(:knife)}
+      >
+        <Icon name={icons.slice}/>"Knife"
+      </button>
+      for motif in Motif.all {
+        <button
+          class="plain"
+          aria-pressed={punching.tool == :punch and punching.punch.motif == motif}
+          on.click={punching.choose(motif)}
+        >
+          <Sample punch={Punch { ..punching.punch, motif }}/>{motif.label}
+        </button>
+      }
+      <button
+        class="plain"
+        aria-pressed={punching.tool == :mend}
+        on.click={punching.take_up(:mend)}
+      >
+        <Icon name={icons.bandage}/>"Mend"
+      </button>
+    </div>
+    <div class="dials">
+      <label>
+        "Size"
+        <input
+          type="range"
+          min="70"
+          max="130"
+          step="10"
+          value={punching.punch.scale}
+          on.input={punching.set_scale(value)}
+        />
+      </label>
+      <label>
+        "Lean"
+        <input
+          type="range"
+          min="-180"
+          max="180"
+          step="15"
+          value={punching.punch.lean}
+          on.input={punching.set_lean(value)}
+        />
+      </label>
+      <button on.click={punching.fill_gaps()}>"Fill the gaps"</button>
+    </div>
+    <div class="notes" aria-live="polite">
+      if studio.peel.set_aside > 0 {
+        <p>
+          "Set aside until there’s room again: {studio.peel.set_aside.with_noun("cutout", "cutouts")}."
+        </p>
+      }
+    </div>
+  </section>
+}
+
+view Sample(punch: Punch) {
+  live shape = punch.shape()
+
+  <svg viewBox="{5 * @shape.width - 360} {5 * @shape.height - 360} 720 720" aria-hidden="true">
+    <path
+      fill="currentColor"
+      d={@shape.holes.map(hole => path(hole.map(point => point.times(10.0)))).join("")}
+    />
+  </svg>
+}

@@ -1,0 +1,106 @@
+import test_tabs { css, wait }
+import ./globe
+import ./helpers { area_of, encloses }
+import ./point { Point, bounds }
+import ./steps { drawn, open_pared, open_studio, point_at, press_at, write }
+
+with test_tabs
+
+test "a pip is cut where the peel is pressed, but not twice, and can be mended" {
+  tab = open_pared("")
+  middle = bounds(drawn(tab, ".landed .paper")[0]).middle()
+  tab.click("Pip")
+  press_at(tab, middle)
+  wait(1s)
+  expect encloses(drawn(tab, ".landed .holes")[0], middle) and drawn(tab, ".bare .holes").size == 1
+
+  press_at(tab, middle)
+  expect tab.is_visible("Not there: so near another cutout, the peel could part.")
+  expect drawn(tab, ".landed .holes").size == 1
+
+  tab.click("Mend")
+  press_at(tab, middle)
+  expect drawn(tab, ".landed .holes").is_empty()
+}
+
+test "a heart that's cut in the whole apple comes off with the peel" {
+  tab = open_studio()
+  write(tab, "")
+  wait(3s)
+  tab.click("Heart")
+  tab.press_in(css(".stage"), "right")
+  wait(2s)
+  press_at(tab, globe.middle.plus(Point(0.0, 150.0)))
+  expect encloses(drawn(tab, ".uncut .holes")[0], globe.middle.plus(Point(0.0, 150.0)))
+  tab.type("Width", "180")
+  tab.click("Pare")
+  wait(20s)
+  expect drawn(tab, ".landed .holes").size == 1
+}
+
+test "turning the apple, or an interrupted touch, cuts nothing" {
+  tab = open_pared("")
+  middle = bounds(drawn(tab, ".landed .paper")[0]).middle()
+  tab.click("Pip")
+  point_at(tab, globe.middle)
+  tab.pointer_down()
+  point_at(tab, middle)
+  tab.pointer_up()
+  tab.finger_down(css(".stage"), middle.x, middle.y)
+  tab.cancel_touch()
+  expect drawn(tab, ".landed .holes").is_empty()
+  tab.finger_down(css(".stage"), middle.x, middle.y)
+  tab.finger_up()
+  expect drawn(tab, ".landed .holes").size == 1
+}
+
+test "the knife refuses a cut through a letter or an edge, and says why for a while" {
+  tab = open_pared("O")
+  tab.click("Leaf")
+  tab.focus(css(".stage"))
+  for key in ["up", "enter"] { tab.press(key) }
+  expect tab.is_visible("Not there: so near the “O”, the peel could part.")
+  for key in ["right", "right", "right", "up", "up", "up", "enter"] { tab.press(key) }
+  expect tab.is_visible("Not there: so near the edge, the peel could part.")
+  expect drawn(tab, ".landed .holes").size == 2
+  wait(6s)
+  expect not tab.has_text(css("#hint"), "Not there")
+
+  for key in ["down", "down", "down", "enter"] { tab.press(key) }
+  expect drawn(tab, ".landed .holes").size == 4
+}
+
+test "Size and Lean shape the next cutout" {
+  tab = open_pared("")
+  tab.click("Pip")
+  tab.type("Lean", "0")
+  for key in ["left", "enter"] { tab.press_in(css(".stage"), key) }
+  tab.type("Size", "130")
+  tab.type("Lean", "90")
+  for key in ["right", "enter"] { tab.press_in(css(".stage"), key) }
+  [upright, lying] = drawn(tab, ".landed .holes") else panic("there should be two pips")
+  expect (area_of(lying) / area_of(upright)).is_near(1.69, 0.05)
+  expect bounds(upright).extent().x < bounds(upright).extent().y
+  expect bounds(lying).extent().x > bounds(lying).extent().y
+}
+
+test "a cutout gives way to new words, and comes back when there's room" {
+  tab = open_pared("")
+  tab.click("Pip")
+  for key in ["left", "enter"] { tab.press_in(css(".stage"), key) }
+  write(tab, "S".repeat(60))
+  expect tab.texts(css(".decorating .notes p")) == ["Set aside until there’s room again: 1 cutout."]
+  expect drawn(tab, ".landed .holes").size == 60
+  write(tab, "SSS")
+  expect drawn(tab, ".landed .holes").size == 4 and tab.count(css(".decorating .notes p")) == 0
+}
+
+test "filling the gaps over and over stops at the limit" {
+  tab = open_studio()
+  write(tab, "")
+  tab.type("Width", "100")
+  tab.click("Pip")
+  for _ in 0..4 { tab.click("Fill the gaps") }
+  expect tab.is_visible("One peel holds 200 cutouts. Mend some to cut more.")
+  expect drawn(tab, ".plan .holes").size == 200
+}
