@@ -54,8 +54,8 @@ body, .studio { background: none; color: var(--ink) }
 .tools [aria-pressed="true"] svg { color: inherit }
 
 .dials { display: flex; gap: 0.75rem; align-items: end }
-.dials label { flex: 1; gap: 0; min-width: 0 }
-.dials input { width: 100%; min-width: 0 }
+.dials label { flex: 1; row-gap: 0; min-width: 0 }
+.dials [type="range"] { width: 100%; min-width: 0 }
 
 /* It's no wider than lets the picture and its buttons fit the window's height. */
 .easel {

@@ -3,34 +3,26 @@ import icons { Icon }
 import ./easel
 import ./motifs { Motif, Punch }
 import ./point { path }
-import ./punching
+import ./punching { Tool }
 import ./studio
 
 pub view Decorating() {
   <section class="decorating">
     <h2>"Add cutouts"</h2>
-    <div class="tools" role="group" aria-label="Tools" on.click={easel.show(:apple)}>
-      <button
-        class="plain"
-        aria-pressed={punching.tool == :knife}
-        on.click={punching.take_up(:knife)}
-      >
+    <div class="tools" role="group" aria-label="Tools">
+      <button class="plain" aria-pressed={punching.tool == :knife} on.click={take_up(:knife)}>
         <Icon name={icons.slice}/>"Knife"
       </button>
       for motif in Motif.all {
         <button
           class="plain"
           aria-pressed={punching.tool == :punch and punching.punch.motif == motif}
-          on.click={punching.choose(motif)}
+          on.click={choose(motif)}
         >
           <Sample punch={Punch { ..punching.punch, motif }}/>{motif.label}
         </button>
       }
-      <button
-        class="plain"
-        aria-pressed={punching.tool == :mend}
-        on.click={punching.take_up(:mend)}
-      >
+      <button class="plain" aria-pressed={punching.tool == :mend} on.click={take_up(:mend)}>
         <Icon name={icons.bandage}/>"Mend"
       </button>
     </div>
@@ -67,6 +59,17 @@ pub view Decorating() {
       }
     </div>
   </section>
+}
+
+// The tools work on the table, so taking one up goes there.
+fn take_up(tool: Tool) {
+  easel.show(:apple)
+  punching.take_up(tool)
+}
+
+fn choose(motif: Motif) {
+  easel.show(:apple)
+  punching.choose(motif)
 }
 
 view Sample(punch: Punch) {

@@ -3,6 +3,7 @@ import ./peel { Cutout }
 import ./spelling { Message }
 import ./spiral { Guide, Width }
 import ./variety { Variety }
+import ./wreath { Wreath }
 
 // A share of the way from the stalk to the base.
 pub type Progress = F64 where 0.0 <= it <= 1.0
@@ -14,6 +15,7 @@ pub data Design {
   // A first visit finds the peel begun, which shows what the page is for.
   pared: Progress = 0.55,
   cutouts: List<Cutout> = [],
+  wreath: Wreath = Wreath {},
 }
 
 // Holds the knife at this width from `depth` down to the base.

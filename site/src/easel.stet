@@ -1,27 +1,41 @@
 // The pictures, each under its tab.
+import extra/zoomable { Zoomable }
 import widgets/tabs
 import ./hand
 import ./punching
-import ./sheet
+import ./sheet { Piece }
 import ./sheet_view { Sheet }
 import ./stage { Stage }
 import ./studio
+import ./wreath { Wreath }
 
 pub table Picture | label: Str {
   apple           | "Apple"
   ornament        | "Ornament"
+  wreath          | "Wreath"
 }
 
 pub var picture = Picture.apple
 
-live hint: Text = match @picture {
-  :apple => hand.hint
-  :ornament => "The whole peel, as it lies when it’s flat."
+pub fn show(wanted: Picture) {
+  if wanted == @picture { return }
+  hand.let_go()
+  hand.look_away()
+  @picture = wanted
 }
 
-pub fn show(wanted: Picture) {
-  hand.let_go()
-  @picture = wanted
+// The wreath if that's showing, and otherwise the ornament.
+pub fn keepsake() -> List<Piece> {
+  paper = studio.design.variety
+  if @picture == :wreath {
+    studio.design.wreath.pieces(studio.peel, paper)
+  } else {
+    sheet.ornament(studio.peel, paper)
+  }
+}
+
+pub fn caption() -> Text {
+  "A {if @picture == :wreath { "wreath" } else { "peel" }} that says: {studio.spelling.words()}"
 }
 
 pub view Easel() {
@@ -36,18 +50,56 @@ pub view Easel() {
       view label(tab) { {tab.label} }
     </tabs.Tabs>
     <tabs.Panel id="pictures">
-      <div class="frame">
-        match @picture {
-          :apple => <Stage/>
-          :ornament => <Sheet
-            pieces={sheet.ornament(studio.peel, studio.design.variety)}
-            label="A peel that says: {studio.spelling.words()}"
-          />
+      if @picture == :apple {
+        <div class="frame"><Stage/></div>
+        <p id="hint" role="status" class.remark={punching.remark is not none}>
+          {punching.remark else hand.hint}
+        </p>
+      } else {
+        <div class="frame" key={@picture}>
+          <Zoomable label="Close-up"><Sheet pieces={keepsake()} label={caption()}/></Zoomable>
+        </div>
+        if @picture == :wreath {
+          <WreathDials wreath={studio.design.wreath}/>
+        } else {
+          <p id="hint">
+            "The whole peel, as it will print. Cut round it, and hang it by one coil."
+          </p>
         }
-      </div>
-      <p id="hint" role="status" class.remark={punching.remark is not none}>
-        {punching.remark else @hint}
-      </p>
+      }
     </tabs.Panel>
+  </div>
+}
+
+view WreathDials(wreath: Wreath) {
+  <div class="dials">
+    <label>
+      "Copies"
+      <input
+        type="range"
+        min="4"
+        max="12"
+        value={wreath.copies}
+        on.input={studio.arrange(Wreath { ..wreath, copies: value })}
+      />
+    </label>
+    <label>
+      "Swirl"
+      <input
+        type="range"
+        min="0"
+        max="60"
+        value={wreath.swirl}
+        on.input={studio.arrange(Wreath { ..wreath, swirl: value })}
+      />
+    </label>
+    <label>
+      <input
+        type="checkbox"
+        checked={wreath.is_mixed}
+        on.change={studio.arrange(Wreath { ..wreath, is_mixed: checked })}
+      />
+      "Mix the papers"
+    </label>
   </div>
 }

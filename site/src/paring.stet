@@ -32,18 +32,11 @@ pub view Paring() {
       "Your words allow {millimetres(studio.peel.widest())} at most. "
       "The whole peel is {@length.to_fixed(0)} cm long, and goes {@turns.to_fixed(1)} times round."
     </small>
-    <div class="row" on.click={easel.show(:apple)}>
-      <button
-        class="primary"
-        disabled={studio.is_pared}
-        on.click={if bench.is_paring { bench.stop_paring() } else { bench.start_paring() }}
-      >
+    <div class="row">
+      <button class="primary" disabled={studio.is_pared} on.click={pare_or_pause()}>
         if bench.is_paring { "Pause" } else { "Pare" }
       </button>
-      <button
-        disabled={studio.is_whole}
-        on.click={if bench.is_wound { bench.unwind() } else { bench.wind_back() }}
-      >
+      <button disabled={studio.is_whole} on.click={wind_or_unwind()}>
         if bench.is_wound { "Lay it flat" } else { "Wind it back" }
       </button>
       <button class="ghost" disabled={studio.is_whole} on.click={pare_afresh()}>
@@ -53,7 +46,18 @@ pub view Paring() {
   </section>
 }
 
+fn pare_or_pause() {
+  easel.show(:apple)
+  if bench.is_paring { bench.stop_paring() } else { bench.start_paring() }
+}
+
+fn wind_or_unwind() {
+  easel.show(:apple)
+  if bench.is_wound { bench.unwind() } else { bench.wind_back() }
+}
+
 fn pare_afresh() {
+  easel.show(:apple)
   punching.take_up(:knife)
   bench.pare_again()
 }

@@ -53,6 +53,10 @@ pub data Placement { turn: Point, shift: Point }
 
 pub fn Placement.of(self, point: Point) -> Point { point.turned_by(@turn).plus(@shift) }
 
+pub fn Placement.followed_by(self, next: Placement) -> Placement {
+  Placement { turn: @turn.turned_by(next.turn), shift: next.of(@shift) }
+}
+
 // Turns an outline by `angle`, and centers it in the frame, as large as will fit.
 pub fn fit(outline: [Point], angle: F64, frame: Bounds) -> Placement {
   turn = heading(angle)

@@ -1,4 +1,4 @@
-import ./sheet { Piece, cream, height, width }
+import ./sheet { Piece, cream, height, sage, width }
 import ./variety { Variety }
 
 pub view Sheet(pieces: [Piece], label: Str) {
@@ -11,10 +11,14 @@ pub view Sheet(pieces: [Piece], label: Str) {
       </linearGradient>
     }
     for i, piece in pieces key i {
-      <g class="piece">
-        <path class="paper" d={piece.outline} fill="url(#paper-{Int(piece.paper)})"/>
-        <path class="holes" d={piece.holes} fill={cream}/>
-      </g>
+      if piece.paper is some(paper) {
+        <g class="piece">
+          <path class="paper" d={piece.outline} fill="url(#paper-{Int(paper)})"/>
+          <path class="holes" d={piece.holes} fill={cream}/>
+        </g>
+      } else {
+        <path class="leaf" d={piece.outline} fill={sage} stroke={cream} stroke-width="16"/>
+      }
     }
   </svg>
 }

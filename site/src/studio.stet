@@ -4,6 +4,7 @@ import ./peel { Cutout, Peel }
 import ./spelling { message_from, spell }
 import ./spiral { thinnest, width_at }
 import ./variety { Variety }
+import ./wreath { Wreath }
 
 pub var design = Design {}
 
@@ -49,3 +50,5 @@ pub fn pare_again() {
 pub fn add_cutouts(added: [Cutout]) { @design.cutouts.extend(added) }
 
 pub fn remove_cutout(index: Int) { _ = @design.cutouts.remove(index) }
+
+pub fn arrange(wreath: Wreath) { @design.wreath = wreath }

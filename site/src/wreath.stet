@@ -1,0 +1,64 @@
+// Copies of a peel, arranged on a ring of paper leaves.
+import math { pi, tau }
+import ./peel { Peel }
+import ./point { Outline, Placement, Point, bounds, fit, heading, path, shares }
+import ./sheet { Piece, frame, piece_of }
+import ./variety { Variety }
+
+pub type Copies = Int where 4 <= it <= 12
+
+// How far each copy leans out of the ring, in degrees.
+pub type Swirl = Int where 0 <= it <= 60
+
+pub data Wreath { copies: Copies = 8, swirl: Swirl = 48, is_mixed: Bool = false }
+
+const leaves_in_ring = 45
+
+pub fn Wreath.pieces(self, peel: Peel, paper: Variety) -> List<Piece> {
+  (copies, leaves) = (@placements(peel), ring_of_leaves())
+  corners = copies.flat_map(placement => peel.flat.outline.map(point => placement.of(point)))
+  onto_sheet = fit(corners + leaves.flat_map(leaf => leaf), 0.0, frame)
+
+  var pieces = leaves.map(leaf => Piece {
+    outline: path(leaf.map(point => onto_sheet.of(point))),
+    paper: none,
+  })
+
+  for i, placement in copies {
+    pieces.push(piece_of(peel, placement.followed_by(onto_sheet), @paper_for(i, paper)))
+  }
+
+  pieces
+}
+
+fn Wreath.paper_for(self, index: Int, chosen: Variety) -> Variety {
+  if @is_mixed { Variety.all[(Int(chosen) + index) % Variety.all.size] } else { chosen }
+}
+
+// The middles of the copies are on a circle of radius 1, and the first is at the top.
+fn Wreath.placements(self, peel: Peel) -> List<Placement> {
+  level = heading(-peel.flat.axis())
+  box = bounds(peel.flat.outline.map(point => point.turned_by(level)))
+  scale = (1.1 + 6.0 / F64(@copies)) / box.extent().x
+  centered = Placement { turn: level.times(scale), shift: box.middle().times(-scale) }
+  List.filled_by(@copies, i => {
+    angle = F64(i) * tau / F64(@copies)
+    turn = heading(angle + F64(@swirl).to_radians())
+    centered.followed_by(Placement { turn, shift: heading(angle - pi / 2.0) })
+  })
+}
+
+// They point in, out and along by turns, as in a laurel wreath.
+fn ring_of_leaves() -> List<Outline> {
+  side = shares(12).map(share => Point(0.62 * share, 0.115 * (pi * share).sin()))
+  leaf = side + side.reversed().map(point => Point(point.x, -point.y))
+  List.filled_by(leaves_in_ring, i => {
+    angle = F64(i) * tau / F64(leaves_in_ring)
+    stem = Placement {
+      turn: heading(angle + pi / 2.0 + [0.85, -0.35, 0.3][i % 3]),
+      shift: heading(angle),
+    }
+
+    leaf.map(point => stem.of(point))
+  })
+}
