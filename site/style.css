@@ -79,6 +79,9 @@ body, .studio { background: none; color: var(--ink) }
 .hanging, .knife { filter: drop-shadow(30px 60px 45px #46230a59) }
 .knife { transition: transform 0.3s ease-out }
 
+.lines-only .sheet path { fill: white; stroke: black; stroke-width: 6; filter: none }
+.lines-only .sheet .holes { fill: none; stroke-width: 4 }
+
 .stage .holes { fill: var(--cream) }
 .landed .paper, .hanging .paper { fill: url(#peel-skin); stroke: url(#peel-skin); stroke-width: 6 }
 .hanging .back { fill: #f1dfb4; stroke-width: 14 }
@@ -110,4 +113,16 @@ body, .studio { background: none; color: var(--ink) }
 @media (max-width: 56rem) {
   .studio { display: flex; flex-direction: column; padding: 1rem 0.75rem }
   .easel { position: static; align-self: stretch }
+}
+
+/* Only the picture is printed. It has margins of its own. */
+@page { size: landscape; margin: 0 }
+
+@media print {
+  html, .frame, .frame div { background: none; box-shadow: none }
+  .studio { display: block; padding: 0 }
+  .studio > :not(.easel), .easel > :not([role="tabpanel"]), .frame ~ *, .frame::after, .frame button { display: none }
+  .easel { position: static; width: min(100%, 140vh); margin: auto }
+  .easel [role="tabpanel"] { padding: 0 }
+  .sheet .paper { filter: none }
 }

@@ -1,5 +1,7 @@
+import widgets/toasts
 import ./decorating { Decorating }
 import ./easel { Easel }
+import ./keeping { Keeping }
 import ./paring { Paring }
 import ./writing { Writing }
 
@@ -13,5 +15,7 @@ view Page() {
     <Easel/>
     <Paring/>
     <Decorating/>
+    <Keeping/>
+    <toasts.ToastList/>
   </main>
 }

@@ -1,5 +1,5 @@
 // The pictures, each under its tab.
-import extra/zoomable { Zoomable }
+import extra/zoomable { Zoom, Zoomable }
 import widgets/tabs
 import ./hand
 import ./punching
@@ -16,12 +16,26 @@ pub table Picture | label: Str {
 }
 
 pub var picture = Picture.apple
+pub var is_outline = false
+var zoom = Zoom.new()
 
 pub fn show(wanted: Picture) {
   if wanted == @picture { return }
   hand.let_go()
   hand.look_away()
   @picture = wanted
+  @zoom = Zoom.new()
+}
+
+// Shows all of what would be saved or printed.
+pub fn show_keepsake() {
+  if @picture == :apple { show(:ornament) }
+  @zoom = Zoom.new()
+}
+
+pub fn show_outline(is_wanted: Bool) {
+  if @picture == :apple { show(:ornament) }
+  @is_outline = is_wanted
 }
 
 // The wreath if that's showing, and otherwise the ornament.
@@ -56,8 +70,10 @@ pub view Easel() {
           {punching.remark else hand.hint}
         </p>
       } else {
-        <div class="frame" key={@picture}>
-          <Zoomable label="Close-up"><Sheet pieces={keepsake()} label={caption()}/></Zoomable>
+        <div class="frame" class.lines-only={@is_outline}>
+          <Zoomable label="Close-up" zoom={edit @zoom}>
+            <Sheet pieces={keepsake()} label={caption()}/>
+          </Zoomable>
         </div>
         if @picture == :wreath {
           <WreathDials wreath={studio.design.wreath}/>

@@ -1,0 +1,33 @@
+// The controls for saving and printing.
+import icons { Icon }
+import widgets/toasts
+import ./easel
+import ./svg_file { svg_file }
+
+pub view Keeping() {
+  <section class="keeping">
+    <h2>"Keep it"</h2>
+    <div class="row">
+      <button on.click={save()}><Icon name={icons.download}/>"Save the picture"</button>
+      <button on.click={await print_sheet()}><Icon name={icons.printer}/>"Print"</button>
+    </div>
+    <label>
+      <input type="checkbox" checked={easel.is_outline} on.change={easel.show_outline(checked)}/>
+      "Outline only, to cut from your own paper"
+    </label>
+  </section>
+}
+
+fn save() {
+  easel.show_keepsake()
+  name = "one-long-peel-{easel.picture.name}.svg"
+  text = svg_file(easel.keepsake(), easel.caption(), easel.is_outline)
+  Files.download(Files.from_bytes(name, "image/svg+xml", text))
+  toasts.show("Saved as {name}", kind: :success)
+}
+
+fn print_sheet() {
+  easel.show_keepsake()
+  await next_draw()
+  Window.print()
+}

@@ -1,0 +1,51 @@
+import test_tabs { css }
+import ./helpers { crosses_itself, encloses, outlines_in }
+import ./point { Outline }
+import ./steps { drawn, open_studio, write }
+
+with test_tabs
+
+// The outlines of each <path> in a file.
+fn paths_in(file: Str) -> List<List<Outline>> {
+  file.split_text("<path d='").list()[1..].map(rest => outlines_in(rest.cut('\'').0))
+}
+
+test "the saved picture is the whole peel in one piece, on A4, even if it isn't pared yet" {
+  tab = open_studio()
+  write(tab, "O<3")
+  tab.click("Save the picture")
+  [file] = tab.downloads() else panic("one file should be saved")
+  text = file.text()
+  expect file.name == "one-long-peel-ornament.svg"
+  expect text.contains(`width="297mm" height="210mm" viewBox="0 0 11880 8400"`)
+  expect text.contains("<title>A peel that says: O&lt;3</title>")
+
+  [[outline], holes] = paths_in(text) else panic("the peel should be one outline")
+  expect not crosses_itself(outline) and holes.size == 2 + 2 + 2
+  expect holes.all(hole => hole.all(point => encloses(outline, point)))
+  expect outline.all(point => 600.0 <= point.x <= 11_280.0 and 600.0 <= point.y <= 7800.0)
+  expect holes == drawn(tab, ".sheet .holes")
+}
+
+test "the wreath is saved while it's showing, in color or as an outline" {
+  tab = open_studio()
+  write(tab, "Hi")
+  tab.click("Damson paper")
+  tab.click("Wreath")
+  tab.click("Save the picture")
+  tab.click("Outline only, to cut from your own paper")
+  tab.click("Save the picture")
+  [colored, outlined] = tab.downloads() else panic("two files should be saved")
+  expect colored.name == "one-long-peel-wreath.svg"
+  expect colored.text().contains("url(#paper-1)") and not outlined.text().contains("url(")
+  expect paths_in(outlined.text()).count(holes => holes.size == 4) == 8
+}
+
+test "a printout has the ornament, and none of the controls" {
+  tab = open_studio()
+  tab.click("Print")
+  expect tab.is_visible("Save the picture") and tab.is_visible("Zoom in")
+  tab.set_printing(true)
+  expect tab.is_visible(css(".sheet"))
+  expect not tab.is_visible("Save the picture") and not tab.is_visible("Zoom in")
+}
