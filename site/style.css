@@ -67,6 +67,7 @@ body, .studio { background: none; color: var(--ink) }
 }
 
 
+.undoing { position: absolute; top: 0; right: 0; display: flex }
 .easel [role="tab"] { font: 600 1.05rem var(--font-heading) }
 .easel [role="tabpanel"] { display: grid; gap: 0.75rem; padding: 0.75rem 0 0 }
 
@@ -112,7 +113,7 @@ body, .studio { background: none; color: var(--ink) }
 
 @media (max-width: 56rem) {
   .studio { display: flex; flex-direction: column; padding: 1rem 0.75rem }
-  .easel { position: static; align-self: stretch }
+  .easel { position: relative; top: 0; width: 100% }
 }
 
 /* Only the picture is printed. It has margins of its own. */

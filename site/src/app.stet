@@ -3,10 +3,11 @@ import ./decorating { Decorating }
 import ./easel { Easel }
 import ./keeping { Keeping }
 import ./paring { Paring }
+import ./undoing
 import ./writing { Writing }
 
 view Page() {
-  <main class="studio light">
+  <main class="studio light" on.keydown={undoing.hear_key(event)}>
     <header>
       <h1>"One Long Peel"</h1>
       <p>"Think of someone you would peel an apple for."</p>

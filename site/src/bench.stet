@@ -21,14 +21,19 @@ pub var off = resting(studio.design.pared)
 var turned = Globe {}
 
 pub var is_paring = false
-pub var is_wound = false
+var wants_winding = false
 var wanted_turn = Globe {}
 var turning_speed = brisk
 
+pub live is_wound = @wants_winding and not studio.is_whole
 live wanted_off = if @is_wound { 0.0 } else { resting(studio.design.pared) }
 
 // The apple can't be turned while a peel joins it to the table.
-pub live is_free = @off == @wanted_off and (@off == 0.0 or @off == settled) and not @is_paring
+live will_be_free = (@wanted_off == 0.0 or @wanted_off == settled) and not @is_paring
+pub live is_free = @will_be_free and @off == @wanted_off
+live allowed_turn = if @will_be_free { @wanted_turn } else { Globe {} }
+
+live has_caught_up = @off == @wanted_off and @turned == @allowed_turn
 
 pub live pose = Pose(studio.peel, @off, @turned)
 
@@ -42,19 +47,24 @@ pub fn start_paring() {
   @is_paring = true
 }
 
-pub fn stop_paring() { @is_paring = false }
+pub fn stop_paring() {
+  @is_paring = false
+  studio.end_step()
+}
 
 // Once the peel is on, the apple turns once round to show its words.
 pub fn wind_back() {
   stop_paring()
-  @is_wound = true
+  @wants_winding = true
   @wanted_turn = Globe { spin: tau }
   @turning_speed = leisurely
 }
 
 pub fn unwind() {
-  @is_wound = false
+  @wants_winding = false
+  @turned.spin = shorter_way(@turned.spin)
   @wanted_turn = Globe {}
+  @turning_speed = brisk
 }
 
 pub fn pare_again() {
@@ -87,7 +97,7 @@ fn within_reach(tilt: F64) -> F64 { tilt.clamp(-1.2, 0.6) }
 fn shorter_way(angle: F64) -> F64 { (angle + pi).floor_mod(tau) - pi }
 
 task move {
-  run while @is_paring or @off != @wanted_off or @turned != @wanted_turn
+  run while @is_paring or not @has_caught_up
 
   var last_frame = await Window.next_frame()
   loop {
@@ -96,7 +106,7 @@ task move {
     // A hidden tab gets no frames, and the knife shouldn't leap when it's shown again.
     seconds = min(now - last_frame, 250.0) / 1000.0
     last_frame = now
-    if @is_paring and @off == @wanted_off { pare(seconds) } else { catch_up(seconds) }
+    if @is_paring and @has_caught_up { pare(seconds) } else { catch_up(seconds) }
   }
 }
 
@@ -105,16 +115,15 @@ fn pare(seconds: F64) {
   is_through = knife.rib >= studio.peel.ribbon.last_rib()
   studio.pare_to(if is_through { 1.0 } else { studio.peel.ribbon.place_of(knife).down / pi })
   @off = studio.design.pared
-  @turned = Globe {}
   if studio.is_pared { stop_paring() }
 }
 
 fn catch_up(seconds: F64) {
   if Window.matches_media("(prefers-reduced-motion: reduce)") {
     @off = @wanted_off
-    @turned = @wanted_turn
+    @turned = @allowed_turn
   } else if @off == @wanted_off {
-    turn_toward(@wanted_turn, @turning_speed * seconds)
+    turn_toward(@allowed_turn, @turning_speed * seconds)
   } else if @turned != Globe {} {
     // The peel can only move while the apple faces the knife.
     @turned.spin = shorter_way(@turned.spin)

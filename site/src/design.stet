@@ -1,4 +1,5 @@
 // All that someone has chosen. The peel is worked out from this, so any design makes a whole one.
+import json { Json }
 import ./peel { Cutout }
 import ./spelling { Message }
 import ./spiral { Guide, Width }
@@ -16,6 +17,19 @@ pub data Design {
   pared: Progress = 0.55,
   cutouts: List<Cutout> = [],
   wreath: Wreath = Wreath {},
+}
+
+Design is Json
+
+// The first words of one's own get a whole apple, in place of the half-pared sample.
+pub fn Design.write(edit self, take message: Message) {
+  sample = Design {}
+  if @message == sample.message and @pared == sample.pared {
+    @pared = 0.0
+    @guides = []
+  }
+
+  @message = message
 }
 
 // Holds the knife at this width from `depth` down to the base.

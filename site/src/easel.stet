@@ -7,6 +7,7 @@ import ./sheet { Piece }
 import ./sheet_view { Sheet }
 import ./stage { Stage }
 import ./studio
+import ./undoing { UndoButtons }
 import ./wreath { Wreath }
 
 pub table Picture | label: Str {
@@ -63,6 +64,7 @@ pub view Easel() {
     >
       view label(tab) { {tab.label} }
     </tabs.Tabs>
+    <UndoButtons/>
     <tabs.Panel id="pictures">
       if @picture == :apple {
         <div class="frame"><Stage/></div>

@@ -124,6 +124,13 @@ pub fn step_aim(along: F64, across: F64) {
   bench.face(spot)
 }
 
+// New words make a new ribbon, on which the old aim means nothing.
+task lose_aim {
+  restart on studio.message
+
+  look_away()
+}
+
 // A button that's let go in another window is never reported.
 task lose_grip {
   loop {

@@ -1,4 +1,5 @@
 // The leaves, pips and other cutouts that can be added to a peel.
+import json { Json }
 import math { pi, tau }
 import ./point { Outline, Point, heading, shares }
 import ./shape { Shape }
@@ -11,6 +12,8 @@ pub table Motif | label: Str {
   heart         | "Heart"
 }
 
+Motif is Json
+
 // In percent. The smallest still leaves a good tie of paper down the middle of a leaf.
 pub type Scale = Int where 70 <= it <= 130
 
@@ -18,6 +21,7 @@ pub type Scale = Int where 70 <= it <= 130
 pub type Lean = Int where -180 <= it <= 180
 
 pub data Punch { motif: Motif, scale: Scale = 100, lean: Lean = 0 }
+Punch is Json
 
 pub fn Punch.shape(self) -> Shape {
   turn = heading(F64(@lean).to_radians()).times(F64(@scale) / 100.0)

@@ -1,4 +1,5 @@
 // One whole peel, with its words and cutouts. Every picture of it is drawn from the same snips.
+import json { Json }
 import math { pi }
 import ./flat { Flat }
 import ./lettering { Block, length_of, set_letters }
@@ -21,6 +22,7 @@ const long_reach = 600
 
 // A cutout belongs to the apple, so it stays about where it was put however the apple is pared.
 pub data Cutout { punch: Punch, place: Place }
+Cutout is Json
 
 // A mark's holes, which lie between the ribs `from` and `to`.
 pub data Snip { mark: Mark, holes: List<List<Spot>>, from: F64, to: F64 }

@@ -1,4 +1,5 @@
 // Matches places on the apple with squares of the stencil, by way of the ribbon that has them both.
+import json { Json }
 import math { pi, tau }
 import ./point { Point, mix }
 import ./spiral { Spiral, base, steps_per_turn }
@@ -10,6 +11,7 @@ pub data Spot { rib: F64, across: F64 }
 
 // A point of the apple, in radians round it and down from the stalk.
 pub data Place { round: F64, down: F64 }
+Place is Json
 
 pub const radians_per_step = tau / F64(steps_per_turn)
 

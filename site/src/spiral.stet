@@ -2,6 +2,7 @@
 //
 // It goes in equal steps. At each step, the ribbon reaches from where the knife was a turn ago down
 // to where it is now, and that line across the ribbon is called a rib.
+import json { Json }
 
 pub const steps_per_turn = 60
 
@@ -17,6 +18,7 @@ pub const base = stalk_to_base * steps_per_turn
 
 // From this depth down, the knife was held at this width.
 pub data Guide { depth: Int, width: Width }
+Guide is Json
 
 pub type Spiral { pub readonly widest: Width, depths: List<Int> }
   claim @depths.size > 0 and @depths[0] == 0

@@ -1,4 +1,6 @@
-// The design that's being worked on, and its peel.
+// The design that's being worked on, with its peel, its history and its saved copy.
+import storage
+import extra/undo
 import ./design { Design, Progress }
 import ./peel { Cutout, Peel }
 import ./spelling { message_from, spell }
@@ -6,10 +8,18 @@ import ./spiral { thinnest, width_at }
 import ./variety { Variety }
 import ./wreath { Wreath }
 
-pub var design = Design {}
+live saved = storage.slot("design", Design {}, on.outside_change: adopt_saved())
+
+pub var design = @saved.value
+
+// Changes that follow one another in the same activity are undone together.
+type Activity = writing | paring | arranging
+
+pub var history = undo.History<Design>.new(max_steps: 200)
+var activity: Activity? = none
 
 // These are kept apart so that a change to one doesn't redo the work for the others.
-live message = @design.message
+pub live message = @design.message
 live guides = @design.guides
 live cutouts = @design.cutouts
 
@@ -25,30 +35,58 @@ live cut_depth = @peel.ribbon.spiral.bottom(@cut_rib.ceil().to_int_clamped())
 
 pub live width = width_at(@guides, @cut_depth, @peel.widest())
 
-// The first words of one's own get a whole apple, in place of the half-pared sample.
-pub fn write(typed: Str) {
-  sample = Design {}
-  if @design.message == sample.message and @design.pared == sample.pared { @design.pared = 0.0 }
-  @design.message = message_from(typed)
-}
+pub fn write(typed: Str) { change(:writing, it => it.write(message_from(typed))) }
 
-pub fn choose_variety(variety: Variety) { @design.variety = variety }
+pub fn choose_variety(variety: Variety) { change(none, it => it.variety = variety) }
 
 pub fn hold_knife(wish: Int) {
-  allowed = wish.clamp(thinnest, @peel.widest())
-  if allowed != @width { @design.guide(@cut_depth, allowed) }
+  (depth, allowed) = (@cut_depth, wish.clamp(thinnest, @peel.widest()))
+  if allowed != @width { change(:paring, it => it.guide(depth, allowed)) }
 }
 
-pub fn pare_to(progress: Progress) { @design.pared = progress }
+pub fn pare_to(progress: Progress) { change(:paring, it => it.pared = progress) }
 
 // The words and the cutouts are kept.
 pub fn pare_again() {
-  @design.pared = 0.0
-  @design.guides = []
+  change(none, it => {
+    it.pared = 0.0
+    it.guides = []
+  })
 }
 
-pub fn add_cutouts(added: [Cutout]) { @design.cutouts.extend(added) }
+pub fn add_cutouts(added: [Cutout]) { change(none, it => it.cutouts.extend(added)) }
 
-pub fn remove_cutout(index: Int) { _ = @design.cutouts.remove(index) }
+pub fn remove_cutout(index: Int) {
+  change(none, it => { _ = it.cutouts.remove(index) })
+}
 
-pub fn arrange(wreath: Wreath) { @design.wreath = wreath }
+pub fn arrange(wreath: Wreath) { change(:arranging, it => it.wreath = wreath) }
+
+fn change(doing: Activity?, make_change: fn(edit Design)) {
+  var changed = @design
+  make_change(edit changed)
+  if changed == @design { return }
+
+  if doing is none or doing != @activity { @history.record(@design) }
+  @activity = doing
+  @design = changed
+  @saved.set(@design)
+}
+
+// The next change will be undone by itself.
+pub fn end_step() { @activity = none }
+
+pub type Travel = undo | redo
+
+pub fn travel(way: Travel) {
+  end_step()
+  has_moved = if way == :undo { @history.undo(edit @design) } else { @history.redo(edit @design) }
+  if has_moved { @saved.set(@design) }
+}
+
+// The history is dropped, since Undo would otherwise erase the other tab's work.
+fn adopt_saved() {
+  end_step()
+  @history.clear()
+  @design = @saved.value
+}

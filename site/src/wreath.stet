@@ -1,4 +1,5 @@
 // Copies of a peel, arranged on a ring of paper leaves.
+import json { Json }
 import math { pi, tau }
 import ./peel { Peel }
 import ./point { Outline, Placement, Point, bounds, fit, heading, path, shares }
@@ -11,6 +12,7 @@ pub type Copies = Int where 4 <= it <= 12
 pub type Swirl = Int where 0 <= it <= 60
 
 pub data Wreath { copies: Copies = 8, swirl: Swirl = 48, is_mixed: Bool = false }
+Wreath is Json
 
 const leaves_in_ring = 45
 

@@ -1,0 +1,79 @@
+import test_tabs { css, open_blank_tab, wait }
+import ./steps { drawn, open_pared, open_studio }
+
+with test_tabs
+
+const field = "Write them a sentence"
+
+test "the peel is just as it was left after a reload" {
+  tab = open_studio()
+  steps.write(tab, "For Ada")
+  tab.click("Pare")
+  wait(6s)
+  tab.type("Width", "120")
+  wait(2s)
+  for button in ["Pause", "Pip", "Fill the gaps"] { tab.click(button) }
+  before = (drawn(tab, ".landed .paper"), drawn(tab, ".plan .holes"))
+  tab.reload()
+  expect (drawn(tab, ".landed .paper"), drawn(tab, ".plan .holes")) == before
+  expect tab.value(field) == "For Ada" and tab.value("Width") == "120"
+}
+
+test "a saved design that's damaged gives way to the sample" {
+  tab = open_blank_tab()
+  tab.store(:local, "design", each("[", `{"pared": 7}`, `{"guides": [{"depth": 0, "width": 0}]}`))
+  tab.visit("/")
+  expect tab.value(field) == "I would peel you an apple every day of my life"
+}
+
+test "Undo takes back the cutouts, then the paring, then the whole sentence" {
+  tab = open_pared("Hi")
+  tab.click("Fill the gaps")
+  filled = drawn(tab, ".landed .holes")
+  tab.click("Undo")
+  expect filled.size > 4 and drawn(tab, ".landed .holes").size == 4
+  tab.press("ctrl+z")
+  expect tab.is_enabled("Pare") and tab.value(field) == "Hi"
+  tab.click("Undo")
+  expect tab.value(field).starts_with("I would") and tab.is_disabled("Undo")
+
+  for _ in 0..3 { tab.click("Redo") }
+  wait(5s)
+  expect drawn(tab, ".landed .holes") == filled
+}
+
+test "after Undo, an apple that was turned by hand faces the knife again" {
+  tab = open_studio()
+  before = drawn(tab, ".uncut .holes")
+  tab.click("Pare")
+  wait(10s)
+  for _ in 0..8 { tab.press_in(css(".stage"), "left") }
+  wait(1s)
+  tab.click("Undo")
+  wait(5s)
+  expect drawn(tab, ".uncut .holes") == before
+}
+
+test "Undo stops the knife" {
+  tab = open_studio()
+  before = drawn(tab, ".landed .paper")
+  tab.click("Pare")
+  wait(1s)
+  tab.click("Undo")
+  wait(3s)
+  expect drawn(tab, ".landed .paper") == before
+}
+
+test "one tab can write while another pares, and neither's work is lost" {
+  (first, second) = (open_studio(), open_studio())
+  first.click("Pare")
+  wait(1s)
+  steps.write(second, "Hi")
+  wait(12s)
+  for tab in [first, second] {
+    expect tab.value(field) == "Hi" and drawn(tab, ".landed .holes").size == 4
+    expect tab.is_disabled("Pare")
+  }
+
+  expect second.is_disabled("Undo")
+}
