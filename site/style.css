@@ -67,7 +67,7 @@ body, .studio { background: none; color: var(--ink) }
 }
 
 
-.undoing { position: absolute; top: 0; right: 0; display: flex }
+.undoing { position: absolute; top: 0.35rem; right: 0; display: flex }
 .easel [role="tab"] { font: 600 1.05rem var(--font-heading) }
 .easel [role="tabpanel"] { display: grid; gap: 0.75rem; padding: 0.75rem 0 0 }
 
@@ -114,6 +114,12 @@ body, .studio { background: none; color: var(--ink) }
 @media (max-width: 56rem) {
   .studio { display: flex; flex-direction: column; padding: 1rem 0.75rem }
   .easel { position: relative; top: 0; width: 100% }
+}
+
+/* On a narrow phone there's room beside the tabs for just the icons. */
+@media (max-width: 27rem) {
+  .undoing button { font-size: 0; gap: 0 }
+  .undoing svg { width: 1.1rem; height: 1.1rem }
 }
 
 /* Only the picture is printed. It has margins of its own. */
