@@ -3,7 +3,7 @@ import ./stencil { breadth, hem }
 
 test "nothing drops out of a cutout, and it fits between the hems at any lean" {
   motif = Motif.all[each(0..5)]
-  scale: Scale = each(70, 100, 130)
+  scale: Scale = 70 + 10 * each(0..7)
   for lean in -180..=180 by 15 {
     shape = Punch { motif, scale, lean }.shape()
     expect_nothing_drops_out(shape)

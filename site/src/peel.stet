@@ -22,6 +22,8 @@ const long_reach = 600
 
 // A cutout belongs to the apple, so it stays about where it was put however the apple is pared.
 pub data Cutout { punch: Punch, place: Place }
+  where place.round.is_finite() and place.down.is_finite()
+
 Cutout is Json
 
 // A mark's holes, which lie between the ribs `from` and `to`.

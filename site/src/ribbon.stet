@@ -71,10 +71,11 @@ pub fn Ribbon.place_of(self, spot: Spot) -> Place {
 pub fn Ribbon.spot_at(self, place: Place) -> Spot {
   steps = place.round.floor_mod(tau) / radians_per_step
   step = steps.floor().to_int_clamped(0, steps_per_turn - 1)
-  depth = (place.down / pi * F64(base)).to_int_clamped(0, base - 1)
+  down = place.down.clamp(0.0, pi)
+  depth = (down / pi * F64(base)).to_int_clamped(0, base - 1)
   rib = F64(@spiral.rib_at(step, depth) - step) + steps
   (top, bottom) = @edges(rib)
-  Spot { rib, across: if bottom > top { (place.down - top) / (bottom - top) } else { 0.5 } }
+  Spot { rib, across: if bottom > top { (down - top) / (bottom - top) } else { 0.5 } }
 }
 
 fn Ribbon.edges(self, rib: F64) -> (F64, F64) {
