@@ -77,7 +77,7 @@ body, .studio { background: none; color: var(--ink) }
 .stage, .sheet { display: block; width: 100% }
 
 .sheet .paper, .landed .paper { filter: drop-shadow(14px 28px 22px #46230a66) }
-.hanging, .knife { filter: drop-shadow(30px 60px 45px #46230a59) }
+.raised { filter: drop-shadow(30px 60px 45px #46230a59) }
 .knife { transition: transform 0.3s ease-out }
 
 .lines-only .sheet path { fill: white; stroke: black; stroke-width: 6; filter: none }

@@ -15,6 +15,9 @@ pub const frame = Bounds {
 pub const cream: Literal = "#fbf3df"
 pub const sage: Literal = "#c3cb9b"
 
+// The line for the scissors to follow, where the coils lie too close to tell apart.
+pub const ink: Literal = "#43150f"
+
 // One piece of paper, and the holes in it, through which its cream backing shows. A wreath's leaves
 // aren't of any apple's paper.
 pub data Piece { outline: Text, holes: Text = "", paper: Variety? }

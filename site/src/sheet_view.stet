@@ -1,4 +1,4 @@
-import ./sheet { Piece, cream, height, sage, width }
+import ./sheet { Piece, cream, height, ink, sage, width }
 import ./variety { Variety }
 
 pub view Sheet(pieces: [Piece], label: Str) {
@@ -13,7 +13,7 @@ pub view Sheet(pieces: [Piece], label: Str) {
     for i, piece in pieces key i {
       if piece.paper is some(paper) {
         <g class="piece">
-          <path class="paper" d={piece.outline} fill="url(#paper-{Int(paper)})"/>
+          <path class="paper" d={piece.outline} fill="url(#paper-{Int(paper)})" stroke={ink} stroke-width="6"/>
           <path class="holes" d={piece.holes} fill={cream}/>
         </g>
       } else {

@@ -43,11 +43,11 @@ pub view Stage() {
       <g class="plan"><Paper stretch={@plan}/></g>
     }
     <Apple/>
-    <Knife/>
+    <g class="raised"><Knife/></g>
     <g class="landed">
       <Paper stretch={stretch(studio.peel, bench.pose, :table, 0.0, bench.pose.landed)}/>
     </g>
-    <g class="hanging">
+    <g class="hanging raised">
       for i, part in in_air(studio.peel, bench.pose) key i { <Paper stretch={part}/> }
     </g>
     if hand.trial is some(trial) { <Preview trial={trial}/> }

@@ -1,6 +1,6 @@
 // Writes a sheet as an SVG file, which prints at the size of A4.
 import markup
-import ./sheet { Piece, cream, height, sage, width }
+import ./sheet { Piece, cream, height, ink, sage, width }
 import ./variety { Variety }
 
 // With `is_outline`, it has just the lines to cut along, for printing on colored paper.
@@ -34,7 +34,7 @@ fn colored(piece: Piece) -> Html {
     else return "<path d='{piece.outline}' fill='{sage}' stroke='{cream}' stroke-width='16'/>"
 
   """
-    <path d='{piece.outline}' fill='url(#paper-{Int(paper)})'/>
+    <path d='{piece.outline}' fill='url(#paper-{Int(paper)})' stroke='{ink}' stroke-width='6'/>
     <path d='{piece.holes}' fill='{cream}'/>
     """
 }
