@@ -34,7 +34,8 @@ test "more words hold the knife to a thinner cut" {
   tab = open_studio()
   var last = 251
   for count in [1, 10, 25] {
-    write(tab, "apple ".repeat(count))
+    write(tab, "")
+    tab.paste("Write them a sentence", "apple ".repeat(count))
     width = tab.value("Width").to_int() else panic("a slider holds a number")
     expect width < last and tab.attribute("Width", "max") == some("{width}")
     last = width
