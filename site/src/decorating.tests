@@ -104,3 +104,30 @@ test "filling the gaps over and over stops at the limit" {
   expect tab.is_visible("One peel holds 200 cutouts. Mend some to cut more.")
   expect drawn(tab, ".plan .holes").size == 200
 }
+
+test "Mend closes the cutout that's pressed, and no other" {
+  tab = open_pared("")
+  tab.click("Pip")
+  for key in ["left", "enter"] { tab.press_in(css(".stage"), key) }
+  first = drawn(tab, ".landed .holes")
+  for key in ["right", "right", "enter"] { tab.press(key) }
+  tab.click("Mend")
+  for key in ["right", "enter"] { tab.press_in(css(".stage"), key) }
+  expect first.size == 1 and drawn(tab, ".landed .holes") == first
+  tab.press("enter")
+  expect tab.is_visible("There’s no cutout there to mend.")
+}
+
+test "the preview shows just what will be cut, or that it will be refused" {
+  tab = open_pared("OMO")
+  tab.click("Pip")
+  tab.press_in(css(".stage"), "up")
+  expect tab.count(css(".preview.refused")) == 1
+  tab.press("enter")
+  expect tab.is_visible("Not there: so near the “M”, the peel could part.")
+
+  for _ in 0..6 { tab.press("right") }
+  shown = drawn(tab, ".preview:not(.refused) path:first-child")
+  tab.press("enter")
+  expect drawn(tab, ".landed .holes").last() == shown.first()
+}

@@ -88,3 +88,10 @@ test "winding back stops the knife, and paring goes on from where it was" {
   wait(10s)
   expect tab.is_disabled("Pare")
 }
+
+// The sample's cut has come 7.9 cm down at 2.05 cm a turn, which leaves 4.6 cm at 1 cm a turn.
+test "a new width applies only to what's left to pare" {
+  tab = open_studio()
+  tab.type("Width", "100")
+  expect tab.has_text(css(".measures"), "goes 8.4 times round")
+}

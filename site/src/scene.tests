@@ -33,3 +33,16 @@ test "nothing hangs in the air before the first cut, or once the peel has settle
   expect in_air(peel, Pose(peel, each(0.0, settled))).is_empty()
   expect in_air(peel, Pose(peel, 0.5)).map(part => part.shows_back) == [false]
 }
+
+test "the guideline runs where the peel's edge will be" {
+  peel = Peel([], guides_for([200, 90]), [])
+  pose = Pose(peel, 0.0)
+  edges = outlines_in(on_apple(peel, pose, 0.0, peel.ribbon.last_rib()).outline)
+  lines = outlines_in(guideline(peel, pose, 10.0).replace("L", " "))
+  expect lines.size > 5
+  expect lines.all(
+    line => line.all(
+      point => edges.any(edge => edge.any(corner => corner.distance_to(point) < 15.0))
+    )
+  )
+}

@@ -13,7 +13,13 @@ pub view Sheet(pieces: [Piece], label: Str) {
     for i, piece in pieces key i {
       if piece.paper is some(paper) {
         <g class="piece">
-          <path class="paper" d={piece.outline} fill="url(#paper-{Int(paper)})" stroke={ink} stroke-width="6"/>
+          <path
+            class="paper"
+            d={piece.outline}
+            fill="url(#paper-{Int(paper)})"
+            stroke={ink}
+            stroke-width="6"
+          />
           <path class="holes" d={piece.holes} fill={cream}/>
         </g>
       } else {

@@ -1,4 +1,5 @@
 import test_tabs { css, open_tab }
+import ./point { bounds }
 import ./steps { drawn, write }
 import ./variety { Variety }
 
@@ -29,4 +30,14 @@ test "the paper can be another color" {
   tab.click("Ornament")
   tab.click("Green paper")
   expect tab.attribute(css(".sheet .paper"), "fill") == some("url(#paper-{Int(Variety.green)})")
+}
+
+test "the letters run from left to right, and the right way up" {
+  tab = open_tab("/")
+  tab.click("Ornament")
+  write(tab, "I.")
+  [stem, dot] =
+    drawn(tab, ".sheet .holes").map(hole => bounds(hole)) else panic("two holes are cut")
+  expect stem.extent().y > 4.0 * dot.extent().y
+  expect dot.middle().x > stem.middle().x and dot.low.y > stem.middle().y
 }
