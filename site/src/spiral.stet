@@ -74,8 +74,6 @@ spec fn covers(spiral: Spiral, rib: Int, step: Int, depth: Int) -> Bool {
 pub proof fn covers_each_place_once(spiral: Spiral, a: Int, b: Int, step: Int, depth: Int) {
   require a <= b and covers(spiral, a, step, depth) and covers(spiral, b, step, depth)
   claim a == b
-
-  if a < b { descends(spiral, a, b - steps_per_turn) }
 }
 
 pub proof fn is_never_too_wide(spiral: Spiral, rib: Size) {
@@ -90,7 +88,6 @@ pub proof fn is_never_cut_through(spiral: Spiral, rib: Size) {
   claim spiral.top(rib) < spiral.bottom(rib)
 
   descends(spiral, rib - steps_per_turn, rib)
-  descends(spiral, 0, rib)
 }
 
 proof fn descends(spiral: Spiral, from: Int, to: Int) {
