@@ -24,11 +24,11 @@ The proofs treat the peel as a straight strip of tiny squares, on which each let
 
 **The knife refuses a cut that would part it.**
 - Proved: a patch is accepted exactly when it leaves a hem along the edges and a bridge to every other patch, and a refusal changes nothing. That's cautious, so it also refuses some cuts that the paper would survive.
-- Tested: sliding a cutout a little to find room, and what the page says when there's none.
+- Tested: the exact sizes of the hem and the bridge, sliding a cutout a little to find room, and what the page says when there's none.
 
 **The more you say, the thinner you pare.**
 - Proved: longer lettering never allows a wider cut, and the ribbon is nowhere wider than the limit that it's given. On a strip that's long enough, every letter is set, at full size and in order.
-- Tested: that the limit does make the strip long enough, which is also checked on every call, and turning what's typed into letters.
+- Tested: that the limit does fall as the words grow, and turning what's typed into letters. That the strip is then long enough is tested, and checked on every call.
 
 **Every mark on the apple has its matching place on the ribbon.**
 - Proved: on each of the 60 meridians at which the cut is worked out, every depth of the apple is on exactly one turn of the ribbon.

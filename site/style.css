@@ -30,11 +30,18 @@ body, .studio { background: none; color: var(--ink) }
 .studio > section { display: grid; gap: 0.5rem; align-content: start; counter-increment: step }
 .studio h2 { display: flex; gap: 0.5rem; font: 600 1.15rem var(--font-heading); margin: 0 }
 .studio h2::before { content: counter(step) / ""; color: #a31d26; font-style: italic }
-.studio button:not(.primary, .plain, .ghost, [role="tab"]) { background: var(--cream); border-color: #c2ab84 }
+.studio button:not(.primary, .plain, .ghost, [role="tab"]) {
+  background: var(--cream);
+  border-color: #c2ab84;
+}
 .studio small { color: #624a38 }
 .studio h2 label { font: inherit; color: inherit }
 
-.writing textarea { font: 1.1rem/1.3 var(--font-heading); min-height: 4rem; background: var(--cream) }
+.writing textarea {
+  font: 1.1rem/1.3 var(--font-heading);
+  min-height: 4rem;
+  background: var(--cream);
+}
 .notes:empty { position: absolute }
 .notes p { margin: 0; font-size: 0.85rem; color: #8a2a1c; overflow-wrap: anywhere }
 
@@ -48,7 +55,15 @@ body, .studio { background: none; color: var(--ink) }
 .paring .primary { min-width: 4.6rem }
 
 .tools { display: grid; grid-auto-flow: column; gap: 2px }
-.tools button { display: grid; justify-items: center; justify-content: center; gap: 0.1rem; padding: 0.3rem 0.2rem; border-radius: var(--radius); font-size: 0.72rem }
+.tools button {
+  display: grid;
+  justify-items: center;
+  justify-content: center;
+  gap: 0.1rem;
+  padding: 0.3rem 0.2rem;
+  border-radius: var(--radius);
+  font-size: 0.72rem;
+}
 .tools svg { width: 1.75rem; height: 1.75rem; color: #a31d26; stroke-width: 1.5; overflow: visible }
 .tools [aria-pressed="true"] { background: #a31d26; color: var(--cream) }
 .tools [aria-pressed="true"] svg { color: inherit }
@@ -72,8 +87,18 @@ body, .studio { background: none; color: var(--ink) }
 .easel [role="tabpanel"] { display: grid; gap: 0.75rem; padding: 0.75rem 0 0 }
 
 /* The grain lies over the whole picture, so that everything in it looks like paper. */
-.frame { position: relative; background: var(--cream); box-shadow: 0 1px 2px #46230a40, 0 8px 24px #46230a26 }
-.frame::after { content: ""; position: absolute; inset: 0; background: url(./grain.svg); pointer-events: none }
+.frame {
+  position: relative;
+  background: var(--cream);
+  box-shadow: 0 1px 2px #46230a40, 0 8px 24px #46230a26;
+}
+.frame::after {
+  content: "";
+  position: absolute;
+  inset: 0;
+  background: url(./grain.svg);
+  pointer-events: none;
+}
 .stage, .sheet { display: block; width: 100% }
 
 .sheet .paper, .landed .paper { filter: drop-shadow(14px 28px 22px #46230a66) }
@@ -97,7 +122,13 @@ body, .studio { background: none; color: var(--ink) }
 /* The stroke closes the kerf, where the knife hasn't been yet. */
 .uncut .paper { stroke: url(#apple-skin); stroke-width: 36; stroke-linejoin: round }
 .uncut .holes { fill-opacity: 0.55 }
-.guideline { fill: none; stroke: var(--cream); stroke-width: 14; stroke-dasharray: 50 70; opacity: 0.6 }
+.guideline {
+  fill: none;
+  stroke: var(--cream);
+  stroke-width: 14;
+  stroke-dasharray: 50 70;
+  opacity: 0.6;
+}
 
 .stage { touch-action: none; user-select: none; -webkit-user-select: none }
 .with-knife :is(.apple, .knife) { cursor: grab }
@@ -108,7 +139,12 @@ body, .studio { background: none; color: var(--ink) }
 .twins { fill: none; stroke: #2f2018; stroke-width: 22; pointer-events: none }
 .twins line { stroke-width: 14; stroke-dasharray: 14 60; stroke-linecap: round }
 
-#hint { margin: 0; min-height: 2.6em; font: italic 1.1rem/1.3 var(--font-heading); text-align: center }
+#hint {
+  margin: 0;
+  min-height: 2.6em;
+  font: italic 1.1rem/1.3 var(--font-heading);
+  text-align: center;
+}
 #hint.remark { color: #a31d26; font-weight: 600 }
 
 @media (max-width: 56rem) {
@@ -128,7 +164,9 @@ body, .studio { background: none; color: var(--ink) }
 @media print {
   html, .frame, .frame div { background: none; box-shadow: none }
   .studio { display: block; padding: 0 }
-  .studio > :not(.easel), .easel > :not([role="tabpanel"]), .frame ~ *, .frame::after, .frame button { display: none }
+  .studio > :not(.easel), .easel > :not([role="tabpanel"]), .frame ~ *, .frame::after, .frame button {
+    display: none;
+  }
   .easel { position: static; width: min(100%, 140vh); margin: auto }
   .easel [role="tabpanel"] { padding: 0 }
   .sheet .paper { filter: none }

@@ -30,7 +30,7 @@ live wanted_off = if @is_wound { 0.0 } else { resting(studio.design.pared) }
 
 // The apple can't be turned while a peel joins it to the table.
 live will_be_free = (@wanted_off == 0.0 or @wanted_off == settled) and not @is_paring
-pub live is_free = @will_be_free and @off == @wanted_off
+live is_free = @will_be_free and @off == @wanted_off
 live allowed_turn = if @will_be_free { @wanted_turn } else { Globe {} }
 
 live has_caught_up = @off == @wanted_off and @turned == @allowed_turn
