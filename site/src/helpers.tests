@@ -3,17 +3,8 @@ import ./point { Outline, Point }
 import ./shape { Shape }
 import ./spiral { Guide, Width, base }
 
-// Whether a closed outline crosses itself.
-pub fn crosses_itself(outline: [Point]) -> Bool {
-  for i in 0..outline.size {
-    for j in i + 2..outline.size {
-      (a, b, c, d) = (outline[i], outline[i + 1], outline[j], outline[(j + 1) % outline.size])
-      if side(a, b, c) * side(a, b, d) < 0.0 and side(c, d, a) * side(c, d, b) < 0.0 { return true }
-    }
-  }
-
-  false
-}
+// Whether a closed outline crosses itself, or so much as touches itself.
+pub fn crosses_itself(outline: [Point]) -> Bool { meeting_in([outline.list()]) is not none }
 
 // One side of an outline, which starts at the corner `index`.
 data Edge { outline: Int, index: Int, from: Point, to: Point }

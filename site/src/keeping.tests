@@ -1,5 +1,5 @@
 import test_tabs { css }
-import ./helpers { crosses_itself, encloses, outlines_in }
+import ./helpers { crosses_itself, encloses, meeting_in, outlines_in }
 import ./point { Outline }
 import ./steps { drawn, open_studio, write }
 
@@ -39,6 +39,7 @@ test "the wreath is saved while it's showing, in color or as an outline" {
   expect colored.name == "one-long-peel-wreath.svg"
   expect colored.text().contains("url(#paper-1)") and not outlined.text().contains("url(")
   expect paths_in(outlined.text()).count(holes => holes.size == 4) == 8
+  expect paths_in(colored.text()).all(outlines => meeting_in(outlines) is none)
 }
 
 test "a printout has the ornament, and none of the controls" {

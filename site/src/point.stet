@@ -65,7 +65,7 @@ pub fn fit(outline: [Point], angle: F64, frame: Bounds) -> Placement {
   Placement { turn: turn.times(scale), shift: frame.middle().minus(box.middle().times(scale)) }
 }
 
-// An outline as SVG's path data.
+// An outline as SVG's path data, for a picture that moves.
 pub fn path(outline: [Point]) -> Text {
   if outline.is_empty() { return "" }
   var text = "M"
@@ -75,3 +75,23 @@ pub fn path(outline: [Point]) -> Text {
 
 // The pictures are some ten thousand units wide, since whole numbers are much quicker to write.
 fn whole(coordinate: F64) -> Int { coordinate.round().to_int_clamped() }
+
+// The same for a picture that will be cut out, where the finest bridges of paper are less than one
+// unit wide. Corners that crowd together are left out, since rounding could tangle them.
+pub fn fine_path(outline: [Point]) -> Text {
+  var last = outline.first() else return ""
+  var text = "M"
+  for i, point in outline {
+    if i > 0 and (point.crowds(last) or point.crowds(outline[0])) { continue }
+    text.add("{to_hundredths(point.x)},{to_hundredths(point.y)} ")
+    last = point
+  }
+
+  text + "Z"
+}
+
+fn Point.crowds(self, other: Point) -> Bool {
+  (@x - other.x).abs() < 0.1 and (@y - other.y).abs() < 0.1
+}
+
+fn to_hundredths(coordinate: F64) -> F64 { (coordinate * 100.0).round() / 100.0 }

@@ -2,7 +2,7 @@
 import json { Json }
 import math { pi, tau }
 import ./peel { Peel }
-import ./point { Outline, Placement, Point, bounds, fit, heading, path, shares }
+import ./point { Outline, Placement, Point, bounds, fine_path, fit, heading, shares }
 import ./sheet { Piece, frame, piece_of }
 import ./variety { Variety }
 
@@ -16,18 +16,18 @@ Wreath is Json
 
 const leaves_in_ring = 45
 
-pub fn Wreath.pieces(self, peel: Peel, paper: Variety) -> List<Piece> {
+pub fn Wreath.pieces(self, peel: Peel, paper: Variety, is_draft: Bool = false) -> List<Piece> {
   (copies, leaves) = (@placements(peel), ring_of_leaves())
   corners = copies.flat_map(placement => peel.flat.outline.map(point => placement.of(point)))
   onto_sheet = fit(corners + leaves.flat_map(leaf => leaf), 0.0, frame)
 
   var pieces = leaves.map(leaf => Piece {
-    outline: path(leaf.map(point => onto_sheet.of(point))),
+    outline: fine_path(leaf.map(point => onto_sheet.of(point))),
     paper: none,
   })
 
   for i, placement in copies {
-    pieces.push(piece_of(peel, placement.followed_by(onto_sheet), @paper_for(i, paper)))
+    pieces.push(piece_of(peel, placement.followed_by(onto_sheet), @paper_for(i, paper), is_draft))
   }
 
   pieces
