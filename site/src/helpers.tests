@@ -64,7 +64,7 @@ fn nearest_on(outline: [Point], index: Int, point: Point) -> Point {
   from.plus(edge.times(share))
 }
 
-fn distance_to_edge(outline: [Point], point: Point) -> F64 {
+pub fn distance_to_edge(outline: [Point], point: Point) -> F64 {
   var nearest = F64.infinity()
   for i in 0..outline.size {
     nearest = min(nearest, nearest_on(outline, i, point).distance_to(point))

@@ -1,14 +1,12 @@
 import test_tabs { css }
-import ./helpers { crosses_itself, encloses, meeting_in, outlines_in }
+import ./helpers { crosses_itself, encloses, meeting_in }
+import ./painting { layers_in }
 import ./point { Outline }
 import ./steps { drawn, open_studio, write }
 
 with test_tabs
 
-// The outlines of each <path> in a file.
-fn paths_in(file: Str) -> List<List<Outline>> {
-  file.split_text("<path d='").list()[1..].map(rest => outlines_in(rest.cut('\'').0))
-}
+fn paths_in(file: Str) -> List<List<Outline>> { layers_in(file).map(layer => layer.outlines) }
 
 test "the saved picture is the whole peel in one piece, on A4, even if it isn't pared yet" {
   tab = open_studio()

@@ -1,10 +1,9 @@
 // These read a saved file back, and so see its corners as they were rounded.
-import html
 import math { pi }
 import ./helpers { area_of, encloses, guides_for, meeting_in, outlines_in }
 import ./motifs { Punch }
+import ./painting { brightness, inside, layers_in, paint_at }
 import ./peel { Cutout, Peel }
-import ./point { Outline }
 import ./ribbon { Place }
 import ./sheet { ornament }
 import ./spelling { longest_message, spell }
@@ -13,18 +12,11 @@ import ./wreath { Wreath }
 
 const pangram = "Pack my box with 5 dozen quince & fig jars, love! "
 
-// The outlines of each <path> in a file.
-fn paths_in(file: Str) -> List<List<Outline>> {
-  html.tokens(file).filter_map(token => {
-    :start(tag) = token else return none
-    outlines_in(try tag.get("d"))
-  })
-}
-
 // No cut meets another, and every hole is inside the edge. Of a wreath, this takes the last copy.
 fn expect_one_piece(peel: Peel, pieces: [Piece], is_outline: Bool = false) {
   file = svg_file(pieces[pieces.size - 1..], "", is_outline)
-  [[edge], holes] = paths_in(file) else panic("a peel should be one outline and its holes")
+  paths = layers_in(file).map(layer => layer.outlines)
+  [[edge], holes] = paths else panic("a peel should be one outline and its holes")
   expect holes.size == peel.snips.sum(snip => snip.holes.size)
   expect meeting_in(holes + [edge]) == none
   expect holes.all(hole => area_of(hole) != 0.0 and encloses(edge, hole[0]))
@@ -67,4 +59,49 @@ test "any ornament or wreath is saved in one piece" (
   peel = Peel(letters, guides_for(widths), cutouts)
   pieces = if ring is some(copies) { copies.pieces(peel, :green) } else { ornament(peel, :green) }
   expect_one_piece(peel, pieces, is_outline)
+}
+
+// An ornament and a wreath. The last piece of each lies on top.
+fn each_sheet(paper: Variety) -> List<Piece> {
+  peel = Peel(spell("Oh, hi").letters, [], [])
+  if each(false, true) { Wreath {}.pieces(peel, paper) } else { ornament(peel, paper) }
+}
+
+test "the colored file shows cream words on the chosen paper, inside a dark line" {
+  paper = each(Variety.all)
+  pieces = each_sheet(paper)
+  (layers, top) = (layers_in(svg_file(pieces, "", false)), pieces[pieces.size - 1])
+  skin: List<Text> = [paper.blush, paper.skin, paper.deep]
+  edge = outlines_in(top.outline)[0]
+  expect paint_at(layers, inside(edge, 2.0)) == [ink]
+  expect paint_at(layers, inside(edge, 4.0)) == skin
+
+  holes = outlines_in(top.holes)
+  expect holes.size == 10
+  for hole in holes {
+    expect paint_at(layers, inside(hole, 1.0)) == [cream]
+    expect paint_at(layers, inside(hole, -1.0)) == skin
+  }
+
+  expect skin.all(color => brightness(ink) < brightness(color) < brightness(cream) - 80)
+}
+
+test "the outline file shows a black line along every cut, with white on both sides" {
+  pieces = each_sheet(:scarlet)
+  (layers, top) = (layers_in(svg_file(pieces, "", true)), pieces[pieces.size - 1])
+  cuts = outlines_in(top.outline) + outlines_in(top.holes)
+  expect cuts.size == 1 + 10
+
+  // The line is from 0.075 to 0.16 mm wide.
+  for cut in cuts {
+    colors = [-3.2, -1.5, 1.5, 3.2].flat_map(distance => paint_at(layers, inside(cut, distance)))
+    expect colors == ["#ffffff", "#000000", "#000000", "#ffffff"]
+  }
+}
+
+test "a wreath's leaves show between its copies" {
+  pieces = Wreath { copies: 4 }.pieces(Peel([], [], []), :scarlet)
+  layers = layers_in(svg_file(pieces, "", false))
+  leaves = pieces.filter(piece => piece.paper is none).flat_map(piece => outlines_in(piece.outline))
+  expect leaves.count(leaf => paint_at(layers, inside(leaf, 50.0)) == [sage]) >= 10
 }
