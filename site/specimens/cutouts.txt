@@ -1,0 +1,60 @@
+# Leaf
+|          ▄
+|       ▄▄  ▄
+|       ██  ██
+|      ███  ███
+|     ████  ████
+|   ▄████▀  ████▄
+|  ▄█████  ██████
+| ▄█████▀  ██████
+| ██████  ██████
+| ██████  █████▀
+|  ▀████  ████▀
+|   ▀███  ███▀
+|     ▀█▄  █▀
+|       ▀
+
+# Pip
+|    █▄
+|  ▄███▄
+|  █████▄
+| ███████
+| ███████
+| ▀██████
+|   ▀▀▀
+
+# Sprig
+|         ▄▄
+|        ▄██▄
+|        ████
+| ▄▄     ████     ▄▄
+|  ███▄▄ ▀██▀ ▄▄███
+|  ▀████▄    ▄████▀
+|   ▀▀███    ███▀▀
+|       ▀▀  ▀▀
+| ▄▄▄            ▄▄▄
+|  ████▄      ▄████
+|  ▀█████    █████▀
+|    ▀███▄  ▄███▀
+
+# Blossom
+|         ▄███▄
+|        ██████
+|   ▄▄    █████    ▄▄
+| ▄█████▄  ██▀  ▄█████
+| ███████▄  ▀  ███████▀
+|  ▀▀▀▀▀▀      ▀▀▀▀▀▀▀
+|      ▄▄▄█  ██▄▄
+|    ▄█████  ██████▄
+|    ██████   ██████
+|    ▀▀██▀    ▀███▀
+
+# Heart
+|   ▄███▄   ▄▄██▄▄
+| ▄███████▄████████
+| █████████████████
+|  ███████████████▀
+|   ▀███████████▀
+|     ▀███████▀
+|       ▀███▀
+|         ▀
