@@ -2,7 +2,7 @@
 import json { Json }
 import ./peel { Cutout }
 import ./spelling { Message }
-import ./spiral { Guide, Width }
+import ./spiral { Guide, Width, held_at }
 import ./variety { Variety }
 import ./wreath { Wreath }
 
@@ -34,6 +34,22 @@ pub fn Design.write(edit self, take message: Message) {
 
 // Holds the knife at this width from `depth` down to the base.
 pub fn Design.guide(edit self, depth: Int, width: Width) {
+  claim every other: Int {
+    held_at(@guides, other) == if other < depth { held_at(old @guides, other) } else { width }
+  } by {
+    deeper_guides_dont_matter(old @guides, depth, other)
+  }
+
   @guides.retain(guide => guide.depth < depth)
   @guides.push(Guide { depth, width })
+}
+
+proof fn deeper_guides_dont_matter(guides: [Guide], depth: Int, other: Int) {
+  claim if other < depth {
+    held_at(guides.filter(guide => guide.depth < depth), other) == held_at(guides, other)
+  }
+
+  if guides.size > 0 {
+    deeper_guides_dont_matter(guides[..guides.size - 1], depth, other)
+  }
 }

@@ -28,11 +28,14 @@ pub type Spiral { pub readonly widest: Width, depths: List<Int> }
 
 // Follows the guides, but never pares wider than `widest`.
 pub fn Spiral.new(guides: [Guide], widest: Width) -> Spiral {
-  claim result.widest == widest
+  claim result.widest == widest and follows(result, guides)
 
   var depths: List<Int> = [0]
   var depth: Int = width_at(guides, 0, widest)
   while depth < base {
+    invariant depth == deeper(depths[depths.size - 1], guides, widest)
+    invariant every i in 1..depths.size { depths[i] == deeper(depths[i - 1], guides, widest) }
+
     depths.push(depth)
     depth += width_at(guides, depth, widest)
   }
@@ -41,8 +44,28 @@ pub fn Spiral.new(guides: [Guide], widest: Width) -> Spiral {
 }
 
 pub fn width_at(guides: [Guide], depth: Int, widest: Width) -> Width {
+  claim result == min(held_at(guides, depth), widest)
+
   guide = guides.last_where(guide => guide.depth <= depth) else return widest
   min(guide.width, widest)
+}
+
+// The width at which the hand holds the knife. A later guide overrules an earlier one.
+pub spec fn held_at(guides: [Guide], depth: Int) -> Int {
+  last = guides.last() else return broadest
+  if last.depth <= depth { last.width } else { held_at(guides[..guides.size - 1], depth) }
+}
+
+// Each step of the cut goes as much deeper as the knife is held wide there, if the words allow it,
+// until the cut reaches the base.
+pub spec fn follows(spiral: Spiral, guides: [Guide]) -> Bool {
+  spiral.bottom(0) == 0 and every rib in 0..spiral.last_rib() {
+    spiral.bottom(rib + 1) == min(deeper(spiral.bottom(rib), guides, spiral.widest), base)
+  }
+}
+
+spec fn deeper(depth: Int, guides: [Guide], widest: Int) -> Int {
+  depth + min(held_at(guides, depth), widest)
 }
 
 // The ribbon goes on for a turn after the knife reaches the base, and tapers to nothing here.
@@ -80,6 +103,26 @@ pub proof fn is_never_too_wide(spiral: Spiral, rib: Size) {
   claim spiral.bottom(rib) - spiral.top(rib) <= spiral.widest * steps_per_turn
 
   descends(spiral, rib - steps_per_turn, rib)
+}
+
+// Once the knife has been held at one width for a whole turn, the ribbon is exactly that wide.
+pub proof fn is_as_wide_as_held(spiral: Spiral, guides: [Guide], rib: Int, width: Width) {
+  require follows(spiral, guides) and width <= spiral.widest
+  require steps_per_turn <= rib and spiral.bottom(rib) < base
+  require every depth in spiral.top(rib)..spiral.bottom(rib) { held_at(guides, depth) == width }
+  claim spiral.bottom(rib) - spiral.top(rib) == width * steps_per_turn
+
+  descends_evenly(spiral, guides, rib - steps_per_turn, rib, width)
+}
+
+proof fn descends_evenly(spiral: Spiral, guides: [Guide], from: Int, to: Int, width: Width) {
+  require follows(spiral, guides) and width <= spiral.widest
+  require 0 <= from <= to < spiral.depths.size
+  require every depth in spiral.bottom(from)..spiral.bottom(to) { held_at(guides, depth) == width }
+  claim spiral.bottom(to) - spiral.bottom(from) == width * (to - from)
+  decreases to - from
+
+  if from < to { descends_evenly(spiral, guides, from, to - 1, width) }
 }
 
 // However the knife is guided, it never runs into its own cut.
