@@ -9,8 +9,8 @@ import ./point { Point }
 import ./ribbon { Place, Ribbon, Spot }
 import ./shape { Shape }
 import ./spelling { Letter }
-import ./spiral { Guide, Spiral, Width, widest_for }
-import ./stencil { Mark, Patch, Refusal, Stencil, breadth }
+import ./spiral { Guide, Spiral, Width, follows, widest_for }
+import ./stencil { Mark, Patch, Refusal, Stencil, breadth, has_room }
 
 // These are in the stencil's squares. There's room for a leaf between two words.
 const letter_gap = 7
@@ -37,19 +37,78 @@ pub type Peel {
   pub readonly set_aside: Int = 0,
   strip: Stencil,
 }
+  // The snips are exactly the marks of the strip, which is proved to stay in one piece.
+  claim @snips.size == @strip.marks.size
+  claim every i, snip in @snips { snip.mark == @strip.marks[i] }
+  claim @strip.length == @ribbon.length()
 
 pub fn Peel.new(letters: [Letter], guides: [Guide], cutouts: [Cutout]) -> Peel {
+  claim follows(result.ribbon.spiral, guides)
+
+  // Every letter is cut, and every cutout is either cut once or counted as set aside.
+  claim starts_with(result, letters) and ends_with(result, letters.size, cutouts)
+  claim result.snips.size + result.set_aside == letters.size + cutouts.size
+
   var blocks = letters.map(block_for)
   ribbon = Ribbon(Spiral(guides, widest_for(length_of(blocks))))
   spread_words(edit blocks, ribbon)
 
-  var peel = Peel { flat: Flat(ribbon), strip: set_letters(blocks, ribbon.length()), ribbon }
-  for i, mark in peel.strip.marks {
-    peel.snips.push(snip_for(mark, letters[i].shape.value, ribbon))
+  strip = set_letters(blocks, ribbon.length())
+  var snips = List<Snip>()
+  for i, mark in strip.marks {
+    invariant every at, snip in snips { is_letter(snip, at, letters[at], ribbon) }
+
+    snips.push(snip_for(mark, letters[i].shape.value, ribbon))
   }
 
-  for i, cutout in cutouts { peel.add(i, cutout) }
+  var peel = Peel { flat: Flat(ribbon), ribbon, snips, strip }
+  for i, cutout in cutouts {
+    invariant follows(peel.ribbon.spiral, guides)
+    invariant peel.snips.size + peel.set_aside == letters.size + i
+    invariant starts_with(peel, letters) and ends_with(peel, letters.size, cutouts)
+    invariant every at in letters.size..peel.snips.size { index_of(peel.snips[at]) < i }
+
+    peel.add(i, cutout)
+  }
+
   peel
+}
+
+spec fn starts_with(peel: Peel, letters: [Letter]) -> Bool {
+  peel.snips.size >= letters.size
+    and every i, letter in letters { is_letter(peel.snips[i], i, letter, peel.ribbon) }
+}
+
+// From `first` on, the snips are some of the cutouts, in order and with none repeated.
+spec fn ends_with(peel: Peel, first: Int, cutouts: [Cutout]) -> Bool {
+  every i in first..peel.snips.size {
+    is_cutout(peel.snips[i], cutouts, peel.ribbon)
+      and every earlier in first..i { index_of(peel.snips[earlier]) < index_of(peel.snips[i]) }
+  }
+}
+
+spec fn index_of(snip: Snip) -> Int {
+  match snip.mark.source {
+    :letter(index) | :cutout(index) => index
+  }
+}
+
+spec fn is_letter(snip: Snip, index: Int, letter: Letter, ribbon: Ribbon) -> Bool {
+  snip.mark.source is :letter(_)
+    and index_of(snip) == index
+    and has_shape(snip, letter.shape.value, ribbon)
+}
+
+spec fn is_cutout(snip: Snip, cutouts: [Cutout], ribbon: Ribbon) -> Bool {
+  cutout = cutouts.get(index_of(snip)) else return false
+  snip.mark.source is :cutout(_) and has_shape(snip, cutout.punch.shape(), ribbon)
+}
+
+// Its patch is the shape's size, and its holes are the shape's, laid from the patch's corner.
+spec fn has_shape(snip: Snip, shape: Shape, ribbon: Ribbon) -> Bool {
+  patch = snip.mark.patch
+  is_sized = patch.right - patch.left == shape.width and patch.bottom - patch.top == shape.height
+  is_sized and identical(snip, snip_for(snip.mark, shape, ribbon))
 }
 
 pub fn Peel.widest(self) -> Width { @ribbon.spiral.widest }
@@ -88,6 +147,21 @@ fn snip_for(mark: Mark, shape: Shape, ribbon: Ribbon) -> Snip {
 }
 
 fn Peel.add(edit self, index: Int, cutout: Cutout) {
+  claim identical(@ribbon, old @ribbon)
+  claim @snips.size + @set_aside == old @snips.size + old @set_aside + 1
+  claim every i, snip in old @snips { identical(@snips[i], snip) }
+
+  spec count = old @snips.size
+  claim count <= @snips.size <= count + 1
+  claim if @snips.size > count {
+    @snips[count].mark.source == :cutout(index)
+      and has_shape(@snips[count], cutout.punch.shape(), @ribbon)
+  }
+
+  // One that has room where it was put is cut just there.
+  spec put = (old self).patch_round((old @ribbon).spot_at(cutout.place), cutout.punch.shape())
+  claim if has_room(old @strip, put) { @snips.size > count and @snips[count].mark.patch == put }
+
   shape = cutout.punch.shape()
   wish = @patch_round(@ribbon.spot_at(cutout.place), shape)
   patch = room_near(@strip, wish, long_reach) else {
@@ -111,6 +185,9 @@ fn Peel.patch_round(self, spot: Spot, shape: Shape) -> Patch {
 pub data Trial { cutout: Cutout, snip: Snip, refusal: Refusal? }
 
 pub fn Peel.try_punch(self, punch: Punch, spot: Spot) -> Trial {
+  claim (result.refusal is none) == has_room(@strip, result.snip.mark.patch)
+  claim if has_room(@strip, @patch_round(spot, punch.shape())) { result.refusal is none }
+
   shape = punch.shape()
   wish = @patch_round(spot, shape)
   patch = room_near(@strip, wish, gentle_reach) else wish

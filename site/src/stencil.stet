@@ -60,7 +60,7 @@ pub fn Stencil.snip(edit self, mark: Mark) {
   @marks.push(mark)
 }
 
-spec fn has_room(stencil: Stencil, patch: Patch) -> Bool {
+pub spec fn has_room(stencil: Stencil, patch: Patch) -> Bool {
   patch.is_within_hems(stencil.length) and stencil.marks.all(mark => mark.patch.is_clear_of(patch))
 }
 
