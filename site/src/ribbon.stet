@@ -4,6 +4,7 @@ import math { pi, tau }
 import ./point { Point, mix }
 import ./spiral { Spiral, base, steps_per_turn }
 import ./stencil { breadth }
+import ./tape { is_long_for, measure, million, tip }
 
 // A point of the ribbon. `rib` may lie between two ribs, and `across` is 0 at the top edge and 1 at
 // the bottom.
@@ -18,9 +19,6 @@ pub const radians_per_step = tau / F64(steps_per_turn)
 // The knife takes this share of the width from each edge, so that neighboring coils never touch.
 const kerf = 0.012
 
-// This many ribs at each end are too short to hold a mark, and so aren't part of the stencil.
-const tip = 45
-
 // The ends would taper to points that are finer than the kerf, so they stop this many ribs short.
 const blunted = 3.0
 
@@ -30,21 +28,20 @@ pub type Ribbon {
   middles: List<F64>,
   // How far along the stencil each rib is.
   alongs: List<F64>,
+  squares: Size,
 }
+  claim is_long_for(@squares, @spiral.widest)
 
 pub fn Ribbon.new(take spiral: Spiral) -> Ribbon {
-  var middles: List<F64> = [0.0], alongs: List<F64> = [0.0], last_width = 0.0
-  for rib in 1..=spiral.last_rib() {
-    (top, bottom) = (radians(spiral.top(rib)), radians(spiral.bottom(rib)))
-    middles.push(mix(top, bottom, 0.5))
+  claim identical(result.spiral, old spiral)
 
-    // Measuring the length in widths keeps the stencil's squares square.
-    length = mix(middles[rib - 1], middles[rib], 0.5).sin() * radians_per_step
-    alongs.push(alongs[rib - 1] + F64(breadth) * length / mix(last_width, bottom - top, 0.5))
-    last_width = bottom - top
-  }
+  tape = measure(spiral)
+  alongs = tape.alongs.map(along => F64(along - tape.alongs[tip]) / F64(million))
+  middles = List.filled_by(alongs.size, rib => {
+    mix(radians(spiral.top(rib)), radians(spiral.bottom(rib)), 0.5)
+  })
 
-  Ribbon { spiral, middles, alongs: alongs.map(along => along - alongs[tip]) }
+  Ribbon { spiral, middles, alongs, squares: tape.length }
 }
 
 fn radians(depth: Int) -> F64 { F64(depth) / F64(base) * pi }
@@ -52,7 +49,7 @@ fn radians(depth: Int) -> F64 { F64(depth) / F64(base) * pi }
 pub fn Ribbon.last_rib(self) -> F64 { F64(@spiral.last_rib()) }
 
 // In the stencil's squares.
-pub fn Ribbon.length(self) -> Size { @alongs[@spiral.last_rib() - tip].floor().to_int_clamped() }
+pub fn Ribbon.length(self) -> Size { @squares }
 
 // The spot that a point of the stencil falls on.
 pub fn Ribbon.spot_of(self, square: Point) -> Spot {
