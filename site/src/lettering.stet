@@ -14,11 +14,12 @@ pub fn length_of(blocks: [Block]) -> Size {
   length
 }
 
-spec fn total(blocks: [Block]) -> Int { blocks.sum(block => block.gap + block.width) }
+pub spec fn total(blocks: [Block]) -> Int { blocks.sum(block => block.gap + block.width) }
 
 // Each letter starts as near to its wish as the letters before and after it allow.
 pub fn set_letters(blocks: [Block], length: Size) -> Stencil {
   require length_of(blocks) + 2 * hem <= length
+  proved require total(blocks) + 2 * hem <= length
   claim never panics except [length_of]
   claim result.length == length and result.marks.size == blocks.size
   claim every i, mark in result.marks { is_set(mark, i, blocks[i]) }

@@ -2,19 +2,16 @@
 import json { Json }
 import math { pi }
 import ./flat { Flat }
-import ./lettering { Block, length_of, set_letters }
+import ./lettering { Block, length_of, set_letters, total }
 import ./motifs { Punch }
 import ./nudging { room_near }
 import ./point { Point }
 import ./ribbon { Place, Ribbon, Spot }
 import ./shape { Shape }
-import ./spelling { Letter }
-import ./spiral { Guide, Spiral, Width, follows, widest_for }
+import ./spelling { Letter, room_for, word_gap }
+import ./spiral { Guide, Spiral, Width, follows, most_words, widest_for }
 import ./stencil { Mark, Patch, Refusal, Stencil, breadth, has_room }
-
-// These are in the stencil's squares. There's room for a leaf between two words.
-const letter_gap = 7
-const word_gap = 52
+import ./tape { holds_its_words }
 
 // How far a new cutout may slide to find room, and how far an old one may when the peel changes.
 const gentle_reach = 16
@@ -43,7 +40,8 @@ pub type Peel {
   claim @strip.length == @ribbon.length()
 
 pub fn Peel.new(letters: [Letter], guides: [Guide], cutouts: [Cutout]) -> Peel {
-  claim follows(result.ribbon.spiral, guides)
+  proved require room_for(letters) <= most_words
+  claim is_pared_for(result.ribbon.spiral, letters, guides)
 
   // Every letter is cut, and every cutout is either cut once or counted as set aside.
   claim starts_with(result, letters) and ends_with(result, letters.size, cutouts)
@@ -51,6 +49,7 @@ pub fn Peel.new(letters: [Letter], guides: [Guide], cutouts: [Cutout]) -> Peel {
 
   var blocks = letters.map(block_for)
   ribbon = Ribbon(Spiral(guides, widest_for(length_of(blocks))))
+  proof holds_its_words(ribbon.length(), length_of(blocks))
   spread_words(edit blocks, ribbon)
 
   strip = set_letters(blocks, ribbon.length())
@@ -63,7 +62,7 @@ pub fn Peel.new(letters: [Letter], guides: [Guide], cutouts: [Cutout]) -> Peel {
 
   var peel = Peel { flat: Flat(ribbon), ribbon, snips, strip }
   for i, cutout in cutouts {
-    invariant follows(peel.ribbon.spiral, guides)
+    invariant is_pared_for(peel.ribbon.spiral, letters, guides)
     invariant peel.snips.size + peel.set_aside == letters.size + i
     invariant starts_with(peel, letters) and ends_with(peel, letters.size, cutouts)
     invariant every at in letters.size..peel.snips.size { index_of(peel.snips[at]) < i }
@@ -72,6 +71,11 @@ pub fn Peel.new(letters: [Letter], guides: [Guide], cutouts: [Cutout]) -> Peel {
   }
 
   peel
+}
+
+spec fn is_pared_for(cut: Spiral, letters: [Letter], guides: [Guide]) -> Bool {
+  words = Size.of(room_for(letters)) else return false
+  cut.widest == widest_for(words) and follows(cut, guides)
 }
 
 spec fn starts_with(peel: Peel, letters: [Letter]) -> Bool {
@@ -115,13 +119,15 @@ pub fn Peel.widest(self) -> Width { @ribbon.spiral.widest }
 
 fn block_for(letter: Letter) -> Block {
   shape = letter.shape
-  gap = if letter.follows_space { word_gap } else { letter_gap }
+  gap = letter.gap()
   Block { width: shape.width, top: shape.top, bottom: shape.top + shape.height, gap }
 }
 
 // On the widest peel, the message is centered. On a thinner one, each word starts just as far down
 // the apple as it did there. So guiding the knife doesn't move the words that it has passed.
 fn spread_words(edit blocks: List<Block>, ribbon: Ribbon) {
+  claim total(blocks) == total(old blocks)
+
   room = F64(Ribbon(Spiral([], ribbon.spiral.widest)).length())
   var from_middle = -F64(length_of(blocks)) / 2.0
   for i, edit block in blocks {

@@ -18,6 +18,10 @@ test "the longest messages are cut in full" {
   expect peel_of(typed.repeat(longest_message)).snips.size == letters * longest_message
 }
 
+test "even more lettering than can be typed makes a peel" {
+  expect peel_of("W".repeat(500)).snips.size == 411
+}
+
 test "the words are centered on the widest peel" {
   peel = peel_of("For you, in one piece")
   before = peel.snips[0].mark.patch.left

@@ -2,6 +2,7 @@
 import unicode
 import ./alphabet
 import ./shape { Shape }
+import ./spiral { most_words }
 
 pub const longest_message = 240
 pub type Message = Text where it.char_count() <= longest_message
@@ -18,35 +19,56 @@ pub fn message_from(typed: Str) -> Message {
 
 pub data Letter { text: Text, shape: Frozen<Shape>, follows_space: Bool = false }
 
-pub data Spelling {
-  letters: List<Letter> = [],
-  // Characters that the alphabet lacks, each listed once.
-  left_out: List<Text> = [],
-  // Characters that lost an accent, each listed once.
-  simplified: List<Text> = [],
+// These are in the stencil's squares. There's room for a leaf between two words.
+const letter_gap = 7
+pub const word_gap = 52
+
+pub fn Letter.gap(self) -> Size {
+  if @follows_space { word_gap } else { letter_gap }
 }
 
+// The length of strip that these letters need.
+pub spec fn room_for(letters: [Letter]) -> Int {
+  letters.sum(letter => letter.gap() + letter.shape.width)
+}
+
+pub type Spelling {
+  pub readonly letters: List<Letter>,
+  // Characters that the alphabet lacks, or that no peel has room for, each listed once.
+  pub readonly left_out: List<Text>,
+  // Characters that lost an accent, each listed once.
+  pub readonly simplified: List<Text>,
+}
+  claim room_for(@letters) <= most_words
+
+// No Message runs out of room, as a test shows. But that depends on the alphabet's widths and on
+// Unicode's capitals, which no proof can see, so the room is counted here too.
 pub fn spell(message: Str) -> Spelling {
-  var spelling = Spelling {}, follows_space = false
+  var letters = List<Letter>(), left_out = Set<Text>(), simplified = List<Text>()
+  var follows_space = false, length = 0
   var known = Map<Text, Letter?>()
   for capital in unicode.graphemes(unicode.nfc(unicode.upper(visible(message)))) {
+    invariant length == room_for(letters) and length <= most_words
+
     if unicode.trim(capital).is_empty() {
-      follows_space = not spelling.letters.is_empty()
+      follows_space = not letters.is_empty()
       continue
     }
 
     is_new = not known.has(capital)
     if is_new { known[capital] = letter_for(capital) }
-    if known[capital] is some(letter) {
-      if is_new and letter.text != capital { spelling.simplified.push(capital) }
-      spelling.letters.push(Letter { ..letter, follows_space })
+    found = known[capital].map(letter => Letter { ..letter, follows_space })
+    if found is some(letter) and length + letter.gap() + letter.shape.width <= most_words {
+      if is_new and letter.text != capital { simplified.push(capital) }
+      length += letter.gap() + letter.shape.width
+      letters.push(letter)
       follows_space = false
-    } else if is_new {
-      spelling.left_out.push(capital)
+    } else {
+      left_out.add(capital)
     }
   }
 
-  spelling
+  Spelling { letters, left_out: left_out.keys(), simplified }
 }
 
 // Drops such things as soft hyphens, and the selector that makes a heart an emoji.

@@ -24,3 +24,30 @@ test "whatever is typed, what's cut can be cut again unchanged" (typed: Text) {
   words = spell(message_from(typed)).words()
   expect spell(words).words() == words
 }
+
+fn length_of(typed: Str) -> Int {
+  spell(typed).letters.sum(letter => letter.gap() + letter.shape.width)
+}
+
+// After an I, which is the narrowest letter, an accent adds the most that it can.
+test "no character of Unicode takes more than its share of the longest peel" {
+  set_time_limit(120s)
+  var widest: (Text, Int) = ("", 0)
+  for code in 0..0x110000 {
+    character = "{Char.of(code) else continue}"
+    parts = unicode.nfd(unicode.upper(character)).chars.list()
+    is_cut = parts.any(part => alphabet.has_accent(part) or alphabet.letter(part) is not none)
+    if not is_cut and not unicode.trim(character).is_empty() { continue }
+    added = length_of("I{character}I") - length_of("II")
+    if added > widest.1 { widest = (character, added) }
+  }
+
+  expect widest.0 == "ﬄ" and widest.1 * longest_message <= most_words
+}
+
+test "letters that no peel has room for are reported" {
+  expect length_of("W") == 79 and length_of("I") <= 32_500 - 411 * 79
+  spelling = spell("W".repeat(500) + "I")
+  expect spelling.words() == "W".repeat(411) + "I"
+  expect spelling.left_out == ["W"]
+}

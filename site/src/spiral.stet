@@ -152,13 +152,12 @@ const skin = 198_900_000
 // The length that's kept for the two coils, beyond what the words need.
 const coils = 2000
 
-// The longest words that the thinnest peel has room for, in the stencil's squares.
-pub const most_words = 32_000
+// The longest words that the thinnest peel is proved to hold, in the stencil's squares.
+pub const most_words = 32_500
 
 // The widest that the knife may pare, for words that are this many squares long.
 pub fn widest_for(words: Size) -> Width {
   claim result == thinnest or has_room(result, words)
-  claim if words <= most_words { has_room(result, words) }
   claim every width: Width {
     if width > result { not has_room(width, words) }
   }
