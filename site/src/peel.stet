@@ -64,6 +64,8 @@ pub fn Peel.new(letters: [Letter], guides: [Guide], cutouts: [Cutout]) -> Peel {
   for i, cutout in cutouts {
     invariant is_pared_for(peel.ribbon.spiral, letters, guides)
     invariant peel.snips.size + peel.set_aside == letters.size + i
+
+    // A cutout can't repeat one that's been cut, since those all come before it.
     invariant starts_with(peel, letters) and ends_with(peel, letters.size, cutouts)
     invariant every at in letters.size..peel.snips.size { index_of(peel.snips[at]) < i }
 

@@ -50,8 +50,6 @@ pub fn measure(cut: Spiral) -> Tape {
 
   var alongs: List<Int> = [0]
   for rib in 1..cut.last_rib() + 1 {
-    invariant alongs.size == rib and is_measured(alongs, cut)
-
     alongs.push(alongs[rib - 1] + step_length(level_at(cut, rib), widths_at(cut, rib)))
   }
 
@@ -101,20 +99,18 @@ proof fn step_takes_its_skin(before: Level, level: Level, widths: Int, widest: W
   spec length = step_length(level, widths)
   spec drop = level - before
   spec band = 12 * level * (lowest - level) - 2 * million
-  prove length >= 0 and (length + 1) * widths > 500_000 * girth(level)
-  prove length * 120 * widest >= length * widths
+
+  // The narrower a step is, the more squares long it is. It goes at most one width deeper.
   prove 83 * length * widest >= band
   prove 83 * length * widest * drop >= band * drop
-  prove 83 * length * widest * 4 * widest >= 83 * length * widest * drop
   band_is_thin(level, drop)
 }
 
+// The skin between two near levels is at most the girth times the drop.
 proof fn band_is_thin(level: Level, drop: Int) {
   require 0 <= drop <= 1000
   claim 2 * (skin_above(level) - skin_above(level - drop))
     <= (12 * level * (lowest - level) - 2 * million) * drop
-
-  prove drop * drop <= 1000 * drop and level * drop * drop >= 0 and drop * drop * drop >= 0
 }
 
 proof fn takes_its_skin(alongs: [Int], cut: Spiral, rib: Size) {
@@ -135,8 +131,6 @@ proof fn step_is_small(cut: Spiral, rib: Size) {
   claim 0 <= level_at(cut, rib) - level_at(cut, rib - 1) <= 4 * cut.widest
   claim 0 <= widths_at(cut, rib) <= 2 * steps_per_turn * cut.widest
 
-  descends(cut, rib - 2, rib)
-  descends(cut, rib - steps_per_turn - 2, rib - steps_per_turn)
   descends(cut, rib - steps_per_turn, rib)
   descends(cut, rib - steps_per_turn - 1, rib - 1)
 }
@@ -147,13 +141,11 @@ proof fn tips_are_short(cut: Spiral) {
   claim lowest - level_at(cut, cut.last_rib() - tip) <= (2 * tip + 1) * cut.widest
 
   spec end = cut.last_rib() - steps_per_turn
-  descends(cut, 0, end)
   descends(cut, 0, tip)
-  descends(cut, 0, tip - 1)
   descends(cut, end - tip, end)
-  descends(cut, end - tip - 1, end)
 }
 
+// The skin that's in the two tips is worth under a hundred squares.
 proof fn little_is_left(first: Level, last: Level, widest: Width, length: Int) {
   require first <= (2 * tip + 1) * widest and lowest - last <= (2 * tip + 1) * widest
   require skin_above(last) - skin_above(first) <= skin_in(length, widest)
