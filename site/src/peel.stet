@@ -102,6 +102,7 @@ spec fn index_of(snip: Snip) -> Int {
 spec fn is_letter(snip: Snip, index: Int, letter: Letter, ribbon: Ribbon) -> Bool {
   snip.mark.source is :letter(_)
     and index_of(snip) == index
+    and snip.mark.patch.top == letter.shape.top
     and has_shape(snip, letter.shape.value, ribbon)
 }
 

@@ -22,6 +22,27 @@ test "even more lettering than can be typed makes a peel" {
   expect peel_of("W".repeat(500)).snips.size == 411
 }
 
+// The claims take snip_for on trust, so this reads its answers back onto the straight strip.
+test "each mark's holes are its shape, upright in its patch, and between its ribs" (
+  widths: [Width],
+  punch: Punch,
+) {
+  message = "Féb, 69?"
+  peel = peel_of(message, widths, [Cutout { punch, place: Place { round: 1.0, down: 0.5 } }])
+  shapes = spell(message).letters.map(letter => letter.shape.value) + [punch.shape()]
+  expect peel.snips.size == 8
+  for i, snip in peel.snips {
+    expect snip.holes.map(hole => hole.size) == shapes[i].holes.map(hole => hole.size)
+    corners = shapes[i].holes.flat_map(hole => hole)
+    for j, spot in snip.holes.flat_map(hole => hole) {
+      square = peel.ribbon.square_at(spot)
+      expect (square.x - F64(snip.mark.patch.left)).is_near(corners[j].x, 0.001)
+      expect (square.y - F64(snip.mark.patch.top)).is_near(corners[j].y, 0.001)
+      expect snip.from <= spot.rib <= snip.to
+    }
+  }
+}
+
 test "the words are centered on the widest peel" {
   peel = peel_of("For you, in one piece")
   before = peel.snips[0].mark.patch.left
@@ -64,6 +85,15 @@ test "a cutout stays on its part of the apple when the peel is pared thinner" {
   place = peel.ribbon.place_of(peel.snips[0].holes[0][6])
   expect place.round.floor_mod(2.0 * pi).is_near(2.0, 0.05)
   expect place.down.is_near(1.0, 0.25)
+}
+
+test "a cutout that words have covered moves up to six widths of the ribbon" {
+  word = "W".repeat(30)
+  plain = peel_of(word)
+  last_room = plain.snips[0].mark.patch.left - 4 - leaf.shape().width / 2
+  (distance, set_aside) = each((598, 0), (602, 1))
+  cutout = try_at(plain, leaf, last_room + distance, 50).cutout
+  expect peel_of(word, [], [cutout]).set_aside == set_aside
 }
 
 test "cutouts that find no room are counted" {

@@ -46,3 +46,14 @@ test "the guideline runs where the peel's edge will be" {
     )
   )
 }
+
+test "a letter that's partly in one stretch and partly in the next is all drawn" {
+  peel = Peel(spell("T").letters, [], [])
+  (pose, end, snip) = (Pose(peel, settled), peel.ribbon.last_rib(), peel.snips[0])
+  join = 0.75 * snip.from + 0.25 * snip.to
+  [whole, before, after] = [(0.0, end), (0.0, join), (join, end)].map(((from, to)) => {
+    area_in(stretch(peel, pose, :table, from, to).holes)
+  }) else panic("there are three stretches")
+
+  expect 0.0 < before < after and ((before + after) / whole).is_near(1.0, 0.02)
+}

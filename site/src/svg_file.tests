@@ -4,6 +4,7 @@ import ./helpers { area_of, encloses, guides_for, meeting_in, outlines_in }
 import ./motifs { Punch }
 import ./painting { brightness, inside, layers_in, paint_at }
 import ./peel { Cutout, Peel }
+import ./point { bounds }
 import ./ribbon { Place }
 import ./sheet { ornament }
 import ./spelling { longest_message, spell }
@@ -104,4 +105,12 @@ test "a wreath's leaves show between its copies" {
   layers = layers_in(svg_file(pieces, "", false))
   leaves = pieces.filter(piece => piece.paper is none).flat_map(piece => outlines_in(piece.outline))
   expect leaves.count(leaf => paint_at(layers, inside(leaf, 50.0)) == [sage]) >= 10
+}
+
+test "a saved letter isn't mirrored or upside down" {
+  file = svg_file(ornament(Peel(spell("L").letters, [], []), :scarlet), "", each(false, true))
+  [stem, foot] =
+    layers_in(file)[1].outlines.map(hole => bounds(hole)) else panic("an L has two slots")
+  expect stem.extent().y > stem.extent().x and foot.extent().x > foot.extent().y
+  expect foot.middle().x > stem.middle().x and foot.middle().y > stem.middle().y
 }
