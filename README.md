@@ -10,31 +10,39 @@ Type a sentence for someone, and pare a paper apple in one ribbon. The peel sett
 The design stays in your browser, and is sent nowhere. The page is written in Stet, whose pages are experimental, and has only been tried in Chromium.
 
     stet run --watch    # serves the page, and needs Node 22.15 or later
-    stet test           # runs the tests
+    stet test           # runs the tests. With --scripts, it also needs Python 3.10 or later
     stet prove          # proves the claims
     stet release        # writes the site to site/dist
 
 ## The rules that it keeps
 
-The proofs treat the peel as a straight strip of tiny squares, on which each letter or cutout has a rectangular patch. Bending that strip round the apple or into its S, and all drawing, are only tested.
+The proofs treat the peel as a straight strip of tiny squares, on which each letter or cutout has a rectangular patch. Bending that strip round the apple or into its S, and all drawing, are only tested. The proofs are about calls that return, and don't show that the page never panics.
 
 **The peel stays in one piece.**
-- Proved: all the paper outside the patches is connected, and no patch touches either long edge. However the knife is guided, its spiral never runs into itself.
-- Tested: each mark keeps to its patch and leaves its middle attached. That's tried for every letter with every accent, and every cutout at every setting of the sliders. The flat peel doesn't lie over itself, on generated and extreme ways of paring.
+- Proved: all the paper outside the patches is connected, and no patch touches either long edge. The snips that the pictures are drawn from have exactly those patches. However the knife is guided, its spiral never runs into itself.
+- Tested: each mark's holes keep to its patch, and its middle is held by at least three squares of paper, whether between two holes or two parts of one. That's tried for every letter with every accent, and every cutout at every setting of the sliders. The flat peel doesn't lie over itself, on generated and extreme ways of paring.
+
+**Nothing goes missing.**
+- Proved: every letter that's spelled gets one patch, of its own size and at its own height. Every cutout either gets one of its own size, or is counted as set aside. One whose patch has room is cut just there.
+- Tested: turning what's typed into letters, finding a cutout's patch from its place on the apple, and laying each shape upright in its patch. Every letter, accent and cutout is compared with a picture in site/specimens. The code drew those, and they were then read by eye.
 
 **The knife refuses a cut that would part it.**
-- Proved: a patch is accepted exactly when it leaves a hem along the edges and a bridge to every other patch, and a refusal changes nothing. That's cautious, so it also refuses some cuts that the paper would survive.
-- Tested: the exact sizes of the hem and the bridge, sliding a cutout a little to find room, and what the page says when there's none.
+- Proved: a patch is accepted exactly when it leaves a hem along the edges and a bridge to every other patch, and a refusal changes nothing. That's cautious, so it also refuses some cuts that the paper would survive. A cutout that slides to find room keeps its size, and ends where there is room.
+- Tested: the exact sizes of the hem and the bridge, how far and which way a cutout slides, and what the page says when there's no room.
 
-**The more you say, the thinner you pare.**
-- Proved: longer lettering never allows a wider cut, and the ribbon is nowhere wider than the limit that it's given. On a strip that's long enough, every letter is set, at full size and in order.
-- Tested: that the limit does fall as the words grow, and turning what's typed into letters. That the strip is then long enough is tested, and checked on every call.
+**You guide the width, and the more you say, the thinner you pare.**
+- Proved: setting the width at some depth holds the knife at it from there down, and leaves the widths above alone. Each step of the cut follows that width, or the words' limit if that's less, so after a whole turn at an allowed width the ribbon is exactly that wide, until it tapers at the base. Longer lettering never allows a wider cut, and the ribbon is nowhere wider than its words allow.
+- Proved: whatever is typed, and however it's pared, the strip is long enough for all the letters that are spelled, at full size and in order. Spelling stops at 32,500 squares, and the page would list any letters beyond that as left out.
+- Tested: that no message gets that far, since no character of Unicode takes more than a 240th of it. Also that the strip's measure agrees with trigonometry, that the limit does fall as the words grow, and that the hand and the slider set the width where the knife is.
+- Checked on every call, and tested for the whole alphabet: a letter fits between the hems.
 
 **Every mark on the apple has its matching place on the ribbon.**
 - Proved: on each of the 60 meridians at which the cut is worked out, every depth of the apple is on exactly one turn of the ribbon.
 - Tested: places between those meridians, the way from the ribbon to the apple and back, and that both pictures show a mark at its place.
 
 **The peel lies as a real one does.** This is only tested. The S comes from unrolling the cut, and is compared with the measurements of Euler's spiral. The two sides of the cut come out equally long.
+
+**What you keep can be cut out.** This is only tested. Saved files are read back, and no cut of a peel crosses or touches another. That's tried on an even peel of every width, with the finest lettering, and on generated ornaments and wreaths, of which the top copy is checked. The words are cream and the lines to cut along are dark. test/pixels.py has Chromium draw the apple, and the ornament's printouts and files, and looks for the peel and the words in each.
 
 Page tests cover paring, winding, cutouts, the wreath, the saved files, Undo, reloading, two tabs at once, interrupted touches and a phone's screen. Nobody has yet cut one from real paper.
 
@@ -43,18 +51,18 @@ Page tests cover paring, winding, cutouts, the wreath, the saved files, Undo, re
 - The apple is a ball 8 cm across, which is only drawn in an apple's shape. A saved picture is scaled to fit its sheet, so a long message has very fine letters.
 - The alphabet is the page's own: Latin capitals with most accents, digits, common punctuation and ♥. The page lists any character that it leaves out or that loses an accent. A ring is cut as a dot, and a caron as a breve.
 - The words can be changed at any time, and the peel is worked out again, thinner if need be. On a peel that's thinner than it has to be, the words spread out.
-- A cutout belongs to its place on the apple. When the words or the width change, it moves to the nearest room, or is set aside until there is some. A peel holds 200.
+- A cutout belongs to its place on the apple. When the words or the width change, it moves to the nearest room within six widths of the ribbon, or is set aside until there is some. A peel holds 200.
 - Saving gives the whole peel, even if the paring isn't finished.
 
 ## The code
 
-It's all in site/src.
+It's all in site/src. proofs/found has proofs that took the prover a long search.
 
 | Files | What they have |
 |-|-|
-| stencil, lettering, spiral | The proved rules |
+| stencil, lettering, spiral, tape, nudging | The proved rules |
 | strokes, alphabet, spelling, motifs, shape | The shapes of letters and cutouts |
-| ribbon, flat, nudging, peel, design, variety | A whole peel, worked out from what someone chose |
+| ribbon, flat, peel, design, variety | A whole peel, worked out from what someone chose, and proved to use those rules |
 | point, globe, pose, scene, picking | Where it's drawn as it comes off the apple |
 | sheet, wreath, svg_file | The pictures to keep |
 | studio, bench, hand, punching | The state: the design, its motion, gestures and tools |
