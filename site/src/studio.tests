@@ -77,3 +77,12 @@ test "one tab can write while another pares, and neither's work is lost" {
 
   expect second.is_disabled("Undo")
 }
+
+test "Undo brings back a sentence that was written over" {
+  tab = open_studio()
+  steps.write(tab, "For Ada")
+  tab.click("Save the picture")
+  steps.write(tab, "x")
+  tab.click("Undo")
+  expect tab.value(field) == "For Ada"
+}
