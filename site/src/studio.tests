@@ -1,4 +1,4 @@
-import test_tabs { css, open_blank_tab, wait }
+import test_tabs { BrowserTab, css, open_blank_tab, wait }
 import ./steps { drawn, open_pared, open_studio }
 
 with test_tabs
@@ -85,4 +85,41 @@ test "Undo brings back a sentence that was written over" {
   steps.write(tab, "x")
   tab.click("Undo")
   expect tab.value(field) == "For Ada"
+}
+
+type Deed = write_over | wipe | add_word | erase_letter | set_width | set_copies | set_swirl | mix
+type Deeds = List<Deed> where it.size <= 8
+
+// Each is what a person would call one change. Only writing over and wiping stay in the field.
+fn carry_out(tab: BrowserTab, deed: Deed, turn: Int) {
+  if deed is not (:write_over | :wipe) { tab.focus("Print") }
+  match deed {
+    :write_over => steps.write(tab, "{turn}".repeat(20))
+    :wipe => steps.write(tab, "")
+    :add_word => tab.paste(field, " and another word")
+    :erase_letter => tab.press_in(field, "backspace")
+    :set_width => tab.type("Width", "{70 + turn}")
+    :set_copies => tab.type("Copies", "{4 + turn}")
+    :set_swirl => tab.type("Swirl", "{turn}")
+    :mix => tab.click("Mix the papers")
+  }
+}
+
+test "Undo goes back through everything that was made, one change at a time" (deeds: Deeds) {
+  set_time_limit(120s)
+  tab = open_studio()
+  for button in ["Green paper", "Wreath"] { tab.click(button) }
+  var made: List<Text?> = [tab.stored(:local, "design")]
+  for turn, deed in deeds {
+    carry_out(tab, deed, turn)
+    latest = tab.stored(:local, "design")
+    if latest != made[made.size - 1] { made.push(latest) }
+  }
+
+  for earlier in reverse made {
+    expect tab.stored(:local, "design") == earlier
+    tab.click("Undo")
+  }
+
+  expect tab.is_disabled("Undo")
 }
