@@ -35,7 +35,24 @@ live cut_depth = @peel.ribbon.spiral.bottom(@cut_rib.ceil().to_int_clamped())
 
 pub live width = width_at(@guides, @cut_depth, @peel.widest())
 
-pub fn write(typed: Str) { change(:writing, it => it.write(message_from(typed))) }
+// Words that are wiped out at a stroke can be brought back by Undo.
+pub fn write(typed: Str) {
+  if count_erased(@design.message, typed) > 1 { end_step() }
+  change(:writing, it => it.write(message_from(typed)))
+}
+
+// An edit replaces one run of characters, and keeps those on each side of it.
+fn count_erased(before: Str, after: Str) -> Int {
+  (was, now) = (before.chars.list(), after.chars.list())
+  start = shared_start(was, now)
+  was.size - start - shared_start(was[start..].reversed(), now[start..].reversed())
+}
+
+fn shared_start(a: [Char], b: [Char]) -> Size {
+  var count: Size = 0
+  while count < min(a.size, b.size) and a[count] == b[count] { count += 1 }
+  count
+}
 
 pub fn choose_variety(variety: Variety) { change(none, it => it.variety = variety) }
 

@@ -59,6 +59,8 @@ test "Undo stops the knife" {
   before = drawn(tab, ".landed .paper")
   tab.click("Pare")
   wait(1s)
+  tab.focus("Undo")
+  wait(1s)
   tab.click("Undo")
   wait(3s)
   expect drawn(tab, ".landed .paper") == before
@@ -87,14 +89,31 @@ test "Undo brings back a sentence that was written over" {
   expect tab.value(field) == "For Ada"
 }
 
+test "a slip that's corrected while typing is undone with its sentence" {
+  tab = open_studio()
+  steps.write(tab, "For Ads")
+  for key in ["backspace", "a"] { tab.press(key) }
+  expect tab.value(field) == "For Ada"
+  tab.click("Undo")
+  expect tab.is_disabled("Undo")
+}
+
+test count_erased {
+  "For Zoë", "For Zo"       => 1
+  "For Zoë", "For dear Zoë" => 0
+  "For Zoë!", "For Ada!"    => 3
+  "aaa", "a"                => 2
+  "", "a"                   => 0
+}
+
 type Deed = write_over | wipe | add_word | erase_letter | set_width | set_copies | set_swirl | mix
-type Deeds = List<Deed> where it.size <= 8
 
 // Each is what a person would call one change. Only writing over and wiping stay in the field.
+// Typing straight into a field that was just wiped would be part of the same change.
 fn carry_out(tab: BrowserTab, deed: Deed, turn: Int) {
-  if deed is not (:write_over | :wipe) { tab.focus("Print") }
+  if deed is not (:write_over | :wipe) or tab.value(field).is_empty() { tab.focus("Print") }
   match deed {
-    :write_over => steps.write(tab, "{turn}".repeat(20))
+    :write_over => steps.write(tab, "{turn}".repeat(3))
     :wipe => steps.write(tab, "")
     :add_word => tab.paste(field, " and another word")
     :erase_letter => tab.press_in(field, "backspace")
@@ -105,12 +124,12 @@ fn carry_out(tab: BrowserTab, deed: Deed, turn: Int) {
   }
 }
 
-test "Undo goes back through everything that was made, one change at a time" (deeds: Deeds) {
+test "Undo goes back through everything that was made, one change at a time" {
   set_time_limit(120s)
   tab = open_studio()
   for button in ["Green paper", "Wreath"] { tab.click(button) }
   var made: List<Text?> = [tab.stored(:local, "design")]
-  for turn, deed in deeds {
+  for turn, deed in [each(Deed.all), each(Deed.all)] {
     carry_out(tab, deed, turn)
     latest = tab.stored(:local, "design")
     if latest != made[made.size - 1] { made.push(latest) }

@@ -16,6 +16,12 @@ pub fn hear_key(event: KeyEvent) {
   if @listener.press(event, commands) is some(way) { travel(way) }
 }
 
+// What was done with one control is undone by itself. A cut that's under way stays one step, or
+// reaching for Undo would split it.
+pub fn leave_control() {
+  if not bench.is_paring { studio.end_step() }
+}
+
 fn travel(way: Travel) {
   hand.let_go()
   bench.stop_paring()
