@@ -142,3 +142,18 @@ test "Undo goes back through everything that was made, one change at a time" {
 
   expect tab.is_disabled("Undo")
 }
+
+// Hiding a tab is how a test takes the focus from its window. Once it's shown, it has frames again.
+fn leave_in_view(tab: BrowserTab) {
+  tab.hide()
+  tab.show()
+}
+
+test "a window that was left paring doesn't save over what's typed in another" {
+  tab = open_studio()
+  tab.click("Pare")
+  leave_in_view(tab)
+  tab.store(:local, "design", `{"message": "For Ada"}`, is_heard: false)
+  wait(1s)
+  expect open_studio().value(field) == "For Ada"
+}
