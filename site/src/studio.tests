@@ -1,4 +1,4 @@
-import test_tabs { BrowserTab, css, open_blank_tab, wait }
+import test_tabs { BrowserTab, css, open_blank_tab, role, wait }
 import ./steps { drawn, open_pared, open_studio }
 
 with test_tabs
@@ -156,4 +156,18 @@ test "a window that was left paring doesn't save over what's typed in another" {
   tab.store(:local, "design", `{"message": "For Ada"}`, is_heard: false)
   wait(1s)
   expect open_studio().value(field) == "For Ada"
+}
+
+// Browsers have no lock on their storage, so only the window that's in use may write to it.
+test "a window that's been left saves nothing, whatever it was doing" {
+  tab = open_studio()
+  buttons = ["Pare", "Wind it back", "Pare afresh", "Fill the gaps", "Undo"]
+  for button in [each(buttons), each(buttons)] {
+    if tab.is_visible(role(:button, button)) and tab.is_enabled(button) { tab.click(button) }
+  }
+
+  leave_in_view(tab)
+  tab.store(:local, "design", none, is_heard: false)
+  wait(6s)
+  expect tab.stored(:local, "design") is none
 }
