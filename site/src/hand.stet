@@ -131,10 +131,12 @@ task lose_aim {
   look_away()
 }
 
-// A button that's let go in another window is never reported.
+// A button that's let go in another window is never reported. The knife stops however it was
+// started, since it saves on every frame, which would erase what's done in that other window.
 task lose_grip {
   loop {
     await Window.wait_for(["blur"])
     let_go()
+    bench.stop_paring()
   }
 }

@@ -46,8 +46,13 @@ test "Pause stops the knife, and so does hiding the tab" {
   tab = open_studio()
   tab.click("Pare")
   tab.hide()
+  left = drawn(tab, ".landed .paper")
   wait(1m)
   tab.show()
+  wait(1s)
+  expect drawn(tab, ".landed .paper") == left
+
+  tab.click("Pare")
   wait(1s)
   tab.click("Pause")
   paused = drawn(tab, ".landed .paper")
