@@ -1,4 +1,4 @@
-import test_tabs { css }
+import test_tabs { css, wait }
 import ./helpers { crosses_itself, encloses, meeting_in }
 import ./painting { layers_in }
 import ./point { Outline }
@@ -47,4 +47,12 @@ test "a printout has the ornament, and none of the controls" {
   tab.set_printing(true)
   expect tab.is_visible(css(".sheet"))
   expect not tab.is_visible("Save the picture") and not tab.is_visible("Zoom in")
+}
+
+test "the browser's own Print has the whole ornament, even from a close-up" {
+  tab = open_studio()
+  for button in ["Ornament", "Zoom in"] { tab.click(button) }
+  wait(1s)
+  tab.set_printing(true)
+  expect tab.bounding_box(css(".sheet")).width <= tab.bounding_box(css(".frame")).width
 }
