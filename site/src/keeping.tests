@@ -1,4 +1,4 @@
-import test_tabs { css, wait }
+import test_tabs { css, role, wait }
 import ./helpers { crosses_itself, encloses, meeting_in }
 import ./painting { layers_in }
 import ./point { Outline }
@@ -55,4 +55,19 @@ test "the browser's own Print has the whole ornament, even from a close-up" {
   wait(1s)
   tab.set_printing(true)
   expect tab.bounding_box(css(".sheet")).width <= tab.bounding_box(css(".frame")).width
+}
+
+test "a printout is laid out the same however the picture was zoomed and moved" {
+  tab = open_studio()
+  tab.click(each("Ornament", "Wreath"))
+  tab.set_printing(true)
+  whole = tab.bounding_box(css(".sheet"))
+  for key in ["+", "left", "+", "down", "+", "-"] {
+    tab.set_printing(false)
+    tab.press_in(role(:group, "Close-up"), key)
+    wait(1s)
+    expect tab.bounding_box(css(".sheet")).width > tab.bounding_box(css(".frame")).width
+    tab.set_printing(true)
+    expect tab.bounding_box(css(".sheet")) == whole
+  }
 }
