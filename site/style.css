@@ -170,4 +170,7 @@ body, .studio { background: none; color: var(--ink) }
   .easel { position: static; width: min(100%, 140vh); margin: auto }
   .easel [role="tabpanel"] { padding: 0 }
   .sheet .paper { filter: none }
+
+  /* A close-up would cut the coils off. */
+  .frame div { scale: none !important; translate: none !important; transition: none !important }
 }
