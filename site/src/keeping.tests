@@ -71,3 +71,9 @@ test "a printout is laid out the same however the picture was zoomed and moved" 
     expect tab.bounding_box(css(".sheet")) == whole
   }
 }
+
+test "the edge of a peel in a printed wreath doesn't meet itself" {
+  tab = open_studio()
+  for button in ["Wreath", "Print"] { tab.click(button) }
+  expect meeting_in(drawn(tab, ".piece:last-of-type .paper")) == none
+}
