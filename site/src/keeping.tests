@@ -77,3 +77,19 @@ test "the edge of a peel in a printed wreath doesn't meet itself" {
   for button in ["Wreath", "Print"] { tab.click(button) }
   expect meeting_in(drawn(tab, ".piece:last-of-type .paper")) == none
 }
+
+// So what's tested of the files holds for the printouts too.
+test "a printout has exactly the cuts of the saved file" {
+  tab = open_studio()
+  write(tab, each("", "Zoë & Bob"))
+  for button in ["Pip", "Fill the gaps", each("Ornament", "Wreath"), "Save the picture", "Print"] {
+    tab.click(button)
+  }
+
+  var printed = List<List<Outline>>()
+  for i in 1..=tab.count(css(".piece")) {
+    for part in ["paper", "holes"] { printed.push(drawn(tab, ".piece:nth-of-type({i}) .{part}")) }
+  }
+
+  expect printed == paths_in(tab.downloads()[0].text())[tab.count(css(".sheet .leaf"))..]
+}
