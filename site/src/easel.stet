@@ -39,12 +39,11 @@ pub fn show_outline(is_wanted: Bool) {
   @is_outline = is_wanted
 }
 
-// The wreath if that's showing, and otherwise the ornament. Only a wreath has enough corners to
-// need a draft.
-pub fn keepsake(is_draft: Bool = false) -> List<Piece> {
+// The wreath if that's showing, and otherwise the ornament.
+pub fn keepsake() -> List<Piece> {
   paper = studio.design.variety
   if @picture == :wreath {
-    studio.design.wreath.pieces(studio.peel, paper, is_draft)
+    studio.design.wreath.pieces(studio.peel, paper)
   } else {
     sheet.ornament(studio.peel, paper)
   }
@@ -75,7 +74,7 @@ pub view Easel() {
       } else {
         <div class="frame" class.lines-only={@is_outline}>
           <Zoomable label="Close-up" zoom={edit @zoom}>
-            <Sheet pieces={keepsake(is_draft: true)} label={caption()}/>
+            <Sheet pieces={keepsake()} label={caption()}/>
           </Zoomable>
         </div>
         if @picture == :wreath {

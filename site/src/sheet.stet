@@ -1,6 +1,6 @@
 // Pictures to keep. Each is a sheet of A4, in fortieths of a millimetre.
 import ./peel { Peel }
-import ./point { Bounds, Placement, Point, fine_path, fit, path }
+import ./point { Bounds, Placement, Point, fine_path, fit }
 import ./variety { Variety }
 
 pub const width = 11_880.0
@@ -29,19 +29,14 @@ pub fn ornament(peel: Peel, paper: Variety) -> List<Piece> {
   [piece_of(peel, largest, paper)]
 }
 
-// A draft's corners are rounded more, which is quicker to draw and looks the same.
-pub fn piece_of(peel: Peel, placement: Placement, paper: Variety, is_draft: Bool = false) -> Piece {
+pub fn piece_of(peel: Peel, placement: Placement, paper: Variety) -> Piece {
   var holes = ""
   for snip in peel.snips {
     for hole in snip.holes {
-      holes.add(path_of(hole.map(spot => placement.of(peel.flat.at(spot))), is_draft))
+      holes.add(fine_path(hole.map(spot => placement.of(peel.flat.at(spot)))))
     }
   }
 
-  outline = path_of(peel.flat.outline.map(point => placement.of(point)), is_draft)
+  outline = fine_path(peel.flat.outline.map(point => placement.of(point)))
   Piece { outline, holes, paper }
-}
-
-fn path_of(outline: [Point], is_draft: Bool) -> Text {
-  if is_draft { path(outline) } else { fine_path(outline) }
 }

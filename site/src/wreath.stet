@@ -16,7 +16,7 @@ Wreath is Json
 
 const leaves_in_ring = 45
 
-pub fn Wreath.pieces(self, peel: Peel, paper: Variety, is_draft: Bool = false) -> List<Piece> {
+pub fn Wreath.pieces(self, peel: Peel, paper: Variety) -> List<Piece> {
   (copies, leaves) = (@placements(peel), ring_of_leaves())
   corners = copies.flat_map(placement => peel.flat.outline.map(point => placement.of(point)))
   onto_sheet = fit(corners + leaves.flat_map(leaf => leaf), 0.0, frame)
@@ -27,7 +27,7 @@ pub fn Wreath.pieces(self, peel: Peel, paper: Variety, is_draft: Bool = false) -
   })
 
   for i, placement in copies {
-    pieces.push(piece_of(peel, placement.followed_by(onto_sheet), @paper_for(i, paper), is_draft))
+    pieces.push(piece_of(peel, placement.followed_by(onto_sheet), @paper_for(i, paper)))
   }
 
   pieces
