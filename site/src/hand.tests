@@ -1,5 +1,9 @@
+import json
 import test_tabs { BrowserTab, css, wait }
+import ./design { Design }
 import ./helpers { encloses }
+import ./motifs { Lean, Punch }
+import ./peel { Peel }
 import ./point { bounds }
 import ./steps { drawn, open_pared, open_studio, point_at }
 
@@ -67,4 +71,25 @@ test "dragging a pared apple carries its marks along with the hand" {
   wait(2s)
   after = bounds(drawn(tab, ".bare .holes")[0]).middle()
   expect after.distance_to(before.plus(Point(500.0, 300.0))) < 80.0
+}
+
+// A blank peel with the smallest pip, this many squares from its middle, and Mend in hand.
+fn open_to_mend(along: Int, across: Int, lean: Lean = 0) -> BrowserTab {
+  blank = Peel([], [], [])
+  spot = blank.ribbon.spot_of(Point(F64(blank.ribbon.length() / 2 + along), F64(50 + across)))
+  pip = blank.try_punch(Punch { motif: :pip, scale: 70, lean }, spot).cutout
+  tab = open_studio()
+  tab.store(:local, "design", json.encode(Design { message: "", cutouts: [pip] }))
+  tab.click("Mend")
+  tab.focus(css(".stage"))
+  tab
+}
+
+test "a pip that the arrows step over can be mended from the keyboard" {
+  tab = open_to_mend(12, 0)
+  for key in ["right", "enter", "left", "enter"] { tab.press(key) }
+  expect drawn(tab, ".plan .holes").size == 1
+  for _ in 0..12 { tab.press("shift+right") }
+  tab.press("enter")
+  expect drawn(tab, ".plan .holes").is_empty()
 }
