@@ -2,7 +2,7 @@ import json
 import test_tabs { BrowserTab, css, wait }
 import ./design { Design }
 import ./helpers { encloses }
-import ./motifs { Lean, Punch }
+import ./motifs { Punch }
 import ./peel { Peel }
 import ./point { bounds }
 import ./steps { drawn, open_pared, open_studio, point_at }
@@ -74,10 +74,10 @@ test "dragging a pared apple carries its marks along with the hand" {
 }
 
 // A blank peel with the smallest pip, this many squares from its middle, and Mend in hand.
-fn open_to_mend(along: Int, across: Int, lean: Lean = 0) -> BrowserTab {
+fn open_to_mend(along: Int, across: Int) -> BrowserTab {
   blank = Peel([], [], [])
   spot = blank.ribbon.spot_of(Point(F64(blank.ribbon.length() / 2 + along), F64(50 + across)))
-  pip = blank.try_punch(Punch { motif: :pip, scale: 70, lean }, spot).cutout
+  pip = blank.try_punch(Punch { motif: :pip, scale: 70 }, spot).cutout
   tab = open_studio()
   tab.store(:local, "design", json.encode(Design { message: "", cutouts: [pip] }))
   tab.click("Mend")
@@ -92,4 +92,34 @@ test "a pip that the arrows step over can be mended from the keyboard" {
   for _ in 0..12 { tab.press("shift+right") }
   tab.press("enter")
   expect drawn(tab, ".plan .holes").is_empty()
+}
+
+fn walk(tab: BrowserTab, along: Int, across: Int) {
+  ways = [
+    (if along < 0 { "left" } else { "right" }, along.abs(), 25),
+    (if across < 0 { "up" } else { "down" }, across.abs(), 10),
+  ]
+
+  for key in ["up", "down"] { tab.press_in(css(".stage"), key) }
+  for (key, squares, stride) in ways {
+    for _ in 0..squares / stride { tab.press(key) }
+    for _ in 0..squares % stride { tab.press("shift+{key}") }
+  }
+}
+
+test "the keyboard can mend and cut at any square" {
+  (along, across) = (each(-38, -7, 0, 13, 44), each(-26, -3, 0, 15))
+  tab = open_to_mend(along, across)
+  pointed = drawn(tab, ".plan .holes")[0][0]
+  walk(tab, along, across)
+  tab.press("enter")
+  expect drawn(tab, ".plan .holes").is_empty()
+
+  tab.click("Pip")
+  for (dial, value) in [("Size", "70"), ("Lean", "0")] { tab.type(dial, value) }
+  walk(tab, along, across)
+  tab.press("enter")
+
+  // A patch is rounded to whole squares, which are about 6 units across here.
+  expect drawn(tab, ".plan .holes")[0][0].distance_to(pointed) < 10.0
 }
