@@ -35,12 +35,14 @@ pub live trial = if punching.tool != :punch or (@has_acted and punching.remark i
 
 live can_pare = punching.tool == :knife and not studio.is_pared and not bench.is_wound
 
+const by_keys = "or use the arrow keys and Enter. Hold Shift for finer steps."
+
 pub live hint: Text = match punching.tool {
   :knife if @can_pare =>
     "Press and hold the apple to pare it. Slide up for a thinner cut, and down for a wider one."
   :knife => "Drag the apple to turn it. Point at any mark to find its matching place."
-  :punch => "Press the peel or the apple to cut a {punching.punch.motif.name} there, or use the arrow keys and Enter."
-  :mend => "Press a cutout to close it up again."
+  :punch => "Press the peel or the apple to cut a {punching.punch.motif.name} there, {by_keys}"
+  :mend => "Press a cutout to close it up again, {by_keys}"
 }
 
 fn point_of(event: PointerEvent) -> Point {
@@ -112,8 +114,23 @@ fn aim_at(point: Point) {
   if hit.surface != :apple { bench.face(hit.spot) }
 }
 
+// With Shift, an arrow moves by one square, so the keys can reach all that a pointer can.
+pub fn hear_arrow(event: KeyEvent) {
+  if event.ctrl or event.alt or event.meta { return }
+  (along, across) = if event.shift { (1.0, 1.0) } else { (25.0, 10.0) }
+  match event.key {
+    "ArrowLeft" => step_aim(-along, 0.0)
+    "ArrowRight" => step_aim(along, 0.0)
+    "ArrowUp" => step_aim(0.0, -across)
+    "ArrowDown" => step_aim(0.0, across)
+    else => return
+  }
+
+  event.prevent_default()
+}
+
 // Moves the aim by some of the stencil's squares. It starts in the middle of the ribbon.
-pub fn step_aim(along: F64, across: F64) {
+fn step_aim(along: F64, across: F64) {
   ribbon = studio.peel.ribbon
   size = Point(F64(ribbon.length()), F64(breadth))
   from = @aim.map(spot => ribbon.square_at(spot)) else size.times(0.5)

@@ -29,10 +29,7 @@ pub view Stage() {
     on.pointerleave={hand.look_away()}
     on.blur={hand.look_away()}
     on.keydown.enter={hand.use_tool()}
-    on.keydown.left.prevent={hand.step_aim(-25.0, 0.0)}
-    on.keydown.right.prevent={hand.step_aim(25.0, 0.0)}
-    on.keydown.up.prevent={hand.step_aim(0.0, -10.0)}
-    on.keydown.down.prevent={hand.step_aim(0.0, 10.0)}
+    on.keydown={hand.hear_arrow(event)}
   >
     <linearGradient id="peel-skin" gradientUnits="userSpaceOnUse" x2={width} y2={height}>
       <stop offset="0.1" stop-color={@paper.blush}/>
