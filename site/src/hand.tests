@@ -123,3 +123,11 @@ test "the keyboard can mend and cut at any square" {
   // A patch is rounded to whole squares, which are about 6 units across here.
   expect drawn(tab, ".plan .holes")[0][0].distance_to(pointed) < 10.0
 }
+
+test "undoing a width leaves no ring beyond the end of the peel" {
+  tab = open_studio()
+  for button in ["Pare afresh", "Pip"] { tab.click(button) }
+  tab.type("Width", "70")
+  for key in ["right", "ctrl+z"] { tab.press_in(css(".stage"), key) }
+  expect tab.count(css(".twins")) == 0 and tab.count(css(".preview")) == 0
+}
