@@ -131,3 +131,19 @@ test "undoing a width leaves no ring beyond the end of the peel" {
   for key in ["right", "ctrl+z"] { tab.press_in(css(".stage"), key) }
   expect tab.count(css(".twins")) == 0 and tab.count(css(".preview")) == 0
 }
+
+test "the aim is kept while the ribbon is the same, and dropped when it isn't" {
+  (tab, other) = (open_studio(), open_studio())
+  other.type("Width", "70")
+  tab.press_in(css(".stage"), "right")
+  before = drawn(tab, ".plan .paper")
+  match each(0..5) {
+    0 => other.type("Width", "200")
+    1 => steps.write(other, "Hi")
+    2 => other.click("Pare afresh")
+    3 => other.click("Fill the gaps")
+    else => other.click("Green paper")
+  }
+
+  expect (tab.count(css(".twins")) == 1) == (drawn(tab, ".plan .paper") == before)
+}
