@@ -141,9 +141,9 @@ fn step_aim(along: F64, across: F64) {
   bench.face(spot)
 }
 
-// New words make a new ribbon, on which the old aim means nothing.
+// New words or widths make a new ribbon, on which the old aim means nothing.
 task lose_aim {
-  restart on studio.message
+  restart on studio.message, studio.guides
 
   look_away()
 }

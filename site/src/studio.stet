@@ -20,7 +20,7 @@ var activity: Activity? = none
 
 // These are kept apart so that a change to one doesn't redo the work for the others.
 pub live message = @design.message
-live guides = @design.guides
+pub live guides = @design.guides
 live cutouts = @design.cutouts
 
 pub live spelling = spell(@message)
