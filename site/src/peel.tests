@@ -96,6 +96,16 @@ test "a cutout that words have covered moves up to six widths of the ribbon" {
   expect peel_of(word, [], [cutout]).set_aside == set_aside
 }
 
+test "a cutout that words have covered doesn't take the place of one that they haven't" {
+  words = "{"W".repeat(15)} {"W".repeat(15)}"
+  plain = peel_of(words)
+  gap = plain.snips[14].mark.patch.right + 26
+  pip = try_at(plain, Punch { motif: :pip }, gap - 100, 50).cutout
+  heart = try_at(plain, Punch { motif: :heart }, gap, 50)
+  cut = peel_of(words, [], [pip, heart.cutout]).snips[30..].map(snip => snip.mark)
+  expect cut == [Mark { source: :cutout(1), patch: heart.snip.mark.patch }]
+}
+
 test "cutouts that find no room are counted" {
   cutout = Cutout { punch: leaf, place: Place { round: 2.0, down: 1.5 } }
   peel = peel_of("W".repeat(100), [], [cutout])
