@@ -7,7 +7,11 @@ import ./undoing
 import ./writing { Writing }
 
 view Page() {
-  <main class="studio light" on.keydown={undoing.hear_key(event)} on.focusout={undoing.leave_control()}>
+  <main
+    class="studio light"
+    on.keydown={undoing.hear_key(event)}
+    on.focusout={undoing.leave_control()}
+  >
     <header>
       <h1>"One Long Peel"</h1>
       <p>"Think of someone you would peel an apple for."</p>
