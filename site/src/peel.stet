@@ -46,6 +46,7 @@ pub fn Peel.new(letters: [Letter], guides: [Guide], cutouts: [Cutout]) -> Peel {
   // Every letter is cut, and every cutout is either cut once or counted as set aside.
   claim starts_with(result, letters) and ends_with(result, letters.size, cutouts)
   claim result.snips.size + result.set_aside == letters.size + cutouts.size
+  claim every cutout in cutouts { keeps_its_home(result, cutout, cutouts) }
 
   var blocks = letters.map(block_for)
   ribbon = Ribbon(Spiral(guides, widest_for(length_of(blocks))))
@@ -91,6 +92,25 @@ spec fn ends_with(peel: Peel, first: Int, cutouts: [Cutout]) -> Bool {
     is_cutout(peel.snips[i], cutouts, peel.ribbon)
       and every earlier in first..i { index_of(peel.snips[earlier]) < index_of(peel.snips[i]) }
   }
+}
+
+// A cutout is cut where it was put, unless that's too near an edge, a letter, or another cutout
+// that's where it was put. So none gives way to one that has slid there.
+spec fn keeps_its_home(peel: Peel, cutout: Cutout, cutouts: [Cutout]) -> Bool {
+  home = home_of(cutout, peel.ribbon)
+  not home.is_within_hems(peel.ribbon.length()) or any snip in peel.snips {
+    (snip.mark.patch == home or not snip.mark.patch.is_clear_of(home))
+      and is_at_home(snip.mark, cutouts, peel.ribbon)
+  }
+}
+
+spec fn is_at_home(mark: Mark, cutouts: [Cutout], ribbon: Ribbon) -> Bool {
+  :cutout(index) = mark.source else return true
+  0 <= index < cutouts.size and mark.patch == home_of(cutouts[index], ribbon)
+}
+
+spec fn home_of(cutout: Cutout, ribbon: Ribbon) -> Patch {
+  patch_round(ribbon.spot_at(cutout.place), cutout.punch.shape(), ribbon)
 }
 
 spec fn index_of(snip: Snip) -> Int {
@@ -168,11 +188,11 @@ fn Peel.add(edit self, index: Int, cutout: Cutout) {
   }
 
   // One that has room where it was put is cut just there.
-  spec put = (old self).patch_round((old @ribbon).spot_at(cutout.place), cutout.punch.shape())
+  spec put = home_of(cutout, old @ribbon)
   claim if has_room(old @strip, put) { @snips.size > count and @snips[count].mark.patch == put }
 
   shape = cutout.punch.shape()
-  wish = @patch_round(@ribbon.spot_at(cutout.place), shape)
+  wish = patch_round(@ribbon.spot_at(cutout.place), shape, @ribbon)
   patch = room_near(@strip, wish, long_reach) else {
     @set_aside += 1
     return
@@ -183,8 +203,8 @@ fn Peel.add(edit self, index: Int, cutout: Cutout) {
   @snips.push(snip_for(mark, shape, @ribbon))
 }
 
-fn Peel.patch_round(self, spot: Spot, shape: Shape) -> Patch {
-  middle = @ribbon.square_at(spot)
+fn patch_round(spot: Spot, shape: Shape, ribbon: Ribbon) -> Patch {
+  middle = ribbon.square_at(spot)
   left = (middle.x - F64(shape.width) / 2.0).round().to_int_clamped()
   top = (middle.y - F64(shape.height) / 2.0).round().to_int_clamped()
   Patch { left, top, right: left + shape.width, bottom: top + shape.height }
@@ -195,10 +215,10 @@ pub data Trial { cutout: Cutout, snip: Snip, refusal: Refusal? }
 
 pub fn Peel.try_punch(self, punch: Punch, spot: Spot) -> Trial {
   claim (result.refusal is none) == has_room(@strip, result.snip.mark.patch)
-  claim if has_room(@strip, @patch_round(spot, punch.shape())) { result.refusal is none }
+  claim if has_room(@strip, patch_round(spot, punch.shape(), @ribbon)) { result.refusal is none }
 
   shape = punch.shape()
-  wish = @patch_round(spot, shape)
+  wish = patch_round(spot, shape, @ribbon)
   patch = room_near(@strip, wish, gentle_reach) else wish
   middle = Point(F64(patch.left + patch.right), F64(patch.top + patch.bottom)).times(0.5)
   next = @strip.marks.count(mark => mark.source is :cutout(_)) + @set_aside
