@@ -62,18 +62,50 @@ pub fn Peel.new(letters: [Letter], guides: [Guide], cutouts: [Cutout]) -> Peel {
   }
 
   var peel = Peel { flat: Flat(ribbon), ribbon, snips, strip }
+  peel.add_cutouts(cutouts)
+  peel
+}
+
+// Those that have room where they were put are cut first, and then the rest look for room.
+fn Peel.add_cutouts(edit self, cutouts: [Cutout]) {
+  proved require every snip in @snips { snip.mark.source is :letter(_) }
+
+  spec first = old @snips.size
+  claim identical(@ribbon, old @ribbon)
+  claim @snips.size + @set_aside == first + old @set_aside + cutouts.size
+  claim @snips.size >= first and every i, snip in old @snips { identical(@snips[i], snip) }
+  claim ends_with(self, first, cutouts)
+  claim every cutout in cutouts { keeps_its_home(self, cutout, cutouts) }
+
+  var covered = List<Int>()
   for i, cutout in cutouts {
-    invariant is_pared_for(peel.ribbon.spiral, letters, guides)
-    invariant peel.snips.size + peel.set_aside == letters.size + i
+    invariant @snips.size + covered.size == first + i and ends_with(self, first, cutouts)
+    invariant every at, index in covered {
+      0 <= index < i and every earlier in 0..at { covered[earlier] < index }
+    }
 
-    // A cutout can't repeat one that's been cut, since those all come before it.
-    invariant starts_with(peel, letters) and ends_with(peel, letters.size, cutouts)
-    invariant every at in letters.size..peel.snips.size { index_of(peel.snips[at]) < i }
+    invariant every at in first..@snips.size {
+      index_of(@snips[at]) < i and every index in covered { index != index_of(@snips[at]) }
+    }
 
-    peel.add(i, cutout)
+    invariant every snip in @snips { is_at_home(snip.mark, cutouts, @ribbon) }
+    invariant every earlier in 0..i { keeps_its_home(self, cutouts[earlier], cutouts) }
+
+    if not @add(i, cutout, 0) { covered.push(i) }
   }
 
-  peel
+  for done, i in covered {
+    invariant @snips.size + @set_aside + covered.size
+      == first + old @set_aside + cutouts.size + done
+    invariant ends_with(self, first, cutouts)
+    invariant every at in first..@snips.size {
+      every later in done..covered.size { covered[later] != index_of(@snips[at]) }
+    }
+
+    invariant every cutout in cutouts { keeps_its_home(self, cutout, cutouts) }
+
+    if not @add(i, cutouts[i], long_reach) { @set_aside += 1 }
+  }
 }
 
 spec fn is_pared_for(cut: Spiral, letters: [Letter], guides: [Guide]) -> Bool {
@@ -86,11 +118,11 @@ spec fn starts_with(peel: Peel, letters: [Letter]) -> Bool {
     and every i, letter in letters { is_letter(peel.snips[i], i, letter, peel.ribbon) }
 }
 
-// From `first` on, the snips are some of the cutouts, in order and with none repeated.
+// From `first` on, the snips are some of the cutouts, with none repeated.
 spec fn ends_with(peel: Peel, first: Int, cutouts: [Cutout]) -> Bool {
   every i in first..peel.snips.size {
     is_cutout(peel.snips[i], cutouts, peel.ribbon)
-      and every earlier in first..i { index_of(peel.snips[earlier]) < index_of(peel.snips[i]) }
+      and every earlier in first..i { index_of(peel.snips[earlier]) != index_of(peel.snips[i]) }
   }
 }
 
@@ -175,32 +207,31 @@ fn snip_for(mark: Mark, shape: Shape, ribbon: Ribbon) -> Snip {
   }
 }
 
-fn Peel.add(edit self, index: Int, cutout: Cutout) {
-  claim identical(@ribbon, old @ribbon)
-  claim @snips.size + @set_aside == old @snips.size + old @set_aside + 1
+// Returns false if there's no room within `reach` of where it was put.
+fn Peel.add(edit self, index: Int, cutout: Cutout, reach: Size) -> Bool {
+  claim identical(@ribbon, old @ribbon) and @set_aside == old @set_aside
   claim every i, snip in old @snips { identical(@snips[i], snip) }
 
   spec count = old @snips.size
-  claim count <= @snips.size <= count + 1
-  claim if @snips.size > count {
+  claim @snips.size == if result { count + 1 } else { count }
+  claim if result {
     @snips[count].mark.source == :cutout(index)
       and has_shape(@snips[count], cutout.punch.shape(), @ribbon)
   }
 
   // One that has room where it was put is cut just there.
-  spec put = home_of(cutout, old @ribbon)
-  claim if has_room(old @strip, put) { @snips.size > count and @snips[count].mark.patch == put }
+  spec home = home_of(cutout, old @ribbon)
+  claim if has_room(old @strip, home) or (result and reach == 0) {
+    result and @snips[count].mark.patch == home
+  }
 
   shape = cutout.punch.shape()
   wish = patch_round(@ribbon.spot_at(cutout.place), shape, @ribbon)
-  patch = room_near(@strip, wish, long_reach) else {
-    @set_aside += 1
-    return
-  }
-
+  patch = room_near(@strip, wish, reach) else return false
   mark = Mark { source: :cutout(index), patch }
   @strip.snip(mark) catch _ { panic("room was found for it") }
   @snips.push(snip_for(mark, shape, @ribbon))
+  true
 }
 
 fn patch_round(spot: Spot, shape: Shape, ribbon: Ribbon) -> Patch {
