@@ -131,3 +131,14 @@ test "the preview shows just what will be cut, or that it will be refused" {
   tab.press("enter")
   expect drawn(tab, ".landed .holes").last() == shown.first()
 }
+
+test "Mend closes a cutout that words have moved, and the next doesn't slide into its place" {
+  tab = open_pared("")
+  tab.click("Pip")
+  for key in ["right", "enter", "right", "enter"] { tab.press_in(css(".stage"), key) }
+  write(tab, "W")
+  before = drawn(tab, ".landed .holes")
+  tab.click("Mend")
+  for key in ["right", "right", "enter"] { tab.press_in(css(".stage"), key) }
+  expect drawn(tab, ".landed .holes") == before[..4] + before[5..]
+}
