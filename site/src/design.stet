@@ -32,6 +32,8 @@ pub fn Design.write(edit self, take message: Message) {
   @message = message
 }
 
+pub fn Design.mend(edit self, index: Int) { _ = @cutouts.remove(index) }
+
 // Holds the knife at this width from `depth` down to the base.
 pub fn Design.guide(edit self, depth: Int, width: Width) {
   claim every other: Int {

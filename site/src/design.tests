@@ -1,4 +1,7 @@
+import ./helpers { guides_for }
+import ./motifs { Punch }
 import ./peel { Peel }
+import ./ribbon { Place, Spot }
 import ./spelling { spell }
 
 fn expect_a_whole_peel(design: Design) {
@@ -15,4 +18,38 @@ test "any design makes a peel, and none of its marks goes missing" (design: Desi
 test "a saved cutout that's far off the apple is brought onto it" {
   saved = `{"cutouts": [{"punch": {"motif": "pip"}, "place": {"round": 1e300, "down": 1e300}}]}`
   expect_a_whole_peel(json.decode<Design>(saved))
+}
+
+fn peel_of(design: Design) -> Peel {
+  Peel(spell(design.message).letters, design.guides, design.cutouts)
+}
+
+fn shows(peel: Peel, holes: [List<Spot>]) -> Bool { peel.snips.any(snip => snip.holes == holes) }
+
+// They're crowded round the apple's waist, where the words are, so that most have to slide.
+fn near_waist(round: u8, down: u8) -> Place {
+  Place { round: F64(round) / 100.0, down: 1.3 + F64(down) / 500.0 }
+}
+
+test "mending or adding one cutout leaves every other mark just where it's shown" (
+  widths: [Width],
+  tries: [(Punch, u8, u8)],
+  pressed: u8,
+) {
+  set_time_limit(120s)
+  cutouts = tries.map(((punch, round, down)) => Cutout { punch, place: near_waist(round, down) })
+  var design = Design { message: "For my dearest friend", guides: guides_for(widths), cutouts }
+  before = peel_of(design)
+  mended = before.snips.get(18 + pressed % max(before.snips.size - 18, 1)) else return
+  :cutout(index) = mended.mark.source else panic("the message has 18 letters")
+  design.mend(index)
+  after = peel_of(design)
+  expect design.cutouts.size == cutouts.size - 1
+  expect before.snips.all(snip => snip == mended or shows(after, snip.holes))
+
+  trial = after.try_punch(Punch { motif: :pip, scale: 70 }, mended.holes[0][0])
+  if trial.refusal is not none { return }
+  design.cutouts.push(trial.cutout)
+  added = peel_of(design)
+  expect shows(added, trial.snip.holes) and after.snips.all(snip => shows(added, snip.holes))
 }

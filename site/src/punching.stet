@@ -76,7 +76,7 @@ fn explain(refusal: Refusal) -> Text {
 
 fn mend_at(spot: Spot) {
   match studio.peel.snip_at(spot)?.mark.source {
-    some(:cutout(index)) => studio.remove_cutout(index)
+    some(:cutout(index)) => studio.mend(index)
     some(:letter(_)) => tell("To mend a letter, change your sentence.")
     none => tell("There’s no cutout there to mend.")
   }

@@ -73,9 +73,7 @@ pub fn pare_again() {
 
 pub fn add_cutouts(added: [Cutout]) { change(none, it => it.cutouts.extend(added)) }
 
-pub fn remove_cutout(index: Int) {
-  change(none, it => { _ = it.cutouts.remove(index) })
-}
+pub fn mend(index: Int) { change(none, it => it.mend(index)) }
 
 pub fn arrange(wreath: Wreath) { change(:arranging, it => it.wreath = wreath) }
 
