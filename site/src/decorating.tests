@@ -142,3 +142,22 @@ test "Mend closes a cutout that words have moved, and the next doesn't slide int
   for key in ["right", "right", "enter"] { tab.press_in(css(".stage"), key) }
   expect drawn(tab, ".landed .holes") == before[..4] + before[5..]
 }
+
+test "Mend says so when a cutout that was set aside takes the room" {
+  (tab, words) = (open_studio(), "{"S".repeat(20)} {"S".repeat(20)}")
+
+  // The hearts are cut on a blank peel of the same width, so that the one gap falls on them.
+  write(tab, words)
+  width = tab.value("Width")
+  write(tab, "")
+  tab.type("Width", width)
+  tab.click("Heart")
+  for key in ["up", "enter", "right", "right", "enter"] { tab.press_in(css(".stage"), key) }
+  write(tab, words)
+  tab.click("Mend")
+  for key in ["up", "enter"] { tab.press_in(css(".stage"), key) }
+  expect tab.is_visible("That’s mended, and made room for a cutout that was set aside.")
+  expect drawn(tab, ".plan .holes").size == 41
+  tab.press("enter")
+  expect drawn(tab, ".plan .holes").size == 40 and not tab.has_text(css("#hint"), "made room")
+}

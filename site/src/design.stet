@@ -1,7 +1,7 @@
 // All that someone has chosen. The peel is worked out from this, so any design makes a whole one.
 import json { Json }
-import ./peel { Cutout }
-import ./spelling { Message }
+import ./peel { Cutout, Peel }
+import ./spelling { Message, spell }
 import ./spiral { Guide, Width, held_at }
 import ./variety { Variety }
 import ./wreath { Wreath }
@@ -32,7 +32,9 @@ pub fn Design.write(edit self, take message: Message) {
   @message = message
 }
 
-pub fn Design.mend(edit self, index: Int) { _ = @cutouts.remove(index) }
+pub fn Design.mend(edit self, index: Int) {
+  @cutouts = Peel(spell(@message).letters, @guides, @cutouts).without(index, @cutouts)
+}
 
 // Holds the knife at this width from `depth` down to the base.
 pub fn Design.guide(edit self, depth: Int, width: Width) {

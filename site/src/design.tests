@@ -1,8 +1,6 @@
 import ./helpers { guides_for }
 import ./motifs { Punch }
-import ./peel { Peel }
 import ./ribbon { Place, Spot }
-import ./spelling { spell }
 
 fn expect_a_whole_peel(design: Design) {
   letters = spell(design.message).letters

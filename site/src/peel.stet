@@ -241,6 +241,26 @@ fn patch_round(spot: Spot, shape: Shape, ribbon: Ribbon) -> Patch {
   Patch { left, top, right: left + shape.width, bottom: top + shape.height }
 }
 
+fn Peel.cutout_in(self, patch: Patch, punch: Punch) -> Cutout {
+  middle = Point(F64(patch.left + patch.right), F64(patch.top + patch.bottom)).times(0.5)
+  Cutout { punch, place: @ribbon.place_of(@ribbon.spot_of(middle)) }
+}
+
+// The cutouts that this peel was made from, less one. Each now belongs where it's cut, so that it
+// doesn't slide into the room that's freed. Any that were set aside go last, and so push none out.
+pub fn Peel.without(self, index: Int, cutouts: [Cutout]) -> List<Cutout> {
+  var cut = List<Cutout>(), waiting = List<Cutout>()
+  for i, cutout in cutouts {
+    if i == index { continue }
+    match @strip.marks.first_where(mark => mark.source == :cutout(i)) {
+      some(mark) => cut.push(@cutout_in(mark.patch, cutout.punch))
+      none => waiting.push(cutout)
+    }
+  }
+
+  cut + waiting
+}
+
 // What would come of punching a spot: where the cutout would go, and why it can't, if it can't.
 pub data Trial { cutout: Cutout, snip: Snip, refusal: Refusal? }
 
@@ -251,10 +271,9 @@ pub fn Peel.try_punch(self, punch: Punch, spot: Spot) -> Trial {
   shape = punch.shape()
   wish = patch_round(spot, shape, @ribbon)
   patch = room_near(@strip, wish, gentle_reach) else wish
-  middle = Point(F64(patch.left + patch.right), F64(patch.top + patch.bottom)).times(0.5)
   next = @strip.marks.count(mark => mark.source is :cutout(_)) + @set_aside
   Trial {
-    cutout: Cutout { punch, place: @ribbon.place_of(@ribbon.spot_of(middle)) },
+    cutout: @cutout_in(patch, punch),
     snip: snip_for(Mark { source: :cutout(next), patch }, shape, @ribbon),
     refusal: @strip.refusal(patch),
   }

@@ -76,9 +76,18 @@ fn explain(refusal: Refusal) -> Text {
 
 fn mend_at(spot: Spot) {
   match studio.peel.snip_at(spot)?.mark.source {
-    some(:cutout(index)) => studio.mend(index)
+    some(:cutout(index)) => mend(index)
     some(:letter(_)) => tell("To mend a letter, change your sentence.")
     none => tell("There’s no cutout there to mend.")
+  }
+}
+
+// Without the remark, it would look as if the cutout hadn't closed.
+fn mend(index: Int) {
+  waiting = studio.peel.set_aside
+  studio.mend(index)
+  if studio.peel.set_aside < waiting {
+    tell("That’s mended, and made room for a cutout that was set aside.")
   }
 }
 
