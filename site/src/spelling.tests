@@ -51,3 +51,12 @@ test "letters that no peel has room for are reported" {
   expect spelling.words() == "W".repeat(411) + "I"
   expect spelling.left_out == ["W"]
 }
+
+test "a stray accent after a space doesn't join two words" {
+  expect spell("my \u{301}love").words() == "MY LOVE"
+}
+
+test "a sign that's struck through isn't cut as its opposite" {
+  spelling = spell("far ≠ gone")
+  expect spelling.words() == "FAR GONE" and spelling.left_out == ["≠"]
+}
