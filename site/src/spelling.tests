@@ -60,3 +60,15 @@ test "a sign that's struck through isn't cut as its opposite" {
   spelling = spell("far ≠ gone")
   expect spelling.words() == "FAR GONE" and spelling.left_out == ["≠"]
 }
+
+test "no character of Unicode takes a space with it, and only a letter can lose an accent" {
+  set_time_limit(120s)
+  for code in 0..0x110000 {
+    character = Char.of(code) else continue
+    spaced = "{character} {character}"
+    is_plain = unicode.grapheme_count(spaced) == 3 and unicode.nfd(spaced) == spaced
+    if is_plain { continue }
+    expect spell("..{spaced}..").words().contains(" ")
+    expect unicode.is_letter(character) or spell("{character}").simplified.is_empty()
+  }
+}
