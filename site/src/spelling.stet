@@ -50,8 +50,10 @@ pub fn spell(message: Str) -> Spelling {
   for capital in unicode.graphemes(unicode.nfc(unicode.upper(visible(message)))) {
     invariant length == room_for(letters) and length <= most_words
 
-    if unicode.trim(capital).is_empty() {
+    // A stray mark makes one grapheme with the space that's beside it.
+    if capital.chars.list().any(part => unicode.trim("{part}").is_empty()) {
       follows_space = not letters.is_empty()
+      if not unicode.trim(capital).is_empty() { left_out.add(capital) }
       continue
     }
 
@@ -83,6 +85,9 @@ fn visible(text: Str) -> Text {
 
 fn letter_for(capital: Str) -> Letter? {
   parts = unicode.nfd(capital).chars.list()
+
+  // Without its stroke, a sign such as ≠ would say the opposite.
+  if parts.has('\u{338}') and not unicode.is_letter(parts[0]) { return none }
   accent = parts[1..].first_where(alphabet.has_accent)
   shape = try alphabet.letter(parts[0], accent)
   text = if accent is some(mark) { unicode.nfc("{parts[0]}{mark}") } else { "{parts[0]}" }
