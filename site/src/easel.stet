@@ -79,6 +79,9 @@ pub view Easel() {
         </div>
         if @picture == :wreath {
           <WreathDials wreath={studio.design.wreath}/>
+          <p id="hint">
+            "The copies overlap, so cut round the whole wreath, and not round each peel."
+          </p>
         } else {
           <p id="hint">
             "The whole peel, as it will print. Cut round it, and hang it by one coil."

@@ -1,0 +1,16 @@
+import ./helpers { encloses, guides_for, outlines_in }
+import ./spiral { Width }
+
+test "a wreath that's cut round as a whole is one piece" (widths: [Width], wreath: Wreath) {
+  set_time_limit(120s)
+  pieces = wreath.pieces(Peel([], guides_for(widths), []), :scarlet)
+  var loose = pieces.flat_map(piece => outlines_in(piece.outline))
+  var joined: List<Outline> = [loose.remove(0)]
+  while joined.pop() is some(held) {
+    for i in reverse 0..loose.size {
+      if loose[i].any(corner => encloses(held, corner)) { joined.push(loose.remove(i)) }
+    }
+  }
+
+  expect loose.is_empty()
+}
