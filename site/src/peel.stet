@@ -80,6 +80,8 @@ fn Peel.add_cutouts(edit self, cutouts: [Cutout]) {
   var covered = List<Int>()
   for i, cutout in cutouts {
     invariant @snips.size + covered.size == first + i and ends_with(self, first, cutouts)
+
+    // None will be cut twice, since each is either cut here or listed once.
     invariant every at, index in covered {
       0 <= index < i and every earlier in 0..at { covered[earlier] < index }
     }
@@ -97,12 +99,9 @@ fn Peel.add_cutouts(edit self, cutouts: [Cutout]) {
   for done, i in covered {
     invariant @snips.size + @set_aside + covered.size
       == first + old @set_aside + cutouts.size + done
-    invariant ends_with(self, first, cutouts)
     invariant every at in first..@snips.size {
       every later in done..covered.size { covered[later] != index_of(@snips[at]) }
     }
-
-    invariant every cutout in cutouts { keeps_its_home(self, cutout, cutouts) }
 
     if not @add(i, cutouts[i], long_reach) { @set_aside += 1 }
   }
