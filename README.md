@@ -4,7 +4,7 @@ Type a sentence for someone, and pare a paper apple in one ribbon. The peel sett
 
 1. **Write** up to 240 characters. The more you say, the thinner you have to pare.
 2. **Pare** by holding the apple, and slide up or down to guide the width. Or use Pare and the Width slider. Wind it back to see the words round the fruit, and drag the apple to turn it.
-3. **Add cutouts** by pressing the peel or the apple, or with the arrow keys and Enter. Pointing at either runs a thread to the matching place on the other.
+3. **Add cutouts** by pressing the peel or the apple, or with the arrow keys and Enter, holding Shift for finer steps. Pointing at either runs a thread to the matching place on the other.
 4. **Keep** the ornament, or a wreath of copies, as an A4 SVG file or a printout.
 
 The design stays in your browser, and is sent nowhere. The page is written in Stet, whose pages are experimental, and has only been tried in Chromium.
@@ -13,6 +13,13 @@ The design stays in your browser, and is sent nowhere. The page is written in St
     stet test           # runs the tests. With --scripts, it also needs Python 3.10 or later
     stet prove          # proves the claims
     stet release        # writes the site to site/dist
+
+## Questions for the owner
+
+1. **Should a fine peel be printed larger?** Every picture is scaled to one A4 sheet, and the rules below count squares, which shrink with the ribbon. The paper that holds a letter's middle is about 0.4 mm wide on the sample ornament, 0.17 mm with 240 characters, and 0.08 mm on the thinnest peel. In a wreath of eight it's a third of that. The outline's line is 0.1 mm, so the finest can be read but not snipped. The alternatives are several sheets, or a warning.
+2. **Should a wreath be saved as separate peels?** It's one picture of overlapping copies, and the page says to cut round it as a whole. Following every line, as a cutting machine would, parts the peels. The alternative is a sheet of whole peels to glue together.
+3. **Should there be a way to discard cutouts that are set aside?** They can't be seen or mended until there's room for them, and they count toward the 200.
+4. **Should Å and Č get accents of their own?** A ring is cut as a dot, and a caron as a breve, and the page doesn't say so.
 
 ## The rules that it keeps
 
@@ -23,8 +30,8 @@ The proofs treat the peel as a straight strip of tiny squares, on which each let
 - Tested: each mark's holes keep to its patch, and its middle is held by at least three squares of paper, whether between two holes or two parts of one. That's tried for every letter with every accent, and every cutout at every setting of the sliders. The flat peel doesn't lie over itself, on generated and extreme ways of paring.
 
 **Nothing goes missing.**
-- Proved: every letter that's spelled gets one patch, of its own size and at its own height. Every cutout either gets one of its own size, or is counted as set aside. One whose patch has room is cut just there.
-- Tested: turning what's typed into letters, finding a cutout's patch from its place on the apple, and laying each shape upright in its patch. Every letter, accent and cutout is compared with a picture in site/specimens. The code drew those, and they were then read by eye.
+- Proved: every letter that's spelled gets one patch, of its own size and at its own height. Every cutout either gets one of its own size, or is counted as set aside. Each is cut where it was put, unless that's too near an edge, a letter, or another cutout that's where it was put.
+- Tested: turning what's typed into letters, finding a cutout's patch from its place on the apple, laying each shape upright in its patch, and that adding or mending one cutout moves no other. Every letter, accent and cutout is compared with a picture in site/specimens. The code drew those, and they were then read by eye.
 
 **The knife refuses a cut that would part it.**
 - Proved: a patch is accepted exactly when it leaves a hem along the edges and a bridge to every other patch, and a refusal changes nothing. That's cautious, so it also refuses some cuts that the paper would survive. A cutout that slides to find room keeps its size, and ends where there is room.
@@ -42,16 +49,18 @@ The proofs treat the peel as a straight strip of tiny squares, on which each let
 
 **The peel lies as a real one does.** This is only tested. The S comes from unrolling the cut, and is compared with the measurements of Euler's spiral. The two sides of the cut come out equally long.
 
-**What you keep can be cut out.** This is only tested. Saved files are read back, and no cut of a peel crosses or touches another. That's tried on an even peel of every width, with the finest lettering, and on generated ornaments and wreaths, of which the top copy is checked. The words are cream and the lines to cut along are dark. test/pixels.py has Chromium draw the apple, and the ornament's printouts and files, and looks for the peel and the words in each.
+**What you keep can be cut out.** This is only tested. Saved files are read back, and no cut of a peel crosses or touches another. That's tried on an even peel of every width, with the finest lettering, and on generated ornaments and wreaths, of which the top copy is checked by itself. A wreath's copies do cross each other, and are tested to make one piece with its leaves. A printout has the same cuts as the file, however the picture was zoomed. The words are cream and the lines to cut along are dark. test/pixels.py has Chromium draw the apple, and the ornament's printouts and files, and looks for the peel and the words in each.
 
 Page tests cover paring, winding, cutouts, the wreath, the saved files, Undo, reloading, two tabs at once, interrupted touches and a phone's screen. Nobody has yet cut one from real paper.
 
 ## Where the brief was silent
 
 - The apple is a ball 8 cm across, which is only drawn in an apple's shape. A saved picture is scaled to fit its sheet, so a long message has very fine letters.
-- The alphabet is the page's own: Latin capitals with most accents, digits, common punctuation and ♥. The page lists any character that it leaves out or that loses an accent. A ring is cut as a dot, and a caron as a breve.
-- The words can be changed at any time, and the peel is worked out again, thinner if need be. On a peel that's thinner than it has to be, the words spread out.
-- A cutout belongs to its place on the apple. When the words or the width change, it moves to the nearest room within six widths of the ribbon, or is set aside until there is some. A peel holds 200.
+- The alphabet is the page's own: Latin capitals with most accents, digits, common punctuation and ♥. The page lists any character that it leaves out or that loses an accent.
+- The words can be changed at any time, and the peel is worked out again, thinner if need be. On a peel that's thinner than it has to be, the words spread out. Writing over the half-pared sample starts a whole apple, at its full width.
+- A cutout belongs to its place on the apple. If new words or a new width leave no room there, it comes in from the edge, and slides along the ribbon to the nearest room within six widths. It doesn't look above or below the words. Failing that, it's set aside until there is room. Once any cutout is mended, the rest belong where they're shown. A peel holds 200.
+- The knife pauses when its window is left, so that it can't save over work in another.
+- Undo takes back what was done with one control. Wiping out words at a stroke starts a new step. A reload, or a change in another tab, forgets the steps.
 - Saving gives the whole peel, even if the paring isn't finished.
 
 ## The code
