@@ -14,13 +14,6 @@ The design stays in your browser, and is sent nowhere. The page is written in St
     stet prove          # proves the claims
     stet release        # writes the site to site/dist
 
-## Questions for the owner
-
-1. **Should a fine peel be printed larger?** Every picture is scaled to one A4 sheet, and the rules below count squares, which shrink with the ribbon. The paper that holds a letter's middle is about 0.4 mm wide on the sample ornament, 0.17 mm with 240 characters, and 0.08 mm on the thinnest peel. In a wreath of eight it's a third of that. The outline's line is 0.1 mm, so the finest can be read but not snipped. The alternatives are several sheets, or a warning.
-2. **Should a wreath be saved as separate peels?** It's one picture of overlapping copies, and the page says to cut round it as a whole. Following every line, as a cutting machine would, parts the peels. The alternative is a sheet of whole peels to glue together.
-3. **Should there be a way to discard cutouts that are set aside?** They can't be seen or mended until there's room for them, and they count toward the 200.
-4. **Should Å and Č get accents of their own?** A ring is cut as a dot, and a caron as a breve, and the page doesn't say so.
-
 ## The rules that it keeps
 
 The proofs treat the peel as a straight strip of tiny squares, on which each letter or cutout has a rectangular patch. Bending that strip round the apple or into its S, and all drawing, are only tested. The proofs are about calls that return, and don't show that the page never panics.
@@ -55,10 +48,14 @@ Page tests cover paring, winding, cutouts, the wreath, the saved files, Undo, re
 
 ## Where the brief was silent
 
-- The apple is a ball 8 cm across, which is only drawn in an apple's shape. A saved picture is scaled to fit its sheet, so a long message has very fine letters.
-- The alphabet is the page's own: Latin capitals with most accents, digits, common punctuation and ♥. The page lists any character that it leaves out or that loses an accent.
+- The apple is a ball 8 cm across, which is only drawn in an apple's shape.
+- Every picture is scaled to one A4 sheet, and the rules above count squares, which shrink with the ribbon. The paper that holds a letter's middle is about 0.4 mm wide on the sample ornament, 0.17 mm with 240 characters, and 0.08 mm on the thinnest peel. In a wreath of eight it's a third of that. The outline's line is 0.1 mm, so the finest can be read but not snipped. The owner wants a fine peel to print larger, and will ask for that separately.
+- A wreath is one picture of overlapping copies, to be cut round as a whole. Following every line, as a cutting machine would, parts the peels.
+- The alphabet is the page's own: Latin capitals with most accents, Đ, Ð and Þ, digits, common punctuation and ♥. A ring is cut as a ring, a caron is pointed and a breve is round. Đ and Ð look alike. The page lists any character that it leaves out or that loses an accent.
 - The words can be changed at any time, and the peel is worked out again, thinner if need be. On a peel that's thinner than it has to be, the words spread out. Writing over the half-pared sample starts a whole apple, at its full width.
-- A cutout belongs to its place on the apple. If new words or a new width leave no room there, it comes in from the edge, and slides along the ribbon to the nearest room within six widths. It doesn't look above or below the words. Failing that, it's set aside until there is room. Once any cutout is mended, the rest belong where they're shown. A peel holds 200.
+- A cutout belongs to its place on the apple. If new words or a new width leave no room there, it comes in from the edge, and slides along the ribbon to the nearest room within six widths. It doesn't look above or below the words. Failing that, it's set aside until there is room. Once any cutout is mended, the rest belong where they're shown. A peel holds 200, counting those that are set aside.
+- "Discard them" removes just the cutouts that are set aside, and moves no mark that's on the peel. They don't return with the old words. "Clear all cutouts" removes every one, shown or set aside. Each is one step of Undo, and changes nothing else.
+- Width is disabled once the apple is pared, and only then does the page say that Pare afresh lets you choose another.
 - The knife pauses when its window is left, so that it can't save over work in another.
 - Undo takes back what was done with one control. Wiping out words at a stroke starts a new step. A reload, or a change in another tab, forgets the steps.
 - Saving gives the whole peel, even if the paring isn't finished.
