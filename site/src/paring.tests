@@ -100,3 +100,28 @@ test "a new width applies only to what's left to pare" {
   tab.type("Width", "100")
   expect tab.has_text(css(".measures"), "goes 8.4 times round")
 }
+
+const for_grandma = "Hi Grandma, you always gave me the bigger half"
+
+test "a width that's set in the middle of a cut outlasts new words and a reload" {
+  tab = open_studio()
+  write(tab, "Hi")
+  tab.click("Pare")
+  wait(each(3s, 4s, 5s))
+  tab.click("Pause")
+  tab.type("Width", "80")
+  write(tab, for_grandma)
+  expect tab.texts(css(".width")) == ["8.0 mm"]
+  tab.reload()
+  expect tab.texts(css(".width")) == ["8.0 mm"]
+  write(tab, "Hi")
+  expect tab.texts(css(".width")) == ["8.0 mm"]
+}
+
+test "a width that's set on the sample holds for all of the apple that replaces it" {
+  tab = open_studio()
+  tab.type("Width", "100")
+  write(tab, "Hi")
+  expect tab.texts(css(".width")) == ["10.0 mm"]
+  expect tab.has_text(css(".measures"), "goes 12.5 times round")
+}
