@@ -2,7 +2,7 @@
 import json { Json }
 import ./peel { Cutout, Peel }
 import ./spelling { Message, spell }
-import ./spiral { Guide, Width, held_at }
+import ./spiral { Guide, Width, base, held_at }
 import ./variety { Variety }
 import ./wreath { Wreath }
 
@@ -23,6 +23,9 @@ Design is Json
 
 // The first words of one's own get a whole apple, in place of the half-pared sample.
 pub fn Design.write(edit self, take message: Message) {
+  // The width that was last set is the one that holds at the base.
+  claim held_at(@guides, base) == held_at(old @guides, base)
+
   sample = Design {}
   if @message == sample.message and @pared == sample.pared {
     @pared = 0.0

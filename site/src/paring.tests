@@ -1,4 +1,7 @@
+import json
 import test_tabs { css, wait }
+import ./design { Design }
+import ./spiral { Width, broadest }
 import ./steps { drawn, open_pared, open_studio, write }
 
 with test_tabs
@@ -124,4 +127,40 @@ test "a width that's set on the sample holds for all of the apple that replaces 
   write(tab, "Hi")
   expect tab.texts(css(".width")) == ["10.0 mm"]
   expect tab.has_text(css(".measures"), "goes 12.5 times round")
+}
+
+type Move = set(Width) | pare_a_while | say(words: u8)
+
+test "Width is always what was last set, or the words' limit if that's less" (
+  begun: u8,
+  first: Width,
+  moves: [Move],
+) {
+  set_time_limit(120s)
+  tab = open_studio()
+  tab.store(:local, "design", json.encode(Design { message: "Hi", pared: F64(begun) / 256.0 }))
+  var last_set: Int = broadest, limit: Int = broadest
+  for move in [Move.set(first)] + moves[..min(moves.size, 6)] {
+    match move {
+      // A slider only reports a value that it has moved to.
+      :set(width)
+        if tab.is_disabled("Width") or width > limit or width == min(last_set, limit) => {}
+      :set(width) => {
+        tab.type("Width", "{width}")
+        last_set = width
+      }
+      :pare_a_while => {
+        if tab.is_enabled("Pare") { tab.click("Pare") }
+        wait(2s)
+        if tab.is_visible("Pause") { tab.click("Pause") }
+      }
+      :say(words) => {
+        write(tab, "")
+        tab.paste("Write them a sentence", "apple ".repeat(words % 41))
+        limit = tab.attribute("Width", "max")?.to_int() else panic("a slider has a limit")
+      }
+    }
+
+    expect tab.value("Width") == "{min(last_set, limit)}"
+  }
 }
