@@ -32,6 +32,7 @@ The proofs treat the peel as a straight strip of tiny squares, on which each let
 
 **You guide the width, and the more you say, the thinner you pare.**
 - Proved: setting the width at some depth holds the knife at it from there down, and leaves the widths above alone. Each step of the cut follows that width, or the words' limit if that's less, so after a whole turn at an allowed width the ribbon is exactly that wide, until it tapers at the base. Longer lettering never allows a wider cut, and the ribbon is nowhere wider than its words allow.
+- Proved: changing the words keeps the width that was last set. That Width shows it, or the words' limit if that's less, is tested.
 - Proved: whatever is typed, and however it's pared, the strip is long enough for all the letters that are spelled, at full size and in order. Spelling stops at 32,500 squares, and the page would list any letters beyond that as left out.
 - Tested: that no message gets that far, since no character of Unicode takes more than a 240th of it. Also that the strip's measure agrees with trigonometry, that the limit does fall as the words grow, and that the hand and the slider set the width where the knife is.
 - Checked on every call, and tested for the whole alphabet: a letter fits between the hems.
@@ -52,7 +53,8 @@ Page tests cover paring, winding, cutouts, the wreath, the saved files, Undo, re
 - Every picture is scaled to one A4 sheet, and the rules above count squares, which shrink with the ribbon. The paper that holds a letter's middle is about 0.4 mm wide on the sample ornament, 0.17 mm with 240 characters, and 0.08 mm on the thinnest peel. In a wreath of eight it's a third of that. The outline's line is 0.1 mm, so the finest can be read but not snipped. The owner wants a fine peel to print larger, and will ask for that separately.
 - A wreath is one picture of overlapping copies, to be cut round as a whole. Following every line, as a cutting machine would, parts the peels.
 - The alphabet is the page's own: Latin capitals with most accents, Đ, Ð and Þ, digits, common punctuation and ♥. A ring is cut as a ring, a caron is pointed and a breve is round. Đ and Ð look alike. The page lists any character that it leaves out or that loses an accent.
-- The words can be changed at any time, and the peel is worked out again, thinner if need be. On a peel that's thinner than it has to be, the words spread out. Writing over the half-pared sample starts a whole apple, at its full width.
+- The words can be changed at any time, and the peel is worked out again, thinner if need be. On a peel that's thinner than it has to be, the words spread out. Writing over the half-pared sample starts a whole apple, at the width that was last set, or else at its full width.
+- A width holds from the depth of the apple at which it was set. If new words thin what's been pared, the knife may have a few millimetres to go before it's that deep again.
 - A cutout belongs to its place on the apple. If new words or a new width leave no room there, it comes in from the edge, and slides along the ribbon to the nearest room within six widths. It doesn't look above or below the words. Failing that, it's set aside until there is room. Once any cutout is mended, the rest belong where they're shown. A peel holds 200, counting those that are set aside.
 - "Discard them" removes just the cutouts that are set aside, and moves no mark that's on the peel. They don't return with the old words. "Clear all cutouts" removes every one, shown or set aside. Each is one step of Undo, and changes nothing else.
 - Width is disabled once the apple is pared, and only then does the page say that Pare afresh lets you choose another.

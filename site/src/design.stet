@@ -2,7 +2,7 @@
 import json { Json }
 import ./peel { Cutout, Peel }
 import ./spelling { Message, spell }
-import ./spiral { Guide, Width, base, held_at }
+import ./spiral { Guide, Width, base, broadest, held_at, width_at }
 import ./variety { Variety }
 import ./wreath { Wreath }
 
@@ -23,16 +23,28 @@ Design is Json
 
 // The first words of one's own get a whole apple, in place of the half-pared sample.
 pub fn Design.write(edit self, take message: Message) {
+  claim @message == old message
+
   // The width that was last set is the one that holds at the base.
   claim held_at(@guides, base) == held_at(old @guides, base)
 
   sample = Design {}
   if @message == sample.message and @pared == sample.pared {
     @pared = 0.0
-    @guides = []
+    if not @guides.is_empty() {
+      @guides = [Guide { depth: 0, width: @width(broadest) }]
+    }
   }
 
   @message = message
+}
+
+// The width that was last set, or the words' limit if that's less. This doesn't ask where the knife
+// is, since new words can leave it a little above the depth at which that width was set.
+pub fn Design.width(self, widest: Width) -> Width {
+  claim result == min(held_at(@guides, base), widest)
+
+  width_at(@guides, base, widest)
 }
 
 pub fn Design.mend(edit self, index: Int) {

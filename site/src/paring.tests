@@ -1,7 +1,6 @@
 import json
-import test_tabs { css, wait }
+import test_tabs { BrowserTab, css, wait }
 import ./design { Design }
-import ./spiral { Width, broadest }
 import ./steps { drawn, open_pared, open_studio, write }
 
 with test_tabs
@@ -104,8 +103,6 @@ test "a new width applies only to what's left to pare" {
   expect tab.has_text(css(".measures"), "goes 8.4 times round")
 }
 
-const for_grandma = "Hi Grandma, you always gave me the bigger half"
-
 test "a width that's set in the middle of a cut outlasts new words and a reload" {
   tab = open_studio()
   write(tab, "Hi")
@@ -113,7 +110,7 @@ test "a width that's set in the middle of a cut outlasts new words and a reload"
   wait(each(3s, 4s, 5s))
   tab.click("Pause")
   tab.type("Width", "80")
-  write(tab, for_grandma)
+  write(tab, "Hi Grandma, you always gave me the bigger half")
   expect tab.texts(css(".width")) == ["8.0 mm"]
   tab.reload()
   expect tab.texts(css(".width")) == ["8.0 mm"]
@@ -129,38 +126,28 @@ test "a width that's set on the sample holds for all of the apple that replaces 
   expect tab.has_text(css(".measures"), "goes 12.5 times round")
 }
 
-type Move = set(Width) | pare_a_while | say(words: u8)
-
-test "Width is always what was last set, or the words' limit if that's less" (
-  begun: u8,
-  first: Width,
-  moves: [Move],
-) {
-  set_time_limit(120s)
-  tab = open_studio()
-  tab.store(:local, "design", json.encode(Design { message: "Hi", pared: F64(begun) / 256.0 }))
-  var last_set: Int = broadest, limit: Int = broadest
-  for move in [Move.set(first)] + moves[..min(moves.size, 6)] {
-    match move {
-      // A slider only reports a value that it has moved to.
-      :set(width)
-        if tab.is_disabled("Width") or width > limit or width == min(last_set, limit) => {}
-      :set(width) => {
-        tab.type("Width", "{width}")
-        last_set = width
-      }
-      :pare_a_while => {
-        if tab.is_enabled("Pare") { tab.click("Pare") }
-        wait(2s)
-        if tab.is_visible("Pause") { tab.click("Pause") }
-      }
-      :say(words) => {
-        write(tab, "")
-        tab.paste("Write them a sentence", "apple ".repeat(words % 41))
-        limit = tab.attribute("Width", "max")?.to_int() else panic("a slider has a limit")
-      }
-    }
-
+fn expect_width_to_outlast_words(tab: BrowserTab, last_set: Int) {
+  for words in [40, 0, 12, 1] {
+    write(tab, "")
+    tab.paste("Write them a sentence", "apple ".repeat(words))
+    limit = tab.attribute("Width", "max")?.to_int() else panic("a slider has a limit")
     expect tab.value("Width") == "{min(last_set, limit)}"
   }
+}
+
+// At 0.55, it's the sample that's written over.
+test "Width is always what was last set, or the words' limit if that's less" {
+  set_time_limit(120s)
+  (first, second) = each((70, 230), (190, 90))
+  tab = open_studio()
+  tab.store(:local, "design", json.encode(Design { pared: each(0.0, 0.004, 0.3, 0.55, 0.8) }))
+  tab.type("Width", "{first}")
+  expect_width_to_outlast_words(tab, first)
+
+  wait(2s)
+  tab.click("Pare")
+  wait(1s)
+  tab.click("Pause")
+  tab.type("Width", "{second}")
+  expect_width_to_outlast_words(tab, second)
 }

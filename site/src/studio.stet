@@ -4,7 +4,7 @@ import extra/undo
 import ./design { Design, Progress }
 import ./peel { Cutout, Peel }
 import ./spelling { message_from, spell }
-import ./spiral { thinnest, width_at }
+import ./spiral { thinnest }
 import ./variety { Variety }
 import ./wreath { Wreath }
 
@@ -33,7 +33,7 @@ pub live is_pared = @design.pared == 1.0
 pub live cut_rib = @peel.ribbon.rib_down(@design.pared)
 live cut_depth = @peel.ribbon.spiral.bottom(@cut_rib.ceil().to_int_clamped())
 
-pub live width = width_at(@guides, @cut_depth, @peel.widest())
+pub live width = @design.width(@peel.widest())
 
 // Words that are wiped out at a stroke can be brought back by Undo.
 pub fn write(typed: Str) {
