@@ -5,6 +5,8 @@ import ./variety { Variety }
 
 with test_tabs
 
+const field = "Write them a sentence"
+
 test "what's typed is snipped along the peel" {
   tab = open_tab("/")
   tab.click("Ornament")
@@ -40,4 +42,24 @@ test "the letters run from left to right, and the right way up" {
     drawn(tab, ".sheet .holes").map(hole => bounds(hole)) else panic("two holes are cut")
   expect stem.extent().y > 4.0 * dot.extent().y
   expect dot.middle().x > stem.middle().x and dot.low.y > stem.middle().y
+}
+
+test "the field takes 240 characters as the counter counts them, and no more" {
+  (tab, full) = (open_tab("/"), "🍎".repeat(10) + "a".repeat(230))
+  tab.click("Ornament")
+  write(tab, "")
+  tab.paste(field, full)
+  expect tab.texts(css(".count")) == ["240 of 240"]
+  expect tab.name_of(css(".sheet")) == "A peel that says: {"A".repeat(230)}"
+  expect tab.texts(css(".writing .notes p"))
+    == ["The stencil can’t cut these, so they’re left out: 🍎"]
+
+  holes = drawn(tab, ".sheet .holes")
+  expect holes.size == 3 * 230
+  for key in ["x", "left", "left", "x"] {
+    tab.press(key)
+    expect tab.value(field) == full and tab.texts(css(".count")) == ["240 of 240"]
+  }
+
+  expect drawn(tab, ".sheet .holes") == holes
 }
