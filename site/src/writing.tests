@@ -63,3 +63,28 @@ test "the field takes 240 characters as the counter counts them, and no more" {
 
   expect drawn(tab, ".sheet .holes") == holes
 }
+
+// The characters are of one to four bytes. The pasted text begins and ends as the selected text
+// does, so where it went can't be told by comparing the field with what it was.
+test "wherever text is put in, the field takes what fits of it, and loses nothing else" {
+  set_time_limit(120s)
+  (room, selected, after) = (each(0, 1, 5), each("", "🍎é"), each("", "é🍎z"))
+  fits = room + selected.char_count()
+  before = "🍎愛" + " ".repeat(238 - fits - after.char_count())
+  tab = open_tab("/")
+  write(tab, "")
+  tab.paste(field, before + selected + after)
+  for _ in after.chars { tab.press("left") }
+  for _ in selected.chars { tab.press("shift+left") }
+
+  pasted = ["🍎", "a", "愛", "🍐", "é"]
+  tab.paste(field, pasted.join(""))
+  start = before + pasted[..min(fits, 5)].join("")
+  expect tab.value(field) == start + after
+  expect tab.texts(css(".count")) == ["{(start + after).char_count()} of 240"]
+
+  // The caret is left after what was taken.
+  for _ in after.chars { tab.press("delete") }
+  tab.reload()
+  expect tab.value(field) == start
+}
