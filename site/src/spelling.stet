@@ -7,10 +7,11 @@ import ./spiral { most_words }
 pub const longest_message = 240
 pub type Message = Text where it.char_count() <= longest_message
 
-pub fn message_from(typed: Str) -> Message {
+// As much of the start of what was typed as leaves room for `reserved` more characters.
+pub fn message_from(typed: Str, reserved: Size = 0) -> Message {
   var message = ""
   for character in typed.chars {
-    if message.char_count() == longest_message { break }
+    if message.char_count() + reserved >= longest_message { break }
     message.push_char(character)
   }
 

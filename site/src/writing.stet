@@ -1,5 +1,5 @@
 // The controls for the message and the paper.
-import ./spelling { longest_message }
+import ./spelling { longest_message, message_from }
 import ./studio
 import ./variety { Variety }
 
@@ -9,10 +9,9 @@ pub view Writing() {
     <textarea
       id="message"
       rows="2"
-      maxlength={longest_message}
       placeholder="Who would you peel an apple for?"
       value={studio.design.message[..]}
-      on.input={studio.write(value)}
+      on.input={hear_edit(value, event)}
     ></textarea>
     <div class="row">
       <Papers/>
@@ -29,6 +28,16 @@ pub view Writing() {
       }
     </div>
   </section>
+}
+
+// This does the job of maxlength, which counts most emoji as two. What was just put in ends at the
+// caret, so that's where any characters that don't fit are taken from.
+fn hear_edit(typed: Str, event: TextEvent) {
+  caret = event.selection.map(((_, end)) => end) else typed.size
+  (before, after) = (typed[..caret], typed[caret..])
+  kept = message_from(before, reserved: after.char_count())
+  studio.write(kept + after)
+  if kept != before { Window.place_caret("message", kept) }
 }
 
 view Papers() {
