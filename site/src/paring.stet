@@ -22,12 +22,18 @@ pub view Paring() {
         min={thinnest}
         max={studio.peel.widest()}
         aria-valuetext={millimetres(studio.width)}
+        aria-describedby={if studio.is_pared { "width-remark" } else { none }}
         disabled={studio.is_pared}
         value={Int(studio.width)}
         on.input={studio.hold_knife(value)}
       />
       <span class="width">{millimetres(studio.width)}</span>
     </div>
+    if studio.is_pared {
+      <small id="width-remark">
+        "This apple is pared. Pare afresh lets you choose another width."
+      </small>
+    }
     <small class="measures">
       "Your words allow {millimetres(studio.peel.widest())} at most. "
       "The whole peel is {@length.to_fixed(0)} cm long, and goes {@turns.to_fixed(1)} times round."

@@ -151,3 +151,17 @@ test "Width is always what was last set, or the words' limit if that's less" {
   tab.type("Width", "{second}")
   expect_width_to_outlast_words(tab, second)
 }
+
+test "once the apple is pared, and only then, the page says how to choose another width" {
+  remark = "This apple is pared. Pare afresh lets you choose another width."
+  tab = open_studio()
+  expect not tab.is_visible(remark)
+  tab.click("Pare")
+  wait(1s)
+  expect not tab.is_visible(remark)
+  wait(10s)
+  expect tab.is_disabled("Width") and tab.texts(css(".slider + #width-remark")) == [remark]
+  expect tab.attribute("Width", "aria-describedby") == some("width-remark")
+  tab.click("Pare afresh")
+  expect tab.is_enabled("Width") and not tab.is_visible(remark)
+}
