@@ -44,6 +44,8 @@ body, .studio { background: none; color: var(--ink) }
 }
 .notes:empty { position: absolute }
 .notes p { margin: 0; font-size: 0.85rem; color: #8a2a1c; overflow-wrap: anywhere }
+.decorating .notes { display: flex; gap: 0.75rem; align-items: center; justify-content: space-between }
+.notes button { flex: none }
 
 .papers { display: flex; gap: 0.55rem; padding-left: 0.25rem }
 .papers button { width: 1.5rem; height: 1.5rem; min-height: 0; border-radius: 50% }

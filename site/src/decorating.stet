@@ -7,7 +7,8 @@ import ./punching { Tool }
 import ./studio
 
 pub view Decorating() {
-  <section class="decorating">
+  // The section takes the focus when the notice's button goes.
+  <section class="decorating" tabindex="-1">
     <h2>"Add cutouts"</h2>
     <div class="tools" role="group" aria-label="Tools">
       <button class="plain" aria-pressed={punching.tool == :knife} on.click={take_up(:knife)}>
@@ -56,6 +57,7 @@ pub view Decorating() {
         <p>
           "Set aside until there’s room again: {studio.peel.set_aside.with_noun("cutout", "cutouts")}."
         </p>
+        <button class="small" on.click={studio.discard_set_aside()}>"Discard them"</button>
       }
     </div>
   </section>

@@ -1,4 +1,4 @@
-import test_tabs { css, wait }
+import test_tabs { BrowserTab, css, wait }
 import ./globe
 import ./helpers { area_of, encloses }
 import ./point { Point, bounds }
@@ -160,4 +160,57 @@ test "Mend says so when a cutout that was set aside takes the room" {
   expect drawn(tab, ".plan .holes").size == 41
   tab.press("enter")
   expect drawn(tab, ".plan .holes").size == 40 and not tab.has_text(css("#hint"), "made room")
+}
+
+const notice = css(".decorating .notes p")
+
+fn write_longest(tab: BrowserTab) {
+  write(tab, "")
+  tab.paste("Write them a sentence", "W".repeat(240))
+}
+
+fn open_with_leaves_set_aside() -> BrowserTab {
+  tab = open_studio()
+  write(tab, "Hi")
+  for button in ["Leaf", "Fill the gaps"] { tab.click(button) }
+  write_longest(tab)
+  expect tab.texts(notice) == ["Set aside until there’s room again: 23 cutouts."]
+  tab
+}
+
+fn saved_picture(tab: BrowserTab) -> Text {
+  tab.click("Save the picture")
+  tab.downloads().last()?.text() else panic("a file should be saved")
+}
+
+test "discarding the cutouts that are set aside leaves the picture, and is one step of Undo" {
+  tab = open_with_leaves_set_aside()
+  before = saved_picture(tab)
+  tab.click("Discard them")
+  expect tab.count(notice) == 0 and not tab.is_visible("Discard them")
+  expect tab.is_focused(css(".decorating")) and saved_picture(tab) == before
+  tab.click("Undo")
+  expect tab.texts(notice) == ["Set aside until there’s room again: 23 cutouts."]
+}
+
+// A W is four holes, and so is HI.
+test "discarded cutouts don't return with the old words" {
+  tab = open_with_leaves_set_aside()
+  leaf_holes = drawn(tab, ".plan .holes").size - 4 * 240
+  tab.click("Discard them")
+  write(tab, "Hi")
+  expect leaf_holes > 0 and drawn(tab, ".plan .holes").size == 4 + leaf_holes
+}
+
+test "discarded cutouts no longer count toward the limit" {
+  tab = open_studio()
+  write(tab, "")
+  tab.type("Width", "70")
+  tab.click("Pip")
+  for _ in 0..4 { tab.click("Fill the gaps") }
+  write_longest(tab)
+  tab.click("Discard them")
+  shown = drawn(tab, ".plan .holes").size
+  tab.click("Fill the gaps")
+  expect drawn(tab, ".plan .holes").size > shown
 }

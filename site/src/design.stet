@@ -31,9 +31,7 @@ pub fn Design.write(edit self, take message: Message) {
   sample = Design {}
   if @message == sample.message and @pared == sample.pared {
     @pared = 0.0
-    if not @guides.is_empty() {
-      @guides = [Guide { depth: 0, width: @width(broadest) }]
-    }
+    if not @guides.is_empty() { @guides = [Guide { depth: 0, width: @width(broadest) }] }
   }
 
   @message = message
@@ -47,9 +45,11 @@ pub fn Design.width(self, widest: Width) -> Width {
   width_at(@guides, base, widest)
 }
 
-pub fn Design.mend(edit self, index: Int) {
-  @cutouts = Peel(spell(@message).letters, @guides, @cutouts).without(index, @cutouts)
-}
+fn Design.peel(self) -> Peel { Peel(spell(@message).letters, @guides, @cutouts) }
+
+pub fn Design.mend(edit self, index: Int) { @cutouts = @peel().without(index, @cutouts) }
+
+pub fn Design.discard_set_aside(edit self) { @cutouts = @peel().without_set_aside(@cutouts) }
 
 // Holds the knife at this width from `depth` down to the base.
 pub fn Design.guide(edit self, depth: Int, width: Width) {

@@ -51,3 +51,23 @@ test "mending or adding one cutout leaves every other mark just where it's shown
   added = peel_of(design)
   expect shows(added, trial.snip.holes) and after.snips.all(snip => shows(added, snip.holes))
 }
+
+// The long words leave some cutouts no room, and the rest compete for the gaps between them.
+test "discarding removes as many cutouts as were set aside, and changes nothing else" (
+  design: Design,
+  tries: [(Punch, u8, u8)],
+) {
+  set_time_limit(120s)
+  cutouts = tries.map(((punch, round, down)) => Cutout { punch, place: near_waist(round, down) })
+  message = "{"W".repeat(22)} ".repeat(3)
+  crowded = Design { ..design, message, cutouts: cutouts + design.cutouts + cutouts }
+  var tidied = copy crowded
+  tidied.discard_set_aside()
+
+  (before, after) = (peel_of(crowded), peel_of(tidied))
+  expect after.snips.map(snip => snip.holes) == before.snips.map(snip => snip.holes)
+  expect after.set_aside == 0 and tidied.cutouts.size == crowded.cutouts.size - before.set_aside
+  expect tidied.cutouts.all(cutout => crowded.cutouts.has(cutout))
+  expect Design { ..tidied, cutouts: crowded.cutouts } == crowded
+  if before.set_aside > 0 { expect tidied != crowded }
+}

@@ -260,6 +260,31 @@ pub fn Peel.without(self, index: Int, cutouts: [Cutout]) -> List<Cutout> {
   cut + waiting
 }
 
+// The cutouts that this peel was made from, less those that are set aside. Those took no room, so
+// the rest are cut just as they were.
+pub fn Peel.without_set_aside(self, cutouts: [Cutout]) -> List<Cutout> {
+  claim every i, cutout in cutouts {
+    if @has_cutout(i) {
+      any kept in result { identical(kept, cutout) }
+    }
+  }
+
+  claim every kept in result {
+    any i, cutout in cutouts { @has_cutout(i) and identical(kept, cutout) }
+  }
+
+  var cut = List<Cutout>()
+  for i, cutout in cutouts {
+    if @has_cutout(i) { cut.push(cutout) }
+  }
+
+  cut
+}
+
+fn Peel.has_cutout(self, index: Int) -> Bool {
+  @snips.any(snip => snip.mark.source == :cutout(index))
+}
+
 // What would come of punching a spot: where the cutout would go, and why it can't, if it can't.
 pub data Trial { cutout: Cutout, snip: Snip, refusal: Refusal? }
 

@@ -75,6 +75,8 @@ pub fn add_cutouts(added: [Cutout]) { change(none, it => it.cutouts.extend(added
 
 pub fn mend(index: Int) { change(none, it => it.mend(index)) }
 
+pub fn discard_set_aside() { change(none, it => it.discard_set_aside()) }
+
 pub fn arrange(wreath: Wreath) { change(:arranging, it => it.wreath = wreath) }
 
 fn change(doing: Activity?, make_change: fn(edit Design)) {
