@@ -73,6 +73,7 @@ body, .studio { background: none; color: var(--ink) }
 .dials { display: flex; gap: 0.75rem; align-items: end }
 .dials label { flex: 1; row-gap: 0; min-width: 0 }
 .dials [type="range"] { width: 100%; min-width: 0 }
+.decorating .clear { justify-self: end }
 
 /* It's no wider than lets the picture and its buttons fit the window's height. */
 .easel {

@@ -52,6 +52,13 @@ pub view Decorating() {
       </label>
       <button on.click={punching.fill_gaps()}>"Fill the gaps"</button>
     </div>
+    <button
+      class="ghost small clear"
+      disabled={studio.design.cutouts.is_empty()}
+      on.click={studio.clear_cutouts()}
+    >
+      "Clear all cutouts"
+    </button>
     <div class="notes" aria-live="polite">
       if studio.peel.set_aside > 0 {
         <p>

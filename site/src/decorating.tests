@@ -1,6 +1,11 @@
-import test_tabs { BrowserTab, css, wait }
+import json
+import test_tabs { BrowserTab, css, open_tab, wait }
+import ./design { Design }
+import ./peel { Cutout }
+import ./ribbon { Place }
+import ./wreath { Wreath }
 import ./globe
-import ./helpers { area_of, encloses }
+import ./helpers { area_of, encloses, guides_for }
 import ./point { Point, bounds }
 import ./steps { drawn, open_pared, open_studio, point_at, press_at, write }
 
@@ -213,4 +218,40 @@ test "discarded cutouts no longer count toward the limit" {
   shown = drawn(tab, ".plan .holes").size
   tab.click("Fill the gaps")
   expect drawn(tab, ".plan .holes").size > shown
+}
+
+test "clearing removes every cutout, shown or set aside, for good" {
+  bare = open_tab("/", browser: "another")
+  write_longest(bare)
+  expect bare.is_disabled("Clear all cutouts")
+
+  tab = open_with_leaves_set_aside()
+  tab.click("Clear all cutouts")
+  expect saved_picture(tab) == saved_picture(bare)
+  expect tab.count(notice) == 0 and tab.is_disabled("Clear all cutouts")
+  write(tab, "Hi")
+  expect drawn(tab, ".sheet .holes").size == 4
+}
+
+test "discarding and clearing change only the cutouts, and each is undone by itself" {
+  covered = Cutout { punch: Punch { motif: :leaf }, place: Place { round: 2.0, down: 1.5 } }
+  design = Design {
+    message: "W".repeat(100),
+    variety: :green,
+    guides: guides_for([250, 120]),
+    pared: 0.7,
+    cutouts: [covered],
+    wreath: Wreath { copies: 5 },
+  }
+
+  tab = open_studio()
+  tab.store(:local, "design", json.encode(design))
+  tab.click(each("Discard them", "Clear all cutouts"))
+  expect stored_design(tab) == Design { ..design, cutouts: [] }
+  tab.press("ctrl+z")
+  expect stored_design(tab) == design and tab.is_disabled("Undo")
+}
+
+fn stored_design(tab: BrowserTab) -> Design {
+  json.decode<Design>(tab.stored(:local, "design") else panic("a design should be saved"))
 }

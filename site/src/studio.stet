@@ -77,6 +77,8 @@ pub fn mend(index: Int) { change(none, it => it.mend(index)) }
 
 pub fn discard_set_aside() { change(none, it => it.discard_set_aside()) }
 
+pub fn clear_cutouts() { change(none, it => it.cutouts.clear()) }
+
 pub fn arrange(wreath: Wreath) { change(:arranging, it => it.wreath = wreath) }
 
 fn change(doing: Activity?, make_change: fn(edit Design)) {
