@@ -200,10 +200,10 @@
 
 # Ğ Č Ż Å Ü
 |
-|     ▄█▄   ▄▄            ▄█▄   ▄▄            ▄▄▄               ▄▄              ▄▄▄  ▄▄
-|      ▀████▀              ▀████▀             ▀█▀               ██              ▀█▀  ██▀
+|     ██▄   ▄█             █▄  ▄█             ▄▄▄              ▄  ▄             ▄▄▄  ▄▄
+|      ▀████▀               ▀██▀              ▀█▀              █  █             ▀█▀  ██▀
 |
-|    ▄▄███████▄▄         ▄▄███████▄▄      ▀███████ ▄██          ██▄          ██          ██
+|    ▄▄███████▄▄         ▄▄███████▄▄      ▀███████ ▄██          ▄█▄          ██          ██
 |   ███▀       ▀▀       ███▀       ▀▀             ██▀         ▄▄ ███         ██         ███
 |  ███                 ███                      ▄██▀         ▄█▀ ▀███        ██         ███
 | ▄███                ▄███                     ▄██▀          ██   ████      ▄██▄        ███

@@ -2,21 +2,22 @@
 //
 // A capital runs from 0 at its head to 50 at its foot. Its first stroke is cut whole, and the later
 // ones stop short of it. No stroke may meet itself, so an O is written as two halves.
-import ./point { Point }
+import math { pi }
+import ./point { Outline, Point, heading, mix, shares }
 import ./shape { Shape }
-import ./strokes { slots }
+import ./strokes { Accent, slots, tie }
 
 // How far the heads of the capitals are from the ribbon's top edge.
 const headline = 26.0
 
 // An accent that the alphabet lacks is left off.
 pub fn letter(capital: Char, accent: Char? = none) -> Shape? {
-  accent_strokes = if accent is some(mark) { strokes_of_accent(mark) } else { none }
-  drawing = slots(try strokes_of(capital), accent_strokes)
+  drawn_accent = if accent is some(mark) { accent_for(mark) } else { none }
+  drawing = slots(try strokes_of(capital), drawn_accent)
   Shape(drawing.map(slot => slot.map(point => Point(point.x, point.y + headline))))
 }
 
-pub fn has_accent(accent: Char) -> Bool { strokes_of_accent(accent) is not none }
+pub fn has_accent(accent: Char) -> Bool { accent_for(accent) is not none }
 
 table strokes_of(character: Char) -> Str? {
   'A'                => "22,0 42,50; 0,50 16,6; 6,37 36,37"
@@ -85,17 +86,39 @@ table strokes_of(character: Char) -> Str? {
 }
 
 // The accents are Unicode's combining marks. Each is centered on 0, and clears every capital.
-table strokes_of_accent(accent: Char) -> Str? {
-  '\u{300}'              => "-5,-16 4,-11"  // Grave
-  '\u{301}'              => "5,-16 -4,-11"  // Acute
-  '\u{302}'              => "-9,-10 0,-21 9,-10"  // Circumflex
-  '\u{303}'              => "-11,-11 -6,-17 0,-13 6,-9 11,-15"  // Tilde
-  '\u{304}'              => "-9,-12 9,-12"  // Macron
-  '\u{306}' or '\u{30c}' => "-9,-16 0,-6 9,-16"  // Breve and caron
-  '\u{307}' or '\u{30a}' => "0,-13"  // A dot, which also stands for a ring
-  '\u{308}'              => "-7,-13; 7,-13"  // Diaeresis
-  '\u{30b}'              => "-2,-16 -8,-11; 11,-16 5,-11"  // Double acute
-  '\u{326}' or '\u{327}' => "3,60 -4,64"  // Comma below and cedilla
-  '\u{328}'              => "7,61 14,63"  // Ogonek
+table accent_for(mark: Char) -> Accent? {
+  '\u{300}'              => :penned("-5,-16 4,-11")  // Grave
+  '\u{301}'              => :penned("5,-16 -4,-11")  // Acute
+  '\u{302}'              => :penned("-9,-10 0,-21 9,-10")  // Circumflex
+  '\u{303}'              => :penned("-11,-11 -6,-17 0,-13 6,-9 11,-15")  // Tilde
+  '\u{304}'              => :penned("-9,-12 9,-12")  // Macron
+  '\u{306}'              => :penned("-9,-16.5 -6,-11 0,-11 6,-11 9,-16.5")  // Breve
+  '\u{307}'              => :penned("0,-13")  // Dot
+  '\u{308}'              => :penned("-7,-13; 7,-13")  // Diaeresis
+  '\u{30a}'              => :outlined([half_ring(pi), half_ring(0.0)])  // Ring
+  '\u{30b}'              => :penned("-2,-16 -8,-11; 11,-16 5,-11")  // Double acute
+  '\u{30c}'              => :outlined([caron])  // Caron
+  '\u{326}' or '\u{327}' => :penned("3,60 -4,64")  // Comma below and cedilla
+  '\u{328}'              => :penned("7,61 14,63")  // Ogonek
   else                   => none
+}
+
+const caron: Outline = [
+  Point(-10.5, -17.5),
+  Point(-8.0, -19.5),
+  Point(0.0, -13.5),
+  Point(8.0, -19.5),
+  Point(10.5, -17.5),
+  Point(0.0, -6.5),
+]
+
+// Like an O, a ring is tied at its head and its foot. It fills the room between a capital and the
+// hem.
+fn half_ring(facing: F64) -> Outline { arc(7.0, facing) + arc(4.2, facing).reversed() }
+
+fn arc(radius: F64, facing: F64) -> List<Point> {
+  reach = (tie / 2.0 / radius).acos()
+  shares(8).map(share => {
+    Point(0.0, -13.15).plus(heading(facing + mix(-reach, reach, share)).times(radius))
+  })
 }

@@ -6,21 +6,36 @@ import math { pi }
 import ./point { Outline, Point, bounds, heading, shares }
 
 // The paper that's left between two slots, in the stencil's squares.
-const tie = 3.2
+pub const tie = 3.2
 
 // A slot is the shape that's swept by a row of these.
 data Bead { middle: Point, radius: F64, direction: F64 }
 
+// A pen is too broad for a small ring, and can't turn a sharp corner. So such an accent gives the
+// outlines of its slots, and has to leave a tie between them.
+pub type Accent = penned(Str) | outlined(List<Outline>)
+
 // Strokes are separated by ";". One point such as "4,50" is a dot, two are a line, and more are a
 // chain of quadratic curves, in which every second point is a control point.
-pub fn slots(letter: Str, accent: Str?) -> List<Outline> {
-  var strokes = parse_strokes(letter)
-  if accent is some(written) {
-    middle = Point(bounds(strokes.flat_map(stroke => stroke)).middle().x, 0.0)
-    strokes += parse_strokes(written).map(stroke => stroke.map(point => point.plus(middle)))
+pub fn slots(letter: Str, accent: Accent?) -> List<Outline> {
+  strokes = parse_strokes(letter)
+  match accent {
+    none => slots_along(strokes)
+    some(:penned(written)) => slots_along(strokes + centered(parse_strokes(written), strokes))
+    some(:outlined(outlines)) => slots_along(strokes, given: centered(outlines, strokes))
   }
+}
 
-  var outlines = List<Outline>(), earlier = List<Bead>()
+fn centered(accent: [List<Point>], letter: [List<Point>]) -> List<List<Point>> {
+  middle = Point(bounds(letter.flat_map(stroke => stroke)).middle().x, 0.0)
+  accent.map(part => part.map(point => point.plus(middle)))
+}
+
+// The strokes also stop short of any slots that are given.
+fn slots_along(strokes: [List<Point>], given: [Outline] = []) -> List<Outline> {
+  var outlines = List<Outline>()
+  var earlier =
+    given.flat_map(slot => slot.map(middle => Bead { middle, radius: 0.0, direction: 0.0 }))
   for stroke in strokes {
     for run in clear_runs(beads_along(stroke), earlier) {
       outlines.push(outline_of(run))
@@ -28,7 +43,7 @@ pub fn slots(letter: Str, accent: Str?) -> List<Outline> {
     }
   }
 
-  outlines
+  outlines + given.list()
 }
 
 fn parse_strokes(strokes: Str) -> List<List<Point>> { strokes.split(';').list().map(parse_points) }
