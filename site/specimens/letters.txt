@@ -230,3 +230,18 @@
 |
 |                          ▄▄█▀              ▄▄█▀                  ██▄
 |                          ▀▀                ▀▀
+
+# Đ Ð Þ Ů Ř
+|
+|                                                                     █ ▀▄             ▀▄▄ ▄▄▀
+|                                                                     ▄ ▄█               ▀█▀
+|
+|    ██  ▀████▄▄           ██  ▀████▄▄         ██                ██          ██     ██ ▀█████▄▄
+|    ███     ▀▀███▄        ███     ▀▀███▄      ██                ██         ███     ██      ▀███▄
+|    ███       ▀███▄       ███       ▀███▄    ████ ▀▀████▄▄      ██         ███    ████      ████
+|     ▀         ████        ▀         ████    ████     ▀████    ▄██▄        ███    ████     ▄███
+| ██████████    ████    ██████████    ████    ████      ▀███    ████        ███    ████ ▄███▀▀
+|     ▄         ████        ▄         ████    ████      ▄██▀    ████        ███    ████    ▄▄▄
+|    ███        ███        ███        ███     ████ ▄▄▄███▀      ▀███        ███    ████    ███▄
+|    ███     ▄▄██▀         ███     ▄▄██▀       ██                ████       ███     ██      ▀███
+|    ██▀ ▄███▀▀▀           ██▀ ▄███▀▀▀         ██                 ▀████████ ▀██     ██        ▀██

@@ -82,6 +82,8 @@ table strokes_of(character: Char) -> Str? {
   'Œ'                => "30,0 30,50; 30,0 0,-2 0,25 0,52 30,50; 30,0 58,0; 30,24 55,24; 30,50 59,50"
   'Ø'                => "16,0 0,3 0,25 0,47 16,50; 26,0 42,3 42,25 42,47 26,50; -4,56 46,-6"
   'Ł'                => "14,0 14,50; 14,50 42,50; 0,33 33,15"
+  'Đ' or 'Ð'         => "0,25 24,25; 10,0 10,50; 10,0 46,-2 46,25 46,52 10,50"
+  'Þ'                => "0,0 0,50; 0,11 31,9 31,25 31,41 0,39"
   else               => none
 }
 

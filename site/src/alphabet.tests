@@ -13,7 +13,7 @@ const accents = characters_where(has_accent)
 
 test "every letter keeps its middle, with any accent, and fits between the hems" {
   set_time_limit(120s)
-  expect (capitals.size, accents.size) == (68, 14)
+  expect (capitals.size, accents.size) == (71, 14)
   for capital in capitals {
     for accent in accents.map(accent => some(accent)) + [none] {
       shape = letter(capital, accent) else panic("it's in the alphabet")

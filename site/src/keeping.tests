@@ -93,3 +93,13 @@ test "a printout has exactly the cuts of the saved file" {
 
   expect printed == paths_in(tab.downloads()[0].text())[tab.count(css(".sheet .leaf"))..]
 }
+
+test "names are cut with their own letters, and no two of their cuts meet" {
+  tab = open_studio()
+  write(tab, "Åsa Dvořák Đorđe Þóra Sigurður")
+  expect tab.count(css(".writing .notes p")) == 0
+  tab.click("Save the picture")
+  file = tab.downloads()[0].text()
+  expect file.contains("<title>A peel that says: ÅSA DVOŘÁK ĐORĐE ÞÓRA SIGURÐUR</title>")
+  expect meeting_in(paths_in(file).flat_map(cuts => cuts)) == none
+}

@@ -72,3 +72,8 @@ test "no character of Unicode takes a space with it, and only a letter can lose 
     expect unicode.is_letter(character) or spell("{character}").simplified.is_empty()
   }
 }
+
+test "letters that could be mistaken for each other are cut differently" {
+  [one, other] = spell(each("ÅȦ", "ǦĞ", "đd", "ðd", "þp")).letters else panic("both are cut")
+  expect one.shape.holes != other.shape.holes
+}

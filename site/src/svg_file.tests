@@ -36,7 +36,8 @@ test "a short message is saved in one piece at every width" {
 
 test "the finest lettering is saved in one piece, even in the smallest copies of a wreath" {
   set_time_limit(120s)
-  letters = spell(each("ﬄ".repeat(longest_message), "ØB8&ÅQ♥R".repeat(30))).letters
+  letters =
+    spell(each("ﬄ".repeat(longest_message), "ØB8&ÅQ♥R".repeat(30), "ŮŘĂĐÞ".repeat(48))).letters
   guides = guides_for([thinnest])
   peel = Peel(letters, guides, Peel(letters, guides, []).fillers(Punch { motif: :leaf, scale: 70 }))
   expect_one_piece(peel, ornament(peel, :scarlet))
