@@ -1,5 +1,6 @@
 import test_tabs { css, open_tab }
-import ./point { bounds }
+import ./helpers { distance_to_edge }
+import ./point { Outline, bounds }
 import ./steps { drawn, write }
 import ./variety { Variety }
 
@@ -87,4 +88,24 @@ test "wherever text is put in, the field takes what fits of it, and loses nothin
   for _ in after.chars { tab.press("delete") }
   tab.reload()
   expect tab.value(field) == start
+}
+
+fn gap_between(word: [Outline], next: [Outline]) -> F64 {
+  distances = word.flat_map(hole => hole).flat_map(p => next.map(hole => distance_to_edge(hole, p)))
+  distances.min() else panic("a word has holes")
+}
+
+test "on a thin ornament, I LOVE YOU lies evenly about the middle" {
+  tab = open_tab("/")
+  write(tab, "I love you")
+  tab.type("Width", "70")
+  tab.click("Ornament")
+  holes = drawn(tab, ".sheet .holes")
+  expect holes.size == 1 + 10 + 6
+  (first, second) = (gap_between(holes[..1], holes[1..11]), gap_between(holes[1..11], holes[11..]))
+  expect max(first, second) <= 1.2 * min(first, second)
+
+  // An even S is the same upside down, so its halfway point is the middle of its bounds.
+  halfway = bounds(drawn(tab, ".sheet .paper")[0]).middle()
+  expect holes[0][0].x < halfway.x < holes[16][0].x
 }
