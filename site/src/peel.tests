@@ -1,7 +1,7 @@
 import ./helpers { crosses_itself, encloses, guides_for }
 import ./point { bounds }
-import ./spelling { longest_message, spell }
-import ./spiral { base }
+import ./spelling { Message, longest_message, message_from, spell }
+import ./spiral { base, broadest, thinnest }
 
 fn peel_of(message: Str, widths: [Width] = [], cutouts: [Cutout] = []) -> Peel {
   Peel(spell(message).letters, guides_for(widths), cutouts)
@@ -56,6 +56,89 @@ test "guiding the knife doesn't move a letter that it has passed" (early: Width,
   knife = F64(base / 2 / min(early, steady.widest()))
   passed = steady.snips.filter(snip => snip.to <= knife)
   expect passed.size > 5 and guided.snips[..passed.size] == passed
+}
+
+// A run of words that are all this many letters long. A few runs make a very lopsided sentence.
+data Run { letters: u8, words: u8, is_broad: Bool }
+
+fn sentence_of(runs: [Run]) -> Message {
+  words = runs.map(run => {
+    word = (if run.is_broad { "W" } else { "I" }).repeat(Int(run.letters) + 1)
+    "{word} ".repeat(Int(run.words) + 1)
+  })
+
+  message_from(words.join(""))
+}
+
+// The bare lengths of the strip: before the words, between each two, and after them.
+fn bare_lengths(peel: Peel) -> List<Int> {
+  peel.gaps().map(((from, to)) => to - from).filter(length => length > 7)
+}
+
+test "on an even peel, the gaps between words are equal, and the sentence is about the middle" (
+  first: Run,
+  rest: [Run],
+  width: Width,
+) {
+  peel = peel_of(sentence_of([first] + rest), [width])
+  bare = bare_lengths(peel)
+  between = bare[1..bare.size - 1]
+  expect between.all(gap => (gap - between[0]).abs() <= 3)
+  expect (bare[0] - bare[bare.size - 1]).abs() / 2 < peel.ribbon.length() / 10
+}
+
+test "an everyday sentence is centered at every width, and spreads out as the peel thins" {
+  message = each("Grandmother", "I love you", "I am so extraordinarily fond of you. ".repeat(6))
+  var last_gap = Int.max_value()
+  for width in thinnest..=peel_of(message).widest() by 3 {
+    bare = bare_lengths(peel_of(message, [width]))
+    expect (bare[0] - bare[bare.size - 1]).abs() < 30
+    expect bare[1] < last_gap
+    last_gap = bare[1]
+  }
+}
+
+// Saved cutouts are placed round these words, so they have to stay put to the square.
+test "at the widest cut, the words are set close, from where half the spare skin is above them" (
+  first: Run,
+  rest: [Run],
+) {
+  letters = spell(sentence_of([first] + rest)).letters
+  peel = Peel(letters, [], [])
+  share = F64(letters.sum(letter => letter.gap() + letter.shape.width)) / F64(peel.ribbon.length())
+  start = Spot { rib: peel.ribbon.rib_down(share.acos() / pi), across: 0.5 }
+  bare = bare_lengths(peel)
+  expect F64(bare[0]) == peel.ribbon.square_at(start).x.floor()
+  expect bare[1..bare.size - 1].all(gap => gap == 52)
+}
+
+// Whether the letters up to a rib stay put when the knife is held at a new width from there on.
+fn keeps_passed_letters(message: Str, guides: [Guide], rib: Int, width: Width) -> Bool {
+  letters = spell(message).letters
+  steady = Peel(letters, guides, [])
+  depth = steady.ribbon.spiral.bottom(rib)
+  guided = Peel(letters, guides.filter(guide => guide.depth < depth) + [Guide { depth, width }], [])
+  passed = steady.snips.filter(snip => snip.to <= F64(rib))
+  guided.snips.filter(snip => snip.to <= F64(rib)) == passed
+}
+
+test "whatever the words and the paring so far, a new width moves no letter behind the knife" (
+  runs: [Run],
+  widths: [Width],
+  pared: u8,
+  width: Width,
+) {
+  message = sentence_of(runs)
+  rib = peel_of(message, widths).ribbon.spiral.last_rib() * pared / 255
+  expect keeps_passed_letters(message, guides_for(widths), rib, width)
+}
+
+test "a very long word that's begun on the thinnest peel can be finished on the widest" {
+  set_time_limit(120s)
+  message = message_from("I ".repeat(each(0, 1, 40)) + "W".repeat(each(40, 76, 150, 240)))
+  for rib in 0..1100 by 50 {
+    expect keeps_passed_letters(message, guides_for([thinnest]), rib, broadest)
+  }
 }
 
 test "a leaf fits between two words, but not on a letter or over the edge" {
