@@ -54,7 +54,8 @@ Page tests cover paring, winding, cutouts, the wreath, the saved files, Undo, re
 - A wreath is one picture of overlapping copies, to be cut round as a whole. Following every line, as a cutting machine would, parts the peels.
 - The field takes 240 characters as the counter counts them, so 🍎 is one. Of an edit that would go over, it takes what fits, and the words that were already there stay.
 - The alphabet is the page's own: Latin capitals with most accents, Đ, Ð and Þ, digits, common punctuation and ♥. A ring is cut as a ring, a caron is pointed and a breve is round. Đ and Ð look alike. The page lists any character that it leaves out or that loses an accent.
-- The words can be changed at any time, and the peel is worked out again, thinner if need be. On a peel that's thinner than it has to be, the words spread out. Writing over the half-pared sample starts a whole apple, at the width that was last set, or else at its full width.
+- The words can be changed at any time, and the peel is worked out again, thinner if need be. Writing over the half-pared sample starts a whole apple, at the width that was last set, or else at its full width.
+- At the widest cut, the words are set close in the middle of the S. On a thinner peel of one width they spread out about the middle, with equal gaps. Guiding the knife moves no letter that it has passed, and that comes first: a sentence starts early enough for the rest to fit if the knife goes back to its widest. So a very lopsided one can be off the middle, at worst by about a ninth of the peel, for a single word of 200 letters.
 - A width holds from the depth of the apple at which it was set. If new words thin what's been pared, the knife may have a few millimetres to go before it's that deep again.
 - A cutout belongs to its place on the apple. If new words or a new width leave no room there, it comes in from the edge, and slides along the ribbon to the nearest room within six widths. It doesn't look above or below the words. Failing that, it's set aside until there is room. Once any cutout is mended, the rest belong where they're shown. A peel holds 200, counting those that are set aside.
 - "Discard them" removes just the cutouts that are set aside, and moves no mark that's on the peel. They don't return with the old words. "Clear all cutouts" removes every one, shown or set aside. Each is one step of Undo, and changes nothing else.

@@ -1,6 +1,5 @@
 // One whole peel, with its words and cutouts. Every picture of it is drawn from the same snips.
 import json { Json }
-import math { pi }
 import ./flat { Flat }
 import ./lettering { Block, length_of, set_letters, total }
 import ./motifs { Punch }
@@ -8,8 +7,9 @@ import ./nudging { room_near }
 import ./point { Point }
 import ./ribbon { Place, Ribbon, Spot }
 import ./shape { Shape }
-import ./spelling { Letter, room_for, word_gap }
+import ./spelling { Letter, room_for }
 import ./spiral { Guide, Spiral, Width, follows, most_words, widest_for }
+import ./spreading { wishes_for }
 import ./stencil { Mark, Patch, Refusal, Stencil, breadth, has_room }
 import ./tape { holds_its_words }
 
@@ -51,7 +51,7 @@ pub fn Peel.new(letters: [Letter], guides: [Guide], cutouts: [Cutout]) -> Peel {
   var blocks = letters.map(block_for)
   ribbon = Ribbon(Spiral(guides, widest_for(length_of(blocks))))
   proof holds_its_words(ribbon.length(), length_of(blocks))
-  spread_words(edit blocks, ribbon)
+  spread_words(edit blocks, guides, ribbon)
 
   strip = set_letters(blocks, ribbon.length())
   var snips = List<Snip>()
@@ -177,23 +177,11 @@ fn block_for(letter: Letter) -> Block {
   Block { width: shape.width, top: shape.top, bottom: shape.top + shape.height, gap }
 }
 
-// On the widest peel, the message is centered. On a thinner one, each word starts just as far down
-// the apple as it did there. So guiding the knife doesn't move the words that it has passed.
-fn spread_words(edit blocks: List<Block>, ribbon: Ribbon) {
+fn spread_words(edit blocks: List<Block>, guides: [Guide], ribbon: Ribbon) {
   claim total(blocks) == total(old blocks)
 
-  room = F64(Ribbon(Spiral([], ribbon.spiral.widest)).length())
-  var from_middle = -F64(length_of(blocks)) / 2.0
-  for i, edit block in blocks {
-    if i == 0 or block.gap == word_gap {
-      // Equal heights of a sphere have equal areas of skin.
-      down = (-2.0 * from_middle / room).acos()
-      start = Spot { rib: ribbon.rib_down(down / pi), across: 0.5 }
-      block.wish = ribbon.square_at(start).x.to_int_clamped()
-    }
-
-    from_middle += F64(block.gap + block.width)
-  }
+  wishes = wishes_for(blocks, guides, ribbon)
+  for i, edit block in blocks { block.wish = wishes[i] }
 }
 
 fn snip_for(mark: Mark, shape: Shape, ribbon: Ribbon) -> Snip {

@@ -1,3 +1,4 @@
+import math { pi }
 import ./helpers { crosses_itself, encloses, guides_for }
 import ./point { bounds }
 import ./spelling { Message, longest_message, message_from, spell }
@@ -83,8 +84,15 @@ test "on an even peel, the gaps between words are equal, and the sentence is abo
   peel = peel_of(sentence_of([first] + rest), [width])
   bare = bare_lengths(peel)
   between = bare[1..bare.size - 1]
-  expect between.all(gap => (gap - between[0]).abs() <= 3)
-  expect (bare[0] - bare[bare.size - 1]).abs() / 2 < peel.ribbon.length() / 10
+  expect between.all(gap => (gap - between[0]).abs() <= 3 + gap / 200)
+  expect (bare[0] - bare[bare.size - 1]).abs() / 2 < peel.ribbon.length() / 8
+}
+
+test "a sentence whose second half is much the longer is still spread out, and nearly centered" {
+  words = "{"I".repeat(12)} ".repeat(7) + "{"E".repeat(22)} ".repeat(7)
+  peel = peel_of(message_from(words), [thinnest])
+  bare = bare_lengths(peel)
+  expect bare[1] > 500 and (bare[0] - bare[bare.size - 1]).abs() / 2 < peel.ribbon.length() / 15
 }
 
 test "an everyday sentence is centered at every width, and spreads out as the peel thins" {
