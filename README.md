@@ -52,7 +52,7 @@ Page tests cover paring, winding, cutouts, the wreath, the saved files, Undo, re
 - The apple is a ball 8 cm across, which is only drawn in an apple's shape.
 - Every picture is scaled to one A4 sheet, and the rules above count squares, which shrink with the ribbon. The paper that holds a letter's middle is about 0.4 mm wide on the sample ornament, 0.17 mm with 240 characters, and 0.08 mm on the thinnest peel. In a wreath of eight it's a third of that. The outline's line is 0.1 mm, so the finest can be read but not snipped. The owner wants a fine peel to print larger, and will ask for that separately.
 - A wreath is one picture of overlapping copies, to be cut round as a whole. Following every line, as a cutting machine would, parts the peels.
-- The field takes 240 characters as the counter counts them, so 🍎 is one. Of an edit that would go over, it takes what fits, and the words that were already there stay.
+- The field takes 240 characters as the counter counts them, so 🍎 is one. Of an edit that would go over, it takes what fits, and the words that were already there stay. A word that an input method is still composing is trimmed when it's finished. After any trim, Ctrl+Z in the field is the page's Undo.
 - The alphabet is the page's own: Latin capitals with most accents, Đ, Ð and Þ, digits, common punctuation and ♥. A ring is cut as a ring, a caron is pointed and a breve is round. Đ and Ð look alike. The page lists any character that it leaves out or that loses an accent.
 - The words can be changed at any time, and the peel is worked out again, thinner if need be. Writing over the half-pared sample starts a whole apple, at the width that was last set, or else at its full width.
 - At the widest cut, the words are set close in the middle of the S. On a thinner peel of one width they spread out about the middle, with equal gaps. Guiding the knife moves no letter that it has passed, and that comes first: a sentence starts early enough for the rest to fit if the knife goes back to its widest. So a very lopsided one can be off the middle, at worst by about a ninth of the peel, for a single word of 200 letters.

@@ -1,7 +1,11 @@
 // The controls for the message and the paper.
 import ./spelling { longest_message, message_from }
 import ./studio
+import ./undoing
 import ./variety { Variety }
+
+// Trimming the field wipes the browser's own history of it, so the page's Undo then takes its keys.
+var was_trimmed = false
 
 pub view Writing() {
   <section class="writing">
@@ -12,6 +16,7 @@ pub view Writing() {
       placeholder="Who would you peel an apple for?"
       value={studio.design.message[..]}
       on.input={hear_edit(value, event)}
+      on.keydown={if @was_trimmed { undoing.hear_key(KeyEvent { ..event, in_text_field: false }) }}
     ></textarea>
     <div class="row">
       <Papers/>
@@ -36,8 +41,14 @@ fn hear_edit(typed: Str, event: TextEvent) {
   caret = event.selection.map(((_, end)) => end) else typed.size
   (before, after) = (typed[..caret], typed[caret..])
   kept = message_from(before, reserved: after.char_count())
+  if kept == before { return studio.write(typed) }
+
+  @was_trimmed = true
+  studio.end_step()
   studio.write(kept + after)
-  if kept != before { Window.place_caret("message", kept) }
+
+  // An input method has the field to itself until its word is finished.
+  if not event.is_composing { Window.place_caret("message", kept) }
 }
 
 view Papers() {
