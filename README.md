@@ -24,7 +24,8 @@ The proofs treat the peel as a straight strip of tiny squares, on which each let
 
 **Nothing goes missing.**
 - Proved: every letter that's spelled gets one patch, of its own size and at its own height. Every cutout either gets one of its own size, or is counted as set aside. Each is cut where it was put, unless that's too near an edge, a letter, or another cutout that's where it was put.
-- Tested: turning what's typed into letters, finding a cutout's patch from its place on the apple, laying each shape upright in its patch, and that adding or mending one cutout moves no other. Every letter, accent and cutout is compared with a picture in site/specimens. The code drew those, and they were then read by eye.
+- Proved: discarding keeps every cutout that's on the peel, and no other. That they're then cut in the same places is only tested.
+- Tested: turning what's typed into letters, finding a cutout's patch from its place on the apple, laying each shape upright in its patch, and that adding or mending one cutout moves no other. Every letter, accent and cutout is compared with a picture in site/specimens. The code drew those, and they were then read by eye. Those are coarse, so the ring, the caron and the breve are measured too.
 
 **The knife refuses a cut that would part it.**
 - Proved: a patch is accepted exactly when it leaves a hem along the edges and a bridge to every other patch, and a refusal changes nothing. That's cautious, so it also refuses some cuts that the paper would survive. A cutout that slides to find room keeps its size, and ends where there is room.
@@ -35,6 +36,7 @@ The proofs treat the peel as a straight strip of tiny squares, on which each let
 - Proved: changing the words keeps the width that was last set. That Width shows it, or the words' limit if that's less, is tested.
 - Proved: whatever is typed, and however it's pared, the strip is long enough for all the letters that are spelled, at full size and in order. Spelling stops at 32,500 squares, and the page would list any letters beyond that as left out.
 - Tested: that no message gets that far, since no character of Unicode takes more than a 240th of it. Also that the strip's measure agrees with trigonometry, that the limit does fall as the words grow, and that the hand and the slider set the width where the knife is.
+- Tested: where the words lie, on generated sentences and widths, and that guiding the knife moves no letter that it has passed.
 - Checked on every call, and tested for the whole alphabet: a letter fits between the hems.
 
 **Every mark on the apple has its matching place on the ribbon.**
@@ -45,7 +47,7 @@ The proofs treat the peel as a straight strip of tiny squares, on which each let
 
 **What you keep can be cut out.** This is only tested. Saved files are read back, and no cut of a peel crosses or touches another. That's tried on an even peel of every width, with the finest lettering, and on generated ornaments and wreaths, of which the top copy is checked by itself. A wreath's copies do cross each other, and are tested to make one piece with its leaves. A printout has the same cuts as the file, however the picture was zoomed. The words are cream and the lines to cut along are dark. test/pixels.py has Chromium draw the apple, and the ornament's printouts and files, and looks for the peel and the words in each.
 
-Page tests cover paring, winding, cutouts, the wreath, the saved files, Undo, reloading, two tabs at once, interrupted touches and a phone's screen. Nobody has yet cut one from real paper.
+Page tests cover a full field, paring, winding, cutouts, the wreath, the saved files, Undo, reloading, two tabs at once, interrupted touches and a phone's screen. Nobody has yet cut one from real paper.
 
 ## Where the brief was silent
 
@@ -72,6 +74,7 @@ It's all in site/src. proofs/found has proofs that took the prover a long search
 |-|-|
 | stencil, lettering, spiral, tape, nudging | The proved rules |
 | strokes, alphabet, spelling, motifs, shape | The shapes of letters and cutouts |
+| spreading | Where each word would like to start |
 | ribbon, flat, peel, design, variety | A whole peel, worked out from what someone chose, and proved to use those rules |
 | point, globe, pose, scene, picking | Where it's drawn as it comes off the apple |
 | sheet, wreath, svg_file | The pictures to keep |

@@ -87,7 +87,8 @@ table strokes_of(character: Char) -> Str? {
   else               => none
 }
 
-// The accents are Unicode's combining marks. Each is centered on 0, and clears every capital.
+// The accents are Unicode's combining marks. Each is centered on 0. Where one comes near its
+// capital, the pen lifts to leave a tie.
 table accent_for(mark: Char) -> Accent? {
   '\u{300}'              => :penned("-5,-16 4,-11")  // Grave
   '\u{301}'              => :penned("5,-16 -4,-11")  // Acute
