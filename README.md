@@ -5,7 +5,7 @@ Type a sentence for someone, and pare a paper apple in one ribbon. The peel sett
 1. **Write** up to 240 characters. The more you say, the thinner you have to pare.
 2. **Pare** by holding the apple, and slide up or down to guide the width. Or use Pare and the Width slider. Wind it back to see the words round the fruit, and drag the apple to turn it.
 3. **Add cutouts** by pressing the peel or the apple, or with the arrow keys and Enter, holding Shift for finer steps. Pointing at either runs a thread to the matching place on the other.
-4. **Keep** the ornament, or a wreath of copies, as an A4 SVG file or a printout.
+4. **Keep** the ornament, or a wreath of copies, as an SVG file or a printout. Print it on one sheet, or large enough to snip, over several that you tape together.
 
 The design stays in your browser, and is sent nowhere. The page is written in Stet, whose pages are experimental, and has only been tried in Chromium.
 
@@ -49,10 +49,20 @@ The proofs treat the peel as a straight strip of tiny squares, on which each let
 
 Page tests cover a full field, paring, winding, cutouts, the wreath, the saved files, Undo, reloading, two tabs at once, interrupted touches and a phone's screen. Nobody has yet cut one from real paper.
 
+## Printing
+
+- Sheet is A4 or Letter, both landscape, with 15 mm margins. Sheet and Print size are kept with the design, and Undo takes each back. An older design opens on A4 and One sheet. Neither choice moves, adds or removes a mark.
+- **One sheet** is as large as fits within the margins. At **Life size** the ribbon is as wide as it was pared, within 2%, in each copy of a wreath too. **Easy to snip** is the fewest whole centimetres across at which the page's tie is 0.8 mm, or One sheet if that gives as much or there are no holes. **My own** is 20 to 150 cm across, and starts at 60.
+- Nothing is over 150 cm across, and the page says when Life size or Easy to snip fell short. At every size the picture lies at the angle that makes it largest on A4.
+- The page gives the finished size, the number of sheets and the thinnest tie, which is the least paper between two holes, or a hole and the edge, of one peel. It never says more than the tie is on paper, and rounds down to 0.01 mm. Under 0.8 mm it warns, but still prints and saves.
+- The picture is centred on the fewest rows and columns that hold it, and neighbours share a strip 10 mm wide. Rows are lettered and columns numbered. A sheet with none of the picture isn't printed or counted, and the rest keep their names.
+- Print gives a page for each sheet, row by row and at true size, and so does the browser's own Print from the Ornament and Wreath tabs. Where there are several, each has its name, its printed neighbours' names, marks to trim and line up by, and a 50 mm bar. All are in the margins, at least 5 mm from the paper's edge.
+- Joined by their marks, the sheets make exactly the saved picture. For One sheet the file is that sheet. Otherwise it's the whole picture, with 15 mm margins and no joins. Lines to cut along are equally fine at every size.
+
 ## Where the brief was silent
 
 - The apple is a ball 8 cm across, which is only drawn in an apple's shape.
-- Every picture is scaled to one A4 sheet, and the rules above count squares, which shrink with the ribbon. The paper that holds a letter's middle is about 0.4 mm wide on the sample ornament, 0.17 mm with 240 characters, and 0.08 mm on the thinnest peel. In a wreath of eight it's a third of that. The outline's line is 0.1 mm, so the finest can be read but not snipped. The owner wants a fine peel to print larger, and will ask for that separately.
+- The rules above count squares, which shrink with the ribbon and grow with the print size. On one sheet of A4, the paper that holds a letter's middle is about 0.4 mm wide on the sample ornament, 0.17 mm with 240 characters, and 0.08 mm on the thinnest peel. In a wreath of eight it's a third of that.
 - A wreath is one picture of overlapping copies, to be cut round as a whole. Following every line, as a cutting machine would, parts the peels.
 - The field takes 240 characters as the counter counts them, so 🍎 is one. Of an edit that would go over, it takes what fits, and the words that were already there stay. A word that an input method is still composing is trimmed when it's finished. After any trim, Ctrl+Z in the field is the page's Undo.
 - The alphabet is the page's own: Latin capitals with most accents, Đ, Ð and Þ, digits, common punctuation and ♥. A ring is cut as a ring, a caron is pointed and a breve is round. Đ and Ð look alike. The page lists any character that it leaves out or that loses an accent.
