@@ -1,8 +1,10 @@
+import codec
+import sha256 { sha256 }
 import test_tabs { css, role, wait }
 import ./helpers { crosses_itself, encloses, meeting_in }
 import ./painting { layers_in }
 import ./point { Outline }
-import ./steps { drawn, open_studio, write }
+import ./steps { drawn, open_studio, outline_only, write }
 
 with test_tabs
 
@@ -31,7 +33,7 @@ test "the wreath is saved while it's showing, in color or as an outline" {
   tab.click("Damson paper")
   tab.click("Wreath")
   tab.click("Save the picture")
-  tab.click("Outline only, to cut from your own paper")
+  tab.click(outline_only)
   tab.click("Save the picture")
   [colored, outlined] = tab.downloads() else panic("two files should be saved")
   expect colored.name == "one-long-peel-wreath.svg"
@@ -102,4 +104,19 @@ test "names are cut with their own letters, and no two of their cuts meet" {
   file = tab.downloads()[0].text()
   expect file.contains("<title>A peel that says: ÅSA DVOŘÁK ĐORĐE ÞÓRA SIGURÐUR</title>")
   expect meeting_in(paths_in(file).flat_map(cuts => cuts)) == none
+}
+
+// These are the fingerprints of the files that were saved before there was a choice of size.
+test "on one sheet of A4, the sample's files are just as they always were" {
+  (picture, colored, outlined) = each(
+    ("Ornament", "ea63dc4cc7555cf2", "6ce1841db35c15dd"),
+    ("Wreath", "a1162e35d19fe588", "229b398047caed6d"),
+  )
+
+  tab = open_studio()
+  for button in [picture, "Save the picture", outline_only, "Save the picture"] {
+    tab.click(button)
+  }
+
+  expect tab.downloads().map(file => codec.hex(sha256(file.body)[..8])) == [colored, outlined]
 }

@@ -3,6 +3,8 @@ import test_tabs { BrowserTab, css, open_tab, wait }
 import ./helpers { outlines_in }
 import ./point { Outline, Point }
 
+pub const outline_only = "Outline only, to cut from your own paper"
+
 pub fn write(tab: BrowserTab, message: Str) { tab.type("Write them a sentence", message) }
 
 // The outlines that one <path> draws.
