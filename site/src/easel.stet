@@ -3,7 +3,7 @@ import extra/zoomable { Zoom, Zoomable }
 import widgets/tabs
 import ./hand
 import ./punching
-import ./sheet { Piece }
+import ./sheet
 import ./sheet_view { Sheet }
 import ./stage { Stage }
 import ./studio
@@ -39,15 +39,16 @@ pub fn show_outline(is_wanted: Bool) {
   @is_outline = is_wanted
 }
 
+live is_wreath = @picture == :wreath
+
 // The wreath if that's showing, and otherwise the ornament.
-pub fn keepsake() -> List<Piece> {
-  paper = studio.design.variety
-  if @picture == :wreath {
-    studio.design.wreath.pieces(studio.peel, paper)
-  } else {
-    sheet.ornament(studio.peel, paper)
-  }
+live drawing = if @is_wreath {
+  studio.wreath.drawing(studio.peel)
+} else {
+  sheet.ornament(studio.peel)
 }
+
+pub live pieces = @drawing.pieces(studio.variety, is_mixed: studio.wreath.is_mixed)
 
 pub fn caption() -> Text {
   "A {if @picture == :wreath { "wreath" } else { "peel" }} that says: {studio.spelling.words()}"
@@ -74,11 +75,11 @@ pub view Easel() {
       } else {
         <div class="frame" class.lines-only={@is_outline}>
           <Zoomable label="Close-up" zoom={edit @zoom}>
-            <Sheet pieces={keepsake()} label={caption()}/>
+            <Sheet pieces={@pieces} label={caption()}/>
           </Zoomable>
         </div>
         if @picture == :wreath {
-          <WreathDials wreath={studio.design.wreath}/>
+          <WreathDials wreath={studio.wreath}/>
           <p id="hint">
             "The copies overlap, so cut round the whole wreath, and not round each peel."
           </p>

@@ -21,7 +21,7 @@ pub view Keeping() {
 fn save() {
   easel.show_keepsake()
   name = "one-long-peel-{easel.picture.name}.svg"
-  text = svg_file(easel.keepsake(), easel.caption(), easel.is_outline)
+  text = svg_file(easel.pieces, easel.caption(), easel.is_outline)
   Files.download(Files.from_bytes(name, "image/svg+xml", text))
   toasts.show("Saved as {name}", kind: :success)
 }

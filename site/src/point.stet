@@ -76,17 +76,24 @@ pub fn path(outline: [Point]) -> Text {
 // The pictures are some ten thousand units wide, since whole numbers are much quicker to write.
 fn whole(coordinate: F64) -> Int { coordinate.round().to_int_clamped() }
 
-// The same for a picture that will be cut out, where the finest bridges of paper are less than one
-// unit wide. Corners that crowd together are left out, since rounding could tangle them.
-pub fn fine_path(outline: [Point]) -> Text {
-  var last = outline.first() else return ""
-  var text = "M"
+// A picture that will be cut out needs finer corners, since its finest bridges of paper are less
+// than one unit wide. Corners that crowd together are left out, since rounding could tangle them.
+pub fn fine_corners(outline: [Point]) -> Outline {
+  var last = outline.first() else return []
+  var corners = List<Point>()
   for i, point in outline {
     if i > 0 and (point.crowds(last) or point.crowds(outline[0])) { continue }
-    text.add("{to_hundredths(point.x)},{to_hundredths(point.y)} ")
+    corners.push(Point(to_hundredths(point.x), to_hundredths(point.y)))
     last = point
   }
 
+  corners
+}
+
+pub fn fine_path(corners: [Point]) -> Text {
+  if corners.is_empty() { return "" }
+  var text = "M"
+  for corner in corners { text.add("{corner.x},{corner.y} ") }
   text + "Z"
 }
 

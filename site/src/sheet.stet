@@ -1,6 +1,6 @@
 // Pictures to keep. Each is a sheet of A4, in fortieths of a millimetre.
 import ./peel { Peel }
-import ./point { Bounds, Placement, Point, fine_path, fit }
+import ./point { Bounds, Outline, Placement, Point, fine_corners, fine_path, fit }
 import ./variety { Variety }
 
 pub const width = 11_880.0
@@ -22,21 +22,40 @@ pub const ink: Literal = "#43150f"
 // aren't of any apple's paper.
 pub data Piece { outline: Text, holes: Text = "", paper: Variety? }
 
+// The cuts of one peel, with just the corners that are saved and printed.
+pub data Cuts { edge: Outline, holes: List<Outline> }
+
+// An ornament or a wreath, in the middle of the frame. The peels lie on the leaves.
+pub data Drawing { leaves: List<Outline> = [], peels: List<Cuts> }
+
 // The peel by itself, turned so that it's as large as the sheet allows.
-pub fn ornament(peel: Peel, paper: Variety) -> List<Piece> {
+pub fn ornament(peel: Peel) -> Drawing {
   choices = List.filled_by(10, i => fit(peel.flat.outline, F64(i) * 0.08 - peel.flat.axis(), frame))
   largest = choices.max_by(choice => choice.turn.length()) else panic("there are ten choices")
-  [piece_of(peel, largest, paper)]
+  Drawing { peels: [cuts_of(peel, largest)] }
 }
 
-pub fn piece_of(peel: Peel, placement: Placement, paper: Variety) -> Piece {
-  var holes = ""
+pub fn cuts_of(peel: Peel, placement: Placement) -> Cuts {
+  var holes = List<Outline>()
   for snip in peel.snips {
     for hole in snip.holes {
-      holes.add(fine_path(hole.map(spot => placement.of(peel.flat.at(spot)))))
+      holes.push(fine_corners(hole.map(spot => placement.of(peel.flat.at(spot)))))
     }
   }
 
-  outline = fine_path(peel.flat.outline.map(point => placement.of(point)))
-  Piece { outline, holes, paper }
+  Cuts { edge: fine_corners(peel.flat.outline.map(point => placement.of(point))), holes }
+}
+
+// From the bottom up. With `is_mixed`, each peel after the first is of the next paper.
+pub fn Drawing.pieces(self, chosen: Variety, is_mixed: Bool = false) -> List<Piece> {
+  var pieces = @leaves.map(leaf => Piece { outline: fine_path(leaf), paper: none })
+  for i, cuts in @peels {
+    pieces.push(Piece {
+      outline: fine_path(cuts.edge),
+      holes: cuts.holes.map(hole => fine_path(hole)).join(""),
+      paper: if is_mixed { Variety.all[(Int(chosen) + i) % Variety.all.size] } else { chosen },
+    })
+  }
+
+  pieces
 }

@@ -22,6 +22,8 @@ var activity: Activity? = none
 pub live message = @design.message
 pub live guides = @design.guides
 live cutouts = @design.cutouts
+pub live variety = @design.variety
+pub live wreath = @design.wreath
 
 pub live spelling = spell(@message)
 pub live peel = Peel(@spelling.letters, @guides, @cutouts)

@@ -30,7 +30,7 @@ test "a short message is saved in one piece at every width" {
   letters = spell("Hi").letters
   for held in thinnest..=broadest {
     peel = Peel(letters, guides_for([held]), [])
-    expect_one_piece(peel, ornament(peel, :scarlet))
+    expect_one_piece(peel, ornament(peel).pieces(:scarlet))
   }
 }
 
@@ -40,8 +40,8 @@ test "the finest lettering is saved in one piece, even in the smallest copies of
     spell(each("ﬄ".repeat(longest_message), "ØB8&ÅQ♥R".repeat(30), "ŮŘĂĐÞ".repeat(48))).letters
   guides = guides_for([thinnest])
   peel = Peel(letters, guides, Peel(letters, guides, []).fillers(Punch { motif: :leaf, scale: 70 }))
-  expect_one_piece(peel, ornament(peel, :scarlet))
-  expect_one_piece(peel, Wreath { copies: 12, swirl: 60 }.pieces(peel, :scarlet))
+  expect_one_piece(peel, ornament(peel).pieces(:scarlet))
+  expect_one_piece(peel, Wreath { copies: 12, swirl: 60 }.drawing(peel).pieces(:scarlet))
 }
 
 test "any ornament or wreath is saved in one piece" (
@@ -59,14 +59,15 @@ test "any ornament or wreath is saved in one piece" (
 
   letters = spell(pangram.repeat(5).first_bytes(min(length, longest_message))).letters
   peel = Peel(letters, guides_for(widths), cutouts)
-  pieces = if ring is some(copies) { copies.pieces(peel, :green) } else { ornament(peel, :green) }
-  expect_one_piece(peel, pieces, is_outline)
+  drawing = if ring is some(copies) { copies.drawing(peel) } else { ornament(peel) }
+  expect_one_piece(peel, drawing.pieces(:green), is_outline)
 }
 
 // An ornament and a wreath. The last piece of each lies on top.
 fn each_sheet(paper: Variety) -> List<Piece> {
   peel = Peel(spell("Oh, hi").letters, [], [])
-  if each(false, true) { Wreath {}.pieces(peel, paper) } else { ornament(peel, paper) }
+  drawing = if each(false, true) { Wreath {}.drawing(peel) } else { ornament(peel) }
+  drawing.pieces(paper)
 }
 
 test "the colored file shows cream words on the chosen paper, inside a dark line" {
@@ -102,14 +103,15 @@ test "the outline file shows a black line along every cut, with white on both si
 }
 
 test "a wreath's leaves show between its copies" {
-  pieces = Wreath { copies: 4 }.pieces(Peel([], [], []), :scarlet)
+  pieces = Wreath { copies: 4 }.drawing(Peel([], [], [])).pieces(:scarlet)
   layers = layers_in(svg_file(pieces, "", false))
   leaves = pieces.filter(piece => piece.paper is none).flat_map(piece => outlines_in(piece.outline))
   expect leaves.count(leaf => paint_at(layers, inside(leaf, 50.0)) == [sage]) >= 10
 }
 
 test "a saved letter isn't mirrored or upside down" {
-  file = svg_file(ornament(Peel(spell("L").letters, [], []), :scarlet), "", each(false, true))
+  file =
+    svg_file(ornament(Peel(spell("L").letters, [], [])).pieces(:scarlet), "", each(false, true))
   [stem, foot] =
     layers_in(file)[1].outlines.map(hole => bounds(hole)) else panic("an L has two slots")
   expect stem.extent().y > stem.extent().x and foot.extent().x > foot.extent().y

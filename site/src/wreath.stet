@@ -2,9 +2,8 @@
 import json { Json }
 import math { pi, tau }
 import ./peel { Peel }
-import ./point { Outline, Placement, Point, bounds, fine_path, fit, heading, shares }
-import ./sheet { Piece, frame, piece_of }
-import ./variety { Variety }
+import ./point { Outline, Placement, Point, bounds, fine_corners, fit, heading, shares }
+import ./sheet { Drawing, cuts_of, frame }
 
 pub type Copies = Int where 4 <= it <= 12
 
@@ -16,25 +15,15 @@ Wreath is Json
 
 const leaves_in_ring = 45
 
-pub fn Wreath.pieces(self, peel: Peel, paper: Variety) -> List<Piece> {
+pub fn Wreath.drawing(self, peel: Peel) -> Drawing {
   (copies, leaves) = (@placements(peel), ring_of_leaves())
   corners = copies.flat_map(placement => peel.flat.outline.map(point => placement.of(point)))
   onto_sheet = fit(corners + leaves.flat_map(leaf => leaf), 0.0, frame)
 
-  var pieces = leaves.map(leaf => Piece {
-    outline: fine_path(leaf.map(point => onto_sheet.of(point))),
-    paper: none,
-  })
-
-  for i, placement in copies {
-    pieces.push(piece_of(peel, placement.followed_by(onto_sheet), @paper_for(i, paper)))
+  Drawing {
+    leaves: leaves.map(leaf => fine_corners(leaf.map(point => onto_sheet.of(point)))),
+    peels: copies.map(placement => cuts_of(peel, placement.followed_by(onto_sheet))),
   }
-
-  pieces
-}
-
-fn Wreath.paper_for(self, index: Int, chosen: Variety) -> Variety {
-  if @is_mixed { Variety.all[(Int(chosen) + index) % Variety.all.size] } else { chosen }
 }
 
 // The middles of the copies are on a circle of radius 1, and the first is at the top.

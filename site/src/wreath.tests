@@ -3,7 +3,7 @@ import ./spiral { Width }
 
 test "a wreath that's cut round as a whole is one piece" (widths: [Width], wreath: Wreath) {
   set_time_limit(120s)
-  pieces = wreath.pieces(Peel([], guides_for(widths), []), :scarlet)
+  pieces = wreath.drawing(Peel([], guides_for(widths), [])).pieces(:scarlet)
   var loose = pieces.flat_map(piece => outlines_in(piece.outline))
   var joined: List<Outline> = [loose.remove(0)]
   while joined.pop() is some(held) {
