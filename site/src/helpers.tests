@@ -73,6 +73,30 @@ pub fn distance_to_edge(outline: [Point], point: Point) -> F64 {
   nearest
 }
 
+// The least paper between two holes, or a hole and the edge. It's infinite if there are no holes.
+pub fn least_paper(edge: [Point], holes: [Outline]) -> F64 {
+  var least = F64.infinity()
+  for i, hole in holes {
+    for other in holes[i + 1..] { least = gap_between(hole, other, least) }
+    least = gap_between(hole, edge, least)
+  }
+
+  least
+}
+
+fn gap_between(hole: [Point], other: [Point], at_most: F64) -> F64 {
+  // The whole hole is within this distance of its first corner.
+  reach = hole.map(corner => corner.distance_to(hole[0])).max() else panic("a hole has corners")
+  var least = at_most
+  for i, start in other {
+    if nearest_on(other, i, hole[0]).distance_to(hole[0]) > reach + least { continue }
+    least = min(least, distance_to_edge(hole, start))
+    for corner in hole { least = min(least, nearest_on(other, i, corner).distance_to(corner)) }
+  }
+
+  least
+}
+
 // The least paper that may hold a middle, in the stencil's squares.
 const least_tie = 3.0
 
@@ -117,7 +141,7 @@ fn closes_up(hole: [Point]) -> Bool {
 
 pub fn expect_nothing_drops_out(shape: Shape) { expect flaw_in(shape) == none }
 
-fn outline_of(corners: [(F64, F64)]) -> Outline { corners.map(((x, y)) => Point(x, y)) }
+pub fn outline_of(corners: [(F64, F64)]) -> Outline { corners.map(((x, y)) => Point(x, y)) }
 
 // One slot round a square middle. Its two ends are `gap` apart.
 fn ring(gap: F64) -> Outline {
@@ -127,7 +151,7 @@ fn ring(gap: F64) -> Outline {
   outline_of(outside) + outline_of(inside)
 }
 
-fn bar(left: F64, top: F64, right: F64, bottom: F64) -> Outline {
+pub fn bar(left: F64, top: F64, right: F64, bottom: F64) -> Outline {
   outline_of([(left, top), (right, top), (right, bottom), (left, bottom)])
 }
 

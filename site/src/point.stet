@@ -45,6 +45,14 @@ pub fn bounds(points: [Point]) -> Bounds {
 pub fn Bounds.middle(self) -> Point { @low.toward(@high, 0.5) }
 pub fn Bounds.extent(self) -> Point { @high.minus(@low) }
 
+// Whether the two would meet if one were grown by `reach` on every side.
+pub fn Bounds.comes_within(self, reach: F64, other: Bounds) -> Bool {
+  @low.x - reach <= other.high.x
+    and other.low.x <= @high.x + reach
+    and @low.y - reach <= other.high.y
+    and other.low.y <= @high.y + reach
+}
+
 // The corners of one closed shape, in order.
 pub type Outline = List<Point>
 
