@@ -5,7 +5,8 @@
 // above the apple's waist and the bottom edge below it, so the two ends coil in opposite ways.
 import math { pi }
 import ./point { Outline, Point, heading, mix }
-import ./ribbon { Ribbon, Spot, position_of, radians_per_step, split, value_at }
+import ./spiral { stalk_to_base }
+import ./ribbon { Ribbon, Spot, kerf, position_of, radians_per_step, split, value_at }
 
 data Rib { top: Point, bottom: Point }
 
@@ -51,6 +52,15 @@ pub fn Flat.at(self, spot: Spot) -> Point {
 
 // The direction from the heart of the first coil to the heart of the second.
 pub fn Flat.axis(self) -> F64 { @ribs[@ribs.size - 1].top.minus(@ribs[0].top).angle() }
+
+// How many millimetres a radius has to be for the ribbon to be as wide as it was pared. That's more
+// than on the apple, since the kerf and the chord each take a little. It's exact where the ribbon is
+// widest, and at most 1.6% over elsewhere.
+pub fn Flat.life_radius(self) -> F64 {
+  reaches = @ribs.map(rib => rib.top.distance_to(rib.bottom) / 2.0)
+  reach = reaches.max() else panic("a peel has ribs")
+  F64(stalk_to_base) / 10.0 / pi * reach.asin() / (reach * (1.0 - 2.0 * kerf))
+}
 
 // The direction in which the words run at a rib.
 pub fn Flat.heading_at(self, rib: F64) -> F64 { value_at(@headings, rib) }

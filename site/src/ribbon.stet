@@ -17,7 +17,7 @@ Place is Json
 pub const radians_per_step = tau / F64(steps_per_turn)
 
 // The knife takes this share of the width from each edge, so that neighboring coils never touch.
-const kerf = 0.012
+pub const kerf = 0.012
 
 // The ends would taper to points that are finer than the kerf, so they stop this many ribs short.
 const blunted = 3.0

@@ -1,6 +1,7 @@
-// Pictures to keep. Each is a sheet of A4, in fortieths of a millimetre.
+// Pictures to keep. Each is drawn to fit a sheet of A4, in fortieths of a millimetre.
 import ./peel { Peel }
 import ./point { Bounds, Outline, Placement, Point, fine_corners, fine_path, fit }
+import ./printing { mm }
 import ./variety { Variety }
 
 pub const width = 11_880.0
@@ -26,13 +27,22 @@ pub data Piece { outline: Text, holes: Text = "", paper: Variety? }
 pub data Cuts { edge: Outline, holes: List<Outline> }
 
 // An ornament or a wreath, in the middle of the frame. The peels lie on the leaves.
-pub data Drawing { leaves: List<Outline> = [], peels: List<Cuts> }
+pub data Drawing {
+  leaves: List<Outline> = [],
+  peels: List<Cuts>,
+  // How many times larger it would be at life size.
+  life_scale: F64,
+}
 
 // The peel by itself, turned so that it's as large as the sheet allows.
 pub fn ornament(peel: Peel) -> Drawing {
   choices = List.filled_by(10, i => fit(peel.flat.outline, F64(i) * 0.08 - peel.flat.axis(), frame))
   largest = choices.max_by(choice => choice.turn.length()) else panic("there are ten choices")
-  Drawing { peels: [cuts_of(peel, largest)] }
+  Drawing { peels: [cuts_of(peel, largest)], life_scale: life_scale(peel, largest) }
+}
+
+pub fn life_scale(peel: Peel, placement: Placement) -> F64 {
+  peel.flat.life_radius() * F64(mm) / placement.turn.length()
 }
 
 pub fn cuts_of(peel: Peel, placement: Placement) -> Cuts {

@@ -3,7 +3,7 @@ import json { Json }
 import math { pi, tau }
 import ./peel { Peel }
 import ./point { Outline, Placement, Point, bounds, fine_corners, fit, heading, shares }
-import ./sheet { Drawing, cuts_of, frame }
+import ./sheet { Drawing, cuts_of, frame, life_scale }
 
 pub type Copies = Int where 4 <= it <= 12
 
@@ -23,6 +23,7 @@ pub fn Wreath.drawing(self, peel: Peel) -> Drawing {
   Drawing {
     leaves: leaves.map(leaf => fine_corners(leaf.map(point => onto_sheet.of(point)))),
     peels: copies.map(placement => cuts_of(peel, placement.followed_by(onto_sheet))),
+    life_scale: life_scale(peel, copies[0].followed_by(onto_sheet)),
   }
 }
 
