@@ -75,6 +75,11 @@ body, .studio { background: none; color: var(--ink) }
 .dials [type="range"] { width: 100%; min-width: 0 }
 .decorating .clear { justify-self: end }
 
+.keeping .dials label { row-gap: 0.2rem }
+.keeping .slider { grid-template-columns: 3rem 1fr 3.6rem }
+.outcome p { margin: 0; font-size: 0.85rem }
+.outcome .caution { color: #8a2a1c }
+
 /* It's no wider than lets the picture and its buttons fit the window's height. */
 .easel {
   grid-area: 1 / 2 / -1;

@@ -1,6 +1,7 @@
 // All that someone has chosen. The peel is worked out from this, so any design makes a whole one.
 import json { Json }
 import ./peel { Cutout, Peel }
+import ./printing { Printing }
 import ./spelling { Message, spell }
 import ./spiral { Guide, Width, base, broadest, held_at, width_at }
 import ./variety { Variety }
@@ -17,6 +18,7 @@ pub data Design {
   pared: Progress = 0.55,
   cutouts: List<Cutout> = [],
   wreath: Wreath = Wreath {},
+  printing: Printing = Printing {},
 }
 
 Design is Json

@@ -2,6 +2,7 @@
 import extra/zoomable { Zoom, Zoomable }
 import widgets/tabs
 import ./hand
+import ./layout { Layout, Survey }
 import ./punching
 import ./sheet
 import ./sheet_view { Sheet }
@@ -39,7 +40,7 @@ pub fn show_outline(is_wanted: Bool) {
   @is_outline = is_wanted
 }
 
-live is_wreath = @picture == :wreath
+pub live is_wreath = @picture == :wreath
 
 // The wreath if that's showing, and otherwise the ornament.
 live drawing = if @is_wreath {
@@ -49,6 +50,9 @@ live drawing = if @is_wreath {
 }
 
 pub live pieces = @drawing.pieces(studio.variety, is_mixed: studio.wreath.is_mixed)
+
+live survey = Survey(@drawing)
+pub live plan = Layout(@survey, studio.print_choice)
 
 pub fn caption() -> Text {
   "A {if @picture == :wreath { "wreath" } else { "peel" }} that says: {studio.spelling.words()}"

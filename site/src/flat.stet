@@ -54,8 +54,8 @@ pub fn Flat.at(self, spot: Spot) -> Point {
 pub fn Flat.axis(self) -> F64 { @ribs[@ribs.size - 1].top.minus(@ribs[0].top).angle() }
 
 // How many millimetres a radius has to be for the ribbon to be as wide as it was pared. That's more
-// than on the apple, since the kerf and the chord each take a little. It's exact where the ribbon is
-// widest, and at most 1.6% over elsewhere.
+// than on the apple, since the kerf and the chord each take a little. It's exact where the ribbon
+// is widest, and at most 1.6% over elsewhere.
 pub fn Flat.life_radius(self) -> F64 {
   reaches = @ribs.map(rib => rib.top.distance_to(rib.bottom) / 2.0)
   reach = reaches.max() else panic("a peel has ribs")

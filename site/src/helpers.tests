@@ -91,7 +91,9 @@ fn gap_between(hole: [Point], other: [Point], at_most: F64) -> F64 {
   for i, start in other {
     if nearest_on(other, i, hole[0]).distance_to(hole[0]) > reach + least { continue }
     least = min(least, distance_to_edge(hole, start))
-    for corner in hole { least = min(least, nearest_on(other, i, corner).distance_to(corner)) }
+    for corner in hole {
+      least = min(least, nearest_on(other, i, corner).distance_to(corner))
+    }
   }
 
   least

@@ -2,11 +2,15 @@
 import icons { Icon }
 import widgets/toasts
 import ./easel
+import ./sizing { Outcome, Sizing }
+import ./studio
 import ./svg_file { svg_file }
 
 pub view Keeping() {
   <section class="keeping">
     <h2>"Keep it"</h2>
+    <Sizing choice={studio.print_choice}/>
+    <Outcome layout={easel.plan} label={if easel.is_wreath { "wreath" } else { "ornament" }}/>
     <div class="row">
       <button on.click={save()}><Icon name={icons.download}/>"Save the picture"</button>
       <button on.click={await print_sheet()}><Icon name={icons.printer}/>"Print"</button>
@@ -21,7 +25,7 @@ pub view Keeping() {
 fn save() {
   easel.show_keepsake()
   name = "one-long-peel-{easel.picture.name}.svg"
-  text = svg_file(easel.pieces, easel.caption(), easel.is_outline)
+  text = svg_file(easel.pieces, easel.plan, easel.caption(), easel.is_outline)
   Files.download(Files.from_bytes(name, "image/svg+xml", text))
   toasts.show("Saved as {name}", kind: :success)
 }

@@ -125,6 +125,18 @@ pub fn Layout.window_of(self, tile: Tile) -> Bounds {
   }
 }
 
+// The width and height of the saved file: the sheet for One sheet, or else the picture and margins.
+pub fn Layout.file_size(self) -> (Int, Int) {
+  if @finish.is_one_sheet { return (@stock.width, @stock.height) }
+  (@finish.width + 2 * margin, @finish.height + 2 * margin)
+}
+
+// The part of the drawing that shows on paper of this size, with the picture in its middle.
+pub fn Layout.centred_on(self, width: Int, height: Int) -> Bounds {
+  half = Point(F64(width), F64(height)).times(0.5 / @scale)
+  Bounds { low: frame.middle().minus(half), high: frame.middle().plus(half) }
+}
+
 // The point that's this far across and down the paper from the picture's middle.
 fn Layout.in_drawing(self, across: Int, down: Int) -> Point {
   frame.middle().plus(Point(F64(across), F64(down)).times(1.0 / @scale))

@@ -73,6 +73,16 @@ pub fn fit(outline: [Point], angle: F64, frame: Bounds) -> Placement {
   Placement { turn: turn.times(scale), shift: frame.middle().minus(box.middle().times(scale)) }
 }
 
+pub fn Bounds.view_box(self) -> Text {
+  [@low.x, @low.y, @extent().x, @extent().y].map(number => brief(number)).join(" ")
+}
+
+// To four places, and with no point if it's whole.
+pub fn brief(number: F64) -> Text {
+  rounded = number.round_to(4)
+  if rounded == rounded.round() { "{whole(rounded)}" } else { "{rounded}" }
+}
+
 // An outline as SVG's path data, for a picture that moves.
 pub fn path(outline: [Point]) -> Text {
   if outline.is_empty() { return "" }

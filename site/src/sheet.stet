@@ -1,6 +1,6 @@
 // Pictures to keep. Each is drawn to fit a sheet of A4, in fortieths of a millimetre.
 import ./peel { Peel }
-import ./point { Bounds, Outline, Placement, Point, fine_corners, fine_path, fit }
+import ./point { Bounds, Outline, Placement, Point, brief, fine_corners, fine_path, fit }
 import ./printing { mm }
 import ./variety { Variety }
 
@@ -18,6 +18,14 @@ pub const sage: Literal = "#c3cb9b"
 
 // The line for the scissors to follow, where the coils lie too close to tell apart.
 pub const ink: Literal = "#43150f"
+
+// How wide the lines are in a drawing that will be printed `scale` times larger, so that they're
+// equally fine at every size.
+pub data Pens { edge: Text, hole: Text, leaf: Text }
+
+pub fn Pens.new(scale: F64) -> Pens {
+  Pens { edge: brief(6.0 / scale), hole: brief(4.0 / scale), leaf: brief(16.0 / scale) }
+}
 
 // One piece of paper, and the holes in it, through which its cream backing shows. A wreath's leaves
 // aren't of any apple's paper.

@@ -1,6 +1,7 @@
 // Steps and questions that the page's tests share.
 import test_tabs { BrowserTab, css, open_tab, wait }
 import ./helpers { outlines_in }
+import ./painting { Paper, on_paper }
 import ./point { Outline, Point }
 
 pub const outline_only = "Outline only, to cut from your own paper"
@@ -12,10 +13,29 @@ pub fn drawn(tab: BrowserTab, selector: Str) -> List<Outline> {
   outlines_in(tab.attribute(css(selector), "d") else panic("a path has no data"))
 }
 
+pub fn choose_own_size(tab: BrowserTab, across: Int) {
+  tab.type("Print size", "My own")
+  tab.type("Across", "{across}")
+}
+
+pub fn save(tab: BrowserTab) -> Text {
+  tab.click("Save the picture")
+  files = tab.downloads()
+  files[files.size - 1].text()
+}
+
+pub fn saved_paper(tab: BrowserTab) -> Paper { on_paper(save(tab)) }
+
 // Few frames make a long animation quick to test.
 pub fn open_studio() -> BrowserTab {
   tab = open_tab("/")
   tab.set_frame_rate(4)
+  tab
+}
+
+pub fn open_ornament() -> BrowserTab {
+  tab = open_studio()
+  tab.click("Ornament")
   tab
 }
 

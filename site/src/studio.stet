@@ -3,6 +3,7 @@ import storage
 import extra/undo
 import ./design { Design, Progress }
 import ./peel { Cutout, Peel }
+import ./printing { Centimetres, Printing }
 import ./spelling { message_from, spell }
 import ./spiral { thinnest }
 import ./variety { Variety }
@@ -13,7 +14,7 @@ live saved = storage.slot("design", Design {}, on.outside_change: adopt_saved())
 pub var design = @saved.value
 
 // Changes that follow one another in the same activity are undone together.
-type Activity = writing | paring | arranging
+type Activity = writing | paring | arranging | sizing
 
 pub var history = undo.History<Design>.new(max_steps: 200)
 var activity: Activity? = none
@@ -24,6 +25,7 @@ pub live guides = @design.guides
 live cutouts = @design.cutouts
 pub live variety = @design.variety
 pub live wreath = @design.wreath
+pub live print_choice = @design.printing
 
 pub live spelling = spell(@message)
 pub live peel = Peel(@spelling.letters, @guides, @cutouts)
@@ -82,6 +84,10 @@ pub fn discard_set_aside() { change(none, it => it.discard_set_aside()) }
 pub fn clear_cutouts() { change(none, it => it.cutouts.clear()) }
 
 pub fn arrange(wreath: Wreath) { change(:arranging, it => it.wreath = wreath) }
+
+pub fn choose_printing(choice: Printing) { change(none, it => it.printing = choice) }
+
+pub fn set_own_size(across: Centimetres) { change(:sizing, it => it.printing.own = across) }
 
 fn change(doing: Activity?, make_change: fn(edit Design)) {
   var changed = @design

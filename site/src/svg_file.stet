@@ -1,15 +1,21 @@
-// Writes a sheet as an SVG file, which prints at the size of A4.
+// Writes a picture as an SVG file, which prints at its finished size.
 import markup
-import ./sheet { Piece, cream, height, ink, sage, width }
+import ./layout { Layout }
+import ./point { brief }
+import ./printing { mm }
+import ./sheet { Pens, Piece, cream, ink, sage }
 import ./variety { Variety }
 
 // With `is_outline`, it has just the lines to cut along, for printing on colored paper.
-pub fn svg_file(pieces: [Piece], title: Str, is_outline: Bool) -> Text {
+pub fn svg_file(pieces: [Piece], layout: Layout, title: Str, is_outline: Bool) -> Text {
   gradients = Variety.all.map(paper => gradient(paper))
-  shapes = pieces.map(piece => if is_outline { outlined(piece) } else { colored(piece) })
-  view_box = "0 0 {width.to_fixed(0)} {height.to_fixed(0)}"
+  pens = Pens(layout.scale)
+  shapes =
+    pieces.map(piece => if is_outline { outlined(piece, pens) } else { colored(piece, pens) })
+  (width, height) = layout.file_size()
+  view_box = layout.centred_on(width, height).view_box()
   file: Html = """
-    <svg xmlns="http://www.w3.org/2000/svg" width="297mm" height="210mm" viewBox="{view_box}">
+    <svg xmlns="http://www.w3.org/2000/svg" width="{in_mm(width)}" height="{in_mm(height)}" viewBox="{view_box}">
     <title>{title}</title>
     <defs>{gradients}</defs>
     {shapes}
@@ -18,6 +24,8 @@ pub fn svg_file(pieces: [Piece], title: Str, is_outline: Bool) -> Text {
 
   file.xml()
 }
+
+fn in_mm(length: Int) -> Text { "{brief(F64(length) / F64(mm))}mm" }
 
 fn gradient(paper: Variety) -> Html {
   """
@@ -29,19 +37,19 @@ fn gradient(paper: Variety) -> Html {
     """
 }
 
-fn colored(piece: Piece) -> Html {
+fn colored(piece: Piece, pens: Pens) -> Html {
   paper = piece.paper
-    else return "<path d='{piece.outline}' fill='{sage}' stroke='{cream}' stroke-width='16'/>"
+    else return "<path d='{piece.outline}' fill='{sage}' stroke='{cream}' stroke-width='{pens.leaf}'/>"
 
   """
-    <path d='{piece.outline}' fill='url(#paper-{Int(paper)})' stroke='{ink}' stroke-width='6'/>
+    <path d='{piece.outline}' fill='url(#paper-{Int(paper)})' stroke='{ink}' stroke-width='{pens.edge}'/>
     <path d='{piece.holes}' fill='{cream}'/>
     """
 }
 
-fn outlined(piece: Piece) -> Html {
+fn outlined(piece: Piece, pens: Pens) -> Html {
   """
-    <path d='{piece.outline}' fill='white' stroke='black' stroke-width='6'/>
-    <path d='{piece.holes}' fill='none' stroke='black' stroke-width='4'/>
+    <path d='{piece.outline}' fill='white' stroke='black' stroke-width='{pens.edge}'/>
+    <path d='{piece.holes}' fill='none' stroke='black' stroke-width='{pens.hole}'/>
     """
 }

@@ -1,10 +1,12 @@
 // These read a saved file back, and so see its corners as they were rounded.
 import math { pi }
 import ./helpers { area_of, encloses, guides_for, meeting_in, outlines_in }
+import ./layout { Survey }
 import ./motifs { Punch }
 import ./painting { brightness, inside, layers_in, paint_at }
 import ./peel { Cutout, Peel }
 import ./point { bounds }
+import ./printing { Printing }
 import ./ribbon { Place }
 import ./sheet { ornament }
 import ./spelling { longest_message, spell }
@@ -13,9 +15,14 @@ import ./wreath { Wreath }
 
 const pangram = "Pack my box with 5 dozen quince & fig jars, love! "
 
+// Every drawing has the same layout on one sheet of A4, as far as its file goes.
+const one_sheet = Layout(Survey(ornament(Peel([], [], []))), Printing {})
+
+fn on_a4(pieces: [Piece], is_outline: Bool) -> Text { svg_file(pieces, one_sheet, "", is_outline) }
+
 // No cut meets another, and every hole is inside the edge. Of a wreath, this takes the last copy.
 fn expect_one_piece(peel: Peel, pieces: [Piece], is_outline: Bool = false) {
-  file = svg_file(pieces[pieces.size - 1..], "", is_outline)
+  file = on_a4(pieces[pieces.size - 1..], is_outline)
   paths = layers_in(file).map(layer => layer.outlines)
   [[edge], holes] = paths else panic("a peel should be one outline and its holes")
   expect holes.size == peel.snips.sum(snip => snip.holes.size)
@@ -73,7 +80,7 @@ fn each_sheet(paper: Variety) -> List<Piece> {
 test "the colored file shows cream words on the chosen paper, inside a dark line" {
   paper = each(Variety.all)
   pieces = each_sheet(paper)
-  (layers, top) = (layers_in(svg_file(pieces, "", false)), pieces[pieces.size - 1])
+  (layers, top) = (layers_in(on_a4(pieces, false)), pieces[pieces.size - 1])
   skin: List<Text> = [paper.blush, paper.skin, paper.deep]
   edge = outlines_in(top.outline)[0]
   expect paint_at(layers, inside(edge, 2.0)) == [ink]
@@ -91,7 +98,7 @@ test "the colored file shows cream words on the chosen paper, inside a dark line
 
 test "the outline file shows a black line along every cut, with white on both sides" {
   pieces = each_sheet(:scarlet)
-  (layers, top) = (layers_in(svg_file(pieces, "", true)), pieces[pieces.size - 1])
+  (layers, top) = (layers_in(on_a4(pieces, true)), pieces[pieces.size - 1])
   cuts = outlines_in(top.outline) + outlines_in(top.holes)
   expect cuts.size == 1 + 10
 
@@ -104,14 +111,13 @@ test "the outline file shows a black line along every cut, with white on both si
 
 test "a wreath's leaves show between its copies" {
   pieces = Wreath { copies: 4 }.drawing(Peel([], [], [])).pieces(:scarlet)
-  layers = layers_in(svg_file(pieces, "", false))
+  layers = layers_in(on_a4(pieces, false))
   leaves = pieces.filter(piece => piece.paper is none).flat_map(piece => outlines_in(piece.outline))
   expect leaves.count(leaf => paint_at(layers, inside(leaf, 50.0)) == [sage]) >= 10
 }
 
 test "a saved letter isn't mirrored or upside down" {
-  file =
-    svg_file(ornament(Peel(spell("L").letters, [], [])).pieces(:scarlet), "", each(false, true))
+  file = on_a4(ornament(Peel(spell("L").letters, [], [])).pieces(:scarlet), each(false, true))
   [stem, foot] =
     layers_in(file)[1].outlines.map(hole => bounds(hole)) else panic("an L has two slots")
   expect stem.extent().y > stem.extent().x and foot.extent().x > foot.extent().y
