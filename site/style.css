@@ -77,6 +77,7 @@ body, .studio { background: none; color: var(--ink) }
 
 .keeping .dials label { row-gap: 0.2rem }
 .keeping .slider { grid-template-columns: 3rem 1fr 3.6rem }
+.outcome { min-height: 6.5rem }
 .outcome p { margin: 0; font-size: 0.85rem }
 .outcome .caution { color: #8a2a1c }
 

@@ -27,12 +27,14 @@ pub fn show(wanted: Picture) {
   hand.look_away()
   @picture = wanted
   @zoom = Zoom.new()
+  measure()
 }
 
 // Shows all of what would be saved or printed.
 pub fn show_keepsake() {
   if @picture == :apple { show(:ornament) }
   @zoom = Zoom.new()
+  measure()
 }
 
 pub fn show_outline(is_wanted: Bool) {
@@ -51,8 +53,24 @@ live drawing = if @is_wreath {
 
 pub live pieces = @drawing.pieces(studio.variety, is_mixed: studio.wreath.is_mixed)
 
-live survey = Survey(@drawing)
-pub live plan = Layout(@survey, studio.print_choice)
+// All that the drawing depends on.
+live subject = (studio.shaping, if @is_wreath { some(studio.wreath) } else { none })
+
+// Measuring at every key would slow typing and paring, so it waits for a pause.
+var measured = (@subject, Survey(@drawing))
+pub live is_measured = @measured.0 == @subject
+pub live plan = Layout(@measured.1, studio.print_choice)
+
+task measure_after_pause {
+  restart on @subject
+
+  await sleep(150ms)
+  measure()
+}
+
+fn measure() {
+  if not @is_measured { @measured = (@subject, Survey(@drawing)) }
+}
 
 pub fn caption() -> Text {
   "A {if @picture == :wreath { "wreath" } else { "peel" }} that says: {studio.spelling.words()}"

@@ -10,7 +10,6 @@ pub view Keeping() {
   <section class="keeping">
     <h2>"Keep it"</h2>
     <Sizing choice={studio.print_choice}/>
-    <Outcome layout={easel.plan} label={if easel.is_wreath { "wreath" } else { "ornament" }}/>
     <div class="row">
       <button on.click={save()}><Icon name={icons.download}/>"Save the picture"</button>
       <button on.click={await print_sheet()}><Icon name={icons.printer}/>"Print"</button>
@@ -19,6 +18,13 @@ pub view Keeping() {
       <input type="checkbox" checked={easel.is_outline} on.change={easel.show_outline(checked)}/>
       "Outline only, to cut from your own paper"
     </label>
+    <div class="outcome">
+      if easel.is_measured {
+        <Outcome layout={easel.plan} label={if easel.is_wreath { "wreath" } else { "ornament" }}/>
+      } else {
+        <p>"Measuring…"</p>
+      }
+    </div>
   </section>
 }
 

@@ -43,21 +43,18 @@ pub view Sizing(choice: Printing) {
 
 pub view Outcome(layout: Layout, label: Str) {
   finish = layout.finish
+  size = "{centimetres(finish.width)} by {centimetres(finish.height)} cm"
 
-  <div class="outcome">
-    <p>
-      "The {label} is {centimetres(finish.width)} by {centimetres(finish.height)} cm, on {sheets_of(layout)}."
-    </p>
-    if finish.tie is some(tie) {
-      <p>"Its thinnest tie is {tie / 100}.{(tie % 100).zero_pad(2)} mm."</p>
-    }
-    if finish.is_too_fine() {
-      <p class="caution">"The holes are too fine to snip by hand."</p>
-    }
-    if finish.fell_short {
-      <p class="caution">"This size fell short, since nothing is over {largest_cm} cm across."</p>
-    }
-  </div>
+  <p>"The {label} is {size}, on {sheets_of(layout)}."</p>
+  if finish.tie is some(tie) {
+    <p>"Its thinnest tie is {tie / 100}.{(tie % 100).zero_pad(2)} mm."</p>
+  }
+  if finish.is_too_fine() {
+    <p class="caution">"The holes are too fine to snip by hand."</p>
+  }
+  if finish.fell_short {
+    <p class="caution">"This size fell short, since nothing is over {largest_cm} cm across."</p>
+  }
 }
 
 fn centimetres(length: Int) -> Text {

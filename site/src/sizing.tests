@@ -11,8 +11,13 @@ with test_tabs
 const too_fine = "The holes are too fine to snip by hand."
 const fell_short = "This size fell short, since nothing is over 150 cm across."
 
-fn outcome(tab: BrowserTab) -> List<Text> { tab.texts(css(".outcome p")) }
-fn cautions(tab: BrowserTab) -> List<Text> { tab.texts(css(".outcome .caution")) }
+fn after_pause(tab: BrowserTab, selector: Str) -> List<Text> {
+  wait(200ms)
+  tab.texts(css(selector))
+}
+
+fn outcome(tab: BrowserTab) -> List<Text> { after_pause(tab, ".outcome p") }
+fn cautions(tab: BrowserTab) -> List<Text> { after_pause(tab, ".outcome .caution") }
 
 fn said_tie(tab: BrowserTab) -> F64 {
   expect outcome(tab)[1].starts_with("Its thinnest tie is ") and outcome(tab)[1].ends_with(" mm.")
@@ -185,6 +190,25 @@ test "the Apple tab says what the ornament will be, and follows the knife" {
   after = outcome(tab)
   tab.click("Ornament")
   expect after != before and after == outcome(tab)
+}
+
+test "no figure outlives its peel, and a file that's saved at once is measured afresh" {
+  tab = open_ornament()
+  tab.type("Print size", "Easy to snip")
+  match each(0..5) {
+    0 => write(tab, "Bo")
+    1 => tab.type("Width", "150")
+    2 => tab.click("Fill the gaps")
+    3 => tab.store(:local, "design", `{"message": "Bo", "printing": {"size": "easy_to_snip"}}`)
+    else => {
+      tab.click("Wreath")
+      tab.type("Copies", "4")
+    }
+  }
+
+  expect tab.texts(css(".outcome p")) == ["Measuring…"]
+  at_once = save(tab)
+  expect said_tie(tab) >= 0.8 and save(tab) == at_once
 }
 
 test "Undo takes back each choice by itself, and a slide of Across at once" {

@@ -30,6 +30,9 @@ pub live print_choice = @design.printing
 pub live spelling = spell(@message)
 pub live peel = Peel(@spelling.letters, @guides, @cutouts)
 
+// All that the peel is made from, which is quicker to compare than the peel.
+pub live shaping = (@message, @guides, @cutouts)
+
 pub live is_whole = @design.pared == 0.0
 pub live is_pared = @design.pared == 1.0
 

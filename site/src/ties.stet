@@ -4,7 +4,7 @@
 import ./point { Bounds, Point, bounds }
 import ./sheet { Cuts }
 
-// A cut, or a part of one. The box lets most pairs be passed over, since this runs at every key.
+// A cut, or a part of one. The box lets most pairs be passed over.
 data Line { corners: List<Point>, box: Bounds }
 
 fn Line.new(take corners: List<Point>) -> Line { Line { box: bounds(corners), corners } }
