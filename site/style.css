@@ -8,6 +8,7 @@
   --pencil: #a38a68;
   --ink: #43291f;
   --leaf: #3f6b35;
+  --guide: #2563a8;
 }
 
 html { background: url(./grain.svg) #e9dcc0 }
@@ -76,6 +77,7 @@ body, .studio { background: none; color: var(--ink) }
 .decorating .clear { justify-self: end }
 
 .keeping .dials label { row-gap: 0.2rem }
+.keeping select { background-color: var(--cream) }
 .keeping .slider { grid-template-columns: 3rem 1fr 3.6rem }
 .outcome { min-height: 6.5rem }
 .outcome p { margin: 0; font-size: 0.85rem }
@@ -109,13 +111,24 @@ body, .studio { background: none; color: var(--ink) }
   pointer-events: none;
 }
 .stage, .sheet { display: block; width: 100% }
+.sheet { aspect-ratio: 297 / 210 }
+
+.joins rect { fill: none; stroke: var(--guide); stroke-width: 14; stroke-dasharray: 70 50 }
+.joins text {
+  font: 600 200px var(--font-sans);
+  fill: var(--guide);
+  stroke: var(--cream);
+  stroke-width: 60;
+  stroke-linejoin: round;
+  paint-order: stroke;
+}
 
 .sheet .paper, .landed .paper { filter: drop-shadow(14px 28px 22px #46230a66) }
 .raised { filter: drop-shadow(30px 60px 45px #46230a59) }
 .knife { transition: transform 0.3s ease-out }
 
-.lines-only .sheet path { fill: white; stroke: black; stroke-width: 6; filter: none }
-.lines-only .sheet .holes { fill: none; stroke-width: 4 }
+.lines-only .sheet path { fill: white; stroke: black; stroke-width: var(--edge-pen); filter: none }
+.lines-only .sheet .holes { fill: none; stroke-width: var(--hole-pen) }
 
 .stage .holes { fill: var(--cream) }
 .landed .paper, .hanging .paper { fill: url(#peel-skin); stroke: url(#peel-skin); stroke-width: 6 }

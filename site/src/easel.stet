@@ -97,7 +97,7 @@ pub view Easel() {
       } else {
         <div class="frame" class.lines-only={@is_outline}>
           <Zoomable label="Close-up" zoom={edit @zoom}>
-            <Sheet pieces={@pieces} label={caption()}/>
+            <Sheet pieces={@pieces} layout={@plan} label={caption()}/>
           </Zoomable>
         </div>
         if @picture == :wreath {

@@ -1,6 +1,6 @@
-import test_tabs { css }
+import test_tabs { css, wait }
 import ./helpers { area_of }
-import ./steps { drawn, open_studio, write }
+import ./steps { choose_own_size, drawn, open_ornament, open_studio, write }
 
 with test_tabs
 
@@ -34,4 +34,33 @@ test "a wreath's papers can be mixed" {
   expect tab.count(scarlet) == 8
   tab.click("Mix the papers")
   expect tab.count(scarlet) == 2
+}
+
+test "the tabs show the names of the sheets that are printed, and their joins" {
+  tab = open_ornament()
+  expect tab.count(css(".joins")) == 0
+  choose_own_size(tab, 60)
+  expect tab.texts(css(".joins text")) == ["A1", "B1", "B2", "B3", "C3"]
+
+  // B2 is in the middle, and is 257 by 170 mm between its joins. The peel is drawn 267 mm across.
+  joins = ["x", "y", "width", "height"].filter_map(
+    name => tab.attribute(css(".joins rect:nth-of-type(3)"), name)?.to_float()
+  )
+
+  (width, height) = (257.0 * 40.0 * 267.0 / 600.0, 170.0 * 40.0 * 267.0 / 600.0)
+  for i, expected in [5940.0 - width / 2.0, 4200.0 - height / 2.0, width, height] {
+    expect joins[i].is_near(expected, 0.01)
+  }
+
+  tab.click("Wreath")
+  expect tab.texts(css(".joins text")).join(" ") == "A1 A2 A3 B1 B2 B3 C1 C2 C3 D1 D2 D3"
+}
+
+test "at life size, I love you on the thinnest peel takes five sheets" {
+  tab = open_ornament()
+  write(tab, "I love you")
+  tab.type("Width", "70")
+  tab.type("Print size", "Life size")
+  wait(1s)
+  expect tab.texts(css(".joins text")) == ["A1", "B1", "B2", "B3", "C3"]
 }

@@ -5,7 +5,7 @@ import ./point { Bounds, Outline, Point, bounds }
 import ./printing { Finish, Printing, Proportions, Stock, billion, margin }
 import ./sheet { Drawing, frame }
 import ./ties { thinnest_tie }
-import ./tiling { Tiling }
+import ./tiling { Tiling, overlap }
 
 // What's measured of a drawing once, whatever the size. It has an edge for each piece.
 pub type Survey { pub readonly edges: List<Outline>, width: F64, proportions: Proportions }
@@ -123,6 +123,20 @@ pub fn Layout.window_of(self, tile: Tile) -> Bounds {
     low: @in_drawing(@columns.start(tile.column), @rows.start(tile.row)),
     high: @in_drawing(@columns.end(tile.column), @rows.end(tile.row)),
   }
+}
+
+// Sheets are trimmed and joined down the middle of the strip that they share. That's this far from
+// the paper's edge.
+pub const join = margin + overlap / 2
+
+pub fn Layout.joins_of(self, tile: Tile) -> Bounds { @window_of(tile).grown_by(F64(margin - join) / @scale) }
+
+pub fn Layout.is_tiled(self) -> Bool { @tiles.size > 1 }
+
+// The part of the drawing that all the rows and columns cover, with their outer margins.
+pub fn Layout.all_sheets(self) -> Bounds {
+  (right, bottom) = (@columns.end(@columns.count - 1), @rows.end(@rows.count - 1))
+  @centred_on(2 * (right + margin), 2 * (bottom + margin))
 }
 
 // The width and height of the saved file: the sheet for One sheet, or else the picture and margins.

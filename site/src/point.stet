@@ -45,6 +45,10 @@ pub fn bounds(points: [Point]) -> Bounds {
 pub fn Bounds.middle(self) -> Point { @low.toward(@high, 0.5) }
 pub fn Bounds.extent(self) -> Point { @high.minus(@low) }
 
+pub fn Bounds.grown_by(self, reach: F64) -> Bounds {
+  Bounds { low: @low.minus(Point(reach, reach)), high: @high.plus(Point(reach, reach)) }
+}
+
 // Whether the two would meet if one were grown by `reach` on every side.
 pub fn Bounds.comes_within(self, reach: F64, other: Bounds) -> Bool {
   @low.x - reach <= other.high.x

@@ -1,6 +1,6 @@
 // Pictures to keep. Each is drawn to fit a sheet of A4, in fortieths of a millimetre.
 import ./peel { Peel }
-import ./point { Bounds, Outline, Placement, Point, brief, fine_corners, fine_path, fit }
+import ./point { Bounds, Outline, Placement, Point, fine_corners, fine_path, fit }
 import ./printing { mm }
 import ./variety { Variety }
 
@@ -21,10 +21,10 @@ pub const ink: Literal = "#43150f"
 
 // How wide the lines are in a drawing that will be printed `scale` times larger, so that they're
 // equally fine at every size.
-pub data Pens { edge: Text, hole: Text, leaf: Text }
+pub data Pens { edge: F64, hole: F64, leaf: F64 }
 
 pub fn Pens.new(scale: F64) -> Pens {
-  Pens { edge: brief(6.0 / scale), hole: brief(4.0 / scale), leaf: brief(16.0 / scale) }
+  Pens { edge: 6.0 / scale, hole: 4.0 / scale, leaf: 16.0 / scale }
 }
 
 // One piece of paper, and the holes in it, through which its cream backing shows. A wreath's leaves

@@ -1,10 +1,23 @@
-import ./sheet { Piece, cream, height, ink, sage, width }
+import ./layout { Layout }
+import ./sheet { Pens, Piece, cream, ink, sage }
 import ./variety { Variety }
 
-pub view Sheet(pieces: [Piece], label: Str) {
-  <svg class="sheet" viewBox="0 0 {width} {height}" role="img" aria-label={label}>
+// The whole picture. If it's on one sheet, this is also what's printed.
+pub view Sheet(pieces: [Piece], layout: Layout, label: Str) {
+  // The lines of a larger picture would be too fine to see on the screen.
+  pens = Pens(if layout.is_tiled() { 1.0 } else { layout.scale })
+  <svg class="sheet" viewBox={layout.all_sheets().view_box()} role="img" aria-label={label}>
+    <Pieces pieces={pieces} pens={pens}/>
+    if layout.is_tiled() { <Joins layout={layout}/> }
+  </svg>
+}
+
+// Each page has gradients of its own, since a picture that's hidden lends none.
+pub view Pieces(pieces: [Piece], pens: Pens, page: Int = 0) {
+  first_id = page * Variety.all.size
+  <g style.--edge-pen="{pens.edge}" style.--hole-pen="{pens.hole}">
     for paper in Variety.all {
-      <linearGradient id="paper-{Int(paper)}" x2="1" y2="1">
+      <linearGradient id="paper-{first_id + Int(paper)}" x2="1" y2="1">
         <stop offset="0" stop-color={paper.blush}/>
         <stop offset="0.45" stop-color={paper.skin}/>
         <stop offset="1" stop-color={paper.deep}/>
@@ -16,15 +29,26 @@ pub view Sheet(pieces: [Piece], label: Str) {
           <path
             class="paper"
             d={piece.outline}
-            fill="url(#paper-{Int(paper)})"
+            fill="url(#paper-{first_id + Int(paper)})"
             stroke={ink}
-            stroke-width="6"
+            stroke-width={pens.edge}
           />
           <path class="holes" d={piece.holes} fill={cream}/>
         </g>
       } else {
-        <path class="leaf" d={piece.outline} fill={sage} stroke={cream} stroke-width="16"/>
+        <path class="leaf" d={piece.outline} fill={sage} stroke={cream} stroke-width={pens.leaf}/>
       }
     }
-  </svg>
+  </g>
+}
+
+// Each sheet that's printed, out to the lines where it would join its neighbours.
+view Joins(layout: Layout) {
+  <g class="joins">
+    for tile in layout.tiles key tile.name() {
+      box = layout.joins_of(tile)
+      <rect x={box.low.x} y={box.low.y} width={box.extent().x} height={box.extent().y}/>
+      <text x={box.low.x} y={box.low.y} dx="70" dy="230">{tile.name()}</text>
+    }
+  </g>
 }

@@ -39,17 +39,17 @@ fn gradient(paper: Variety) -> Html {
 
 fn colored(piece: Piece, pens: Pens) -> Html {
   paper = piece.paper
-    else return "<path d='{piece.outline}' fill='{sage}' stroke='{cream}' stroke-width='{pens.leaf}'/>"
+    else return "<path d='{piece.outline}' fill='{sage}' stroke='{cream}' stroke-width='{brief(pens.leaf)}'/>"
 
   """
-    <path d='{piece.outline}' fill='url(#paper-{Int(paper)})' stroke='{ink}' stroke-width='{pens.edge}'/>
+    <path d='{piece.outline}' fill='url(#paper-{Int(paper)})' stroke='{ink}' stroke-width='{brief(pens.edge)}'/>
     <path d='{piece.holes}' fill='{cream}'/>
     """
 }
 
 fn outlined(piece: Piece, pens: Pens) -> Html {
   """
-    <path d='{piece.outline}' fill='white' stroke='black' stroke-width='{pens.edge}'/>
-    <path d='{piece.holes}' fill='none' stroke='black' stroke-width='{pens.hole}'/>
+    <path d='{piece.outline}' fill='white' stroke='black' stroke-width='{brief(pens.edge)}'/>
+    <path d='{piece.holes}' fill='none' stroke='black' stroke-width='{brief(pens.hole)}'/>
     """
 }
