@@ -79,7 +79,7 @@ body, .studio { background: none; color: var(--ink) }
 .keeping .dials label { row-gap: 0.2rem }
 .keeping select { background-color: var(--cream) }
 .keeping .slider { grid-template-columns: 3rem 1fr 3.6rem }
-.outcome { min-height: 6.5rem }
+.outcome { display: grid; gap: 0.15rem; align-content: start; min-height: 8rem }
 .outcome p { margin: 0; font-size: 0.85rem }
 .outcome .caution { color: #8a2a1c }
 
@@ -127,8 +127,8 @@ body, .studio { background: none; color: var(--ink) }
 .raised { filter: drop-shadow(30px 60px 45px #46230a59) }
 .knife { transition: transform 0.3s ease-out }
 
-.lines-only .sheet path { fill: white; stroke: black; stroke-width: var(--edge-pen); filter: none }
-.lines-only .sheet .holes { fill: none; stroke-width: var(--hole-pen) }
+.lines-only :is(.sheet, .window) path { fill: white; stroke: black; stroke-width: var(--edge-pen); filter: none }
+.lines-only :is(.sheet, .window) .holes { fill: none; stroke-width: var(--hole-pen) }
 
 .stage .holes { fill: var(--cream) }
 .landed .paper, .hanging .paper { fill: url(#peel-skin); stroke: url(#peel-skin); stroke-width: 6 }
@@ -182,16 +182,36 @@ body, .studio { background: none; color: var(--ink) }
 
 /* Only the picture is printed. It has margins of its own. */
 @page { size: landscape; margin: 0 }
+@page a4 { size: A4 landscape }
+@page letter { size: letter landscape }
+
+.on-a4 { --sheet-width: 297mm; --sheet-height: 210mm }
+.on-letter { --sheet-width: 279.4mm; --sheet-height: 215.9mm }
+.pages { display: none }
+
+.guides { fill: var(--guide); font: 140px var(--font-sans); dominant-baseline: central }
+.guides .name { font-size: 200px; font-weight: 600 }
+.guides .advice { font-size: 110px; text-anchor: end }
+.guides .neighbour { text-anchor: middle }
 
 @media print {
   html, .frame, .frame div { background: none; box-shadow: none }
   .studio { display: block; padding: 0 }
-  .studio > :not(.easel), .easel > :not([role="tabpanel"]), .frame ~ *, .frame::after, .frame button {
+  .studio > :not(.easel, .pages), .studio:has(.printout) > .easel,
+  .easel > :not([role="tabpanel"]), .frame ~ *, .frame::after, .frame button {
     display: none;
   }
   .easel { position: static; width: min(100%, 140vh); margin: auto }
   .easel [role="tabpanel"] { padding: 0 }
   .sheet .paper { filter: none }
+
+  /* A page is a little shorter than its sheet, so that rounding can't spill it onto a blank one. */
+  .is-keepsake.on-a4 { page: a4 }
+  .is-keepsake.on-letter { page: letter }
+  .is-keepsake .easel, .page { width: 100%; height: calc(var(--sheet-height) - 2mm); overflow: hidden }
+  .sheet, .page > svg { display: block; width: var(--sheet-width); height: var(--sheet-height); max-width: none }
+  .pages { display: block }
+  .page + .page { break-before: page }
 
   /* A close-up would cut the coils off. */
   .frame div { scale: none !important; translate: none !important; transition: none !important }

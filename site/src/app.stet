@@ -1,14 +1,16 @@
 import widgets/toasts
 import ./decorating { Decorating }
 import ./easel { Easel }
-import ./keeping { Keeping }
+import ./keeping { Keeping, Pages }
 import ./paring { Paring }
+import ./studio
 import ./undoing
 import ./writing { Writing }
 
 view Page() {
   <main
-    class="studio light"
+    class="studio light on-{studio.print_choice.stock.name}"
+    class.is-keepsake={easel.picture != :apple}
     on.keydown={undoing.hear_key(event)}
     on.focusout={undoing.leave_control()}
   >
@@ -21,6 +23,7 @@ view Page() {
     <Paring/>
     <Decorating/>
     <Keeping/>
+    <Pages/>
     <toasts.ToastList/>
   </main>
 }

@@ -59,7 +59,8 @@ live subject = (studio.shaping, if @is_wreath { some(studio.wreath) } else { non
 // Measuring at every key would slow typing and paring, so it waits for a pause.
 var measured = (@subject, Survey(@drawing))
 pub live is_measured = @measured.0 == @subject
-pub live plan = Layout(@measured.1, studio.print_choice)
+pub live survey = @measured.1
+pub live plan = Layout(@survey, studio.print_choice)
 
 task measure_after_pause {
   restart on @subject
@@ -68,7 +69,7 @@ task measure_after_pause {
   measure()
 }
 
-fn measure() {
+pub fn measure() {
   if not @is_measured { @measured = (@subject, Survey(@drawing)) }
 }
 

@@ -1,7 +1,9 @@
 // The controls for saving and printing.
+import browser
 import icons { Icon }
 import widgets/toasts
 import ./easel
+import ./printout { Printout }
 import ./sizing { Outcome, Sizing }
 import ./studio
 import ./svg_file { svg_file }
@@ -38,6 +40,34 @@ fn save() {
 
 fn print_sheet() {
   easel.show_keepsake()
+  set_printing(true)
   await next_draw()
   Window.print()
+}
+
+// Keeping many pages up to date would slow typing, so they're drawn only while they're wanted.
+var is_printing = false
+var has_print_styles = false
+
+fn set_printing(has_begun: Bool) {
+  easel.measure()
+  @is_printing = has_begun
+}
+
+// The browser's own Print is announced in one or both of these ways.
+fn listen_for_printing() {
+  window.on_beforeprint(_ => set_printing(true))
+  window.on_afterprint(_ => set_printing(false))
+  window.match_media("print").on_change(change => {
+    easel.measure()
+    @has_print_styles = change.matches
+  })
+}
+
+pub view Pages() {
+  <div class="pages" class.lines-only={easel.is_outline} on.mount={listen_for_printing()}>
+    if (@is_printing or @has_print_styles) and easel.picture != :apple and easel.plan.is_tiled() {
+      <Printout pieces={easel.pieces} edges={easel.survey.edges} layout={easel.plan}/>
+    }
+  </div>
 }

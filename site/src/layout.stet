@@ -129,7 +129,15 @@ pub fn Layout.window_of(self, tile: Tile) -> Bounds {
 // the paper's edge.
 pub const join = margin + overlap / 2
 
-pub fn Layout.joins_of(self, tile: Tile) -> Bounds { @window_of(tile).grown_by(F64(margin - join) / @scale) }
+pub fn Layout.joins_of(self, tile: Tile) -> Bounds {
+  @window_of(tile).grown_by(F64(margin - join) / @scale)
+}
+
+// The sheet that's this many rows down and columns along, if it's printed.
+pub fn Layout.neighbour(self, tile: Tile, down: Int, along: Int) -> Tile? {
+  other = Tile { row: tile.row + down, column: tile.column + along }
+  if @tiles.has(other) { other } else { none }
+}
 
 pub fn Layout.is_tiled(self) -> Bool { @tiles.size > 1 }
 

@@ -50,8 +50,8 @@ pub data Paper { width: F64, height: F64, layers: List<Layer> }
 pub fn on_paper(file: Str) -> Paper {
   for token in html.tokens(file) {
     :start(tag) = token else continue
-    [width, height] = ["width", "height"].map(name => millimetres(needed(tag, name)))
-      else panic("there are two")
+    [width, height] =
+      ["width", "height"].map(name => millimetres(needed(tag, name))) else panic("there are two")
     [left, top, across, down] = numbers_in(needed(tag, "viewbox")) else panic("a box has four")
     scale = width / across
     expect (height / down / scale).is_near(1.0, 1e-6)
@@ -67,7 +67,9 @@ pub fn on_paper(file: Str) -> Paper {
   panic("a file has a tag")
 }
 
-pub fn numbers_in(text: Str) -> List<F64> { text.words().list().filter_map(word => word.to_float()) }
+pub fn numbers_in(text: Str) -> List<F64> {
+  text.words().list().filter_map(word => word.to_float())
+}
 
 pub fn millimetres(length: Str) -> F64 {
   length.strip_suffix("mm")?.to_float() else panic("a length is in millimetres")

@@ -6,6 +6,7 @@ import ./variety { Variety }
 pub view Sheet(pieces: [Piece], layout: Layout, label: Str) {
   // The lines of a larger picture would be too fine to see on the screen.
   pens = Pens(if layout.is_tiled() { 1.0 } else { layout.scale })
+
   <svg class="sheet" viewBox={layout.all_sheets().view_box()} role="img" aria-label={label}>
     <Pieces pieces={pieces} pens={pens}/>
     if layout.is_tiled() { <Joins layout={layout}/> }
@@ -15,6 +16,7 @@ pub view Sheet(pieces: [Piece], layout: Layout, label: Str) {
 // Each page has gradients of its own, since a picture that's hidden lends none.
 pub view Pieces(pieces: [Piece], pens: Pens, page: Int = 0) {
   first_id = page * Variety.all.size
+
   <g style.--edge-pen="{pens.edge}" style.--hole-pen="{pens.hole}">
     for paper in Variety.all {
       <linearGradient id="paper-{first_id + Int(paper)}" x2="1" y2="1">

@@ -55,6 +55,14 @@ pub view Outcome(layout: Layout, label: Str) {
   if finish.fell_short {
     <p class="caution">"This size fell short, since nothing is over {largest_cm} cm across."</p>
   }
+
+  if layout.is_tiled() {
+    <small>
+      "Print at 100%, and join the sheets before cutting: along each row, then row to row."
+    </small>
+  } else {
+    <small>"Print at 100%."</small>
+  }
 }
 
 fn centimetres(length: Int) -> Text {
