@@ -48,6 +48,7 @@ fn print_sheet() {
 // Keeping many pages up to date would slow typing, so they're drawn only while they're wanted.
 var is_printing = false
 var has_print_styles = false
+live are_pages_wanted = (@is_printing or @has_print_styles) and easel.picture != :apple
 
 fn set_printing(has_begun: Bool) {
   easel.measure()
@@ -66,7 +67,7 @@ fn listen_for_printing() {
 
 pub view Pages() {
   <div class="pages" class.lines-only={easel.is_outline} on.mount={listen_for_printing()}>
-    if (@is_printing or @has_print_styles) and easel.picture != :apple and easel.plan.is_tiled() {
+    if @are_pages_wanted and easel.is_measured and easel.plan.is_tiled() {
       <Printout pieces={easel.pieces} edges={easel.survey.edges} layout={easel.plan}/>
     }
   </div>

@@ -55,7 +55,7 @@ view Guides(tile: Tile, layout: Layout) {
   <g class="guides">
     <text class="name" x={30 * mm} y={track}>"Sheet {tile.name()}"</text>
     <text class="advice" x={width - 30 * mm} y={track}>
-      "Trim the top and left through any diamonds, and line the diamonds up."
+      "Trim and line up by the diamonds: the left side first, then the top."
     </text>
     <rect class="bar" x={30 * mm} y={height - track - mm} width={50 * mm} height={2 * mm}/>
     <text class="bar-label" x={82 * mm} y={height - track}>"50 mm"</text>

@@ -82,3 +82,17 @@ test "the page says to print at 100%, and to join the sheets if there are severa
   choose_own_size(tab, 60)
   expect tab.has_text(css(".outcome small"), "Print at 100%, and join the sheets before cutting")
 }
+
+// A browser may never say that printing is over.
+test "pages that are still drawn follow a change to the wreath" {
+  tab = open_studio()
+  write(tab, "")
+  choose_own_size(tab, 60)
+  tab.click("Wreath")
+  tab.type("Copies", "4")
+  tab.click("Print")
+  tab.type("Copies", "12")
+  wait(1s)
+  tab.set_printing(true)
+  expect tab.count(css(".page")) == 12
+}

@@ -28,7 +28,7 @@ pub fn Tiling.new(length: Int, room: Int) -> Tiling {
 pub fn Tiling.start(self, index: Int) -> Int { @middle(index) - @room / 2 }
 pub fn Tiling.end(self, index: Int) -> Int { @middle(index) + @room / 2 }
 
-pub fn Tiling.middle(self, index: Int) -> Int { (2 * index + 1 - @count) * ((@room - overlap) / 2) }
+fn Tiling.middle(self, index: Int) -> Int { (2 * index + 1 - @count) * ((@room - overlap) / 2) }
 
 pub proof fn is_centred(tiling: Tiling) { claim tiling.start(0) == -tiling.end(tiling.count - 1) }
 
