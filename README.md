@@ -47,6 +47,14 @@ The proofs treat the peel as a straight strip of tiny squares, on which each let
 
 **What you keep can be cut out.** This is only tested. Saved files are read back, and no cut of a peel crosses or touches another. That's tried on an even peel of every width, with the finest lettering, and on generated ornaments and wreaths, of which the top copy is checked by itself. A wreath's copies do cross each other, and are tested to make one piece with its leaves. A printout has the same cuts as the file, however the picture was zoomed. The words are cream and the lines to cut along are dark. test/pixels.py has Chromium draw the apple, and the ornament's printouts and files, and looks for the peel and the words in each.
 
+**It prints at the size that you chose.**
+- Proved, given the picture's measured proportions: One sheet is as large as fits and takes one row and one column, My own is just as asked, and Easy to snip is the fewest centimetres that will do. Nothing is over 150 cm across, and a size is marked as falling short exactly when it gives less than was asked. The figure for the tie is the measured tie at that size, rounded down.
+- Tested: the measuring. The tie is compared with a plain search of the path data, on generated ornaments and the finest wreaths, and with the saved files. At Life size, the ribbon's width is checked at every step between its tapered ends. Also tested are what the page says, that neither choice disturbs a mark, and that the sample's files on one sheet of A4 are the same to the byte as before there was a choice.
+
+**Joined, the sheets make the saved picture.**
+- Proved: the rows and columns are the fewest that hold the finished size, lie about its middle, share 10 mm strips and leave none of it out. Each sheet that's found to carry some of the picture is listed once, row by row, and no other is.
+- Tested: finding which sheets carry any, and all that's drawn on them. test/sheets.py has Chromium print seven designs to PDF from a close-up, joins the pages by their diamonds, and finds the saved file's corners on them to 0.05 mm, with the same line widths and with the ornament's colours running on. No real printer has been tried.
+
 Page tests cover a full field, paring, winding, cutouts, the wreath, the saved files, Undo, reloading, two tabs at once, interrupted touches and a phone's screen. Nobody has yet cut one from real paper.
 
 ## Printing
@@ -61,6 +69,10 @@ Page tests cover a full field, paring, winding, cutouts, the wreath, the saved f
 
 ## Where the brief was silent
 
+- Sheets join down the middle of the strip that they share, where blue diamonds in the margins point along the line. Trim each sheet's left side through its diamonds, and lay it on its neighbour so that the diamonds are whole again. When a row is joined, trim its top and lay it on the row above. A sheet's neighbours are the four at its sides.
+- The figures are worked out once typing or paring has paused for 0.15 s, and until then the page says "Measuring…". Saving and printing measure at once. On the Apple tab the figures are the ornament's, and the browser's own Print there prints the table.
+- The tie is measured between the middles of the lines to cut along, and a thousandth is taken off. Life size allows for the knife's kerf, so it's exact where the ribbon is widest, and at most 1.6% over where it's thinner.
+- My own is set with the Across slider, and keeps its width while another size is chosen. On the screen, a picture of several sheets has heavier lines than it will print with, so that they show.
 - The apple is a ball 8 cm across, which is only drawn in an apple's shape.
 - The rules above count squares, which shrink with the ribbon and grow with the print size. On one sheet of A4, the paper that holds a letter's middle is about 0.4 mm wide on the sample ornament, 0.17 mm with 240 characters, and 0.08 mm on the thinnest peel. In a wreath of eight it's a third of that.
 - A wreath is one picture of overlapping copies, to be cut round as a whole. Following every line, as a cutting machine would, parts the peels.
@@ -82,13 +94,14 @@ It's all in site/src. proofs/found has proofs that took the prover a long search
 
 | Files | What they have |
 |-|-|
-| stencil, lettering, spiral, tape, nudging | The proved rules |
+| stencil, lettering, spiral, tape, nudging, printing, tiling | The proved rules |
 | strokes, alphabet, spelling, motifs, shape | The shapes of letters and cutouts |
 | spreading | Where each word would like to start |
 | ribbon, flat, peel, design, variety | A whole peel, worked out from what someone chose, and proved to use those rules |
 | point, globe, pose, scene, picking | Where it's drawn as it comes off the apple |
 | sheet, wreath, svg_file | The pictures to keep |
+| ties, layout | What's measured of a picture, and the sheets that carry it |
 | studio, bench, hand, punching | The state: the design, its motion, gestures and tools |
-| app, easel, stage, apple, sheet_view, writing, paring, decorating, keeping, undoing | The views |
+| app, easel, stage, apple, sheet_view, writing, paring, decorating, keeping, sizing, printout, undoing | The views |
 
 It uses Stet's look, tabs, toasts, shortcuts, icons, extra/undo and extra/zoomable. The apple's picture isn't zoomable, since a drag there guides the knife. A refusal is a line under the picture and not a toast, so that repeated tries don't pile up. There are no tooltips, since the tools are labeled.
