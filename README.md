@@ -5,7 +5,7 @@ Type a sentence for someone, and pare a paper apple in one ribbon. The peel sett
 1. **Write** up to 240 characters. The more you say, the thinner you have to pare.
 2. **Pare** by holding the apple, and slide up or down to guide the width. Or use Pare and the Width slider. Wind it back to see the words round the fruit, and drag the apple to turn it.
 3. **Add cutouts** by pressing the peel or the apple, or with the arrow keys and Enter, holding Shift for finer steps. Pointing at either runs a thread to the matching place on the other.
-4. **Keep** the ornament, or a wreath of copies, as an SVG file or a printout. Print it on one sheet, or large enough to snip, over several that you tape together.
+4. **Keep** the ornament, or a wreath of copies, as an SVG file or a printout. Print it on one sheet, or large enough to snip, over several that you tape together. The ornament can have a hole to hang it by.
 
 The design stays in your browser, and is sent nowhere. The page is written in Stet, whose pages are experimental, and has only been tried in Chromium.
 
@@ -66,6 +66,14 @@ Page tests cover a full field, paring, winding, cutouts, the wreath, the saved f
 - The picture is centred on the fewest rows and columns that hold it, and neighbours share a strip 10 mm wide. Rows are lettered and columns numbered. A sheet with none of the picture isn't printed or counted, and the rest keep their names.
 - Print gives a page for each sheet, row by row and at true size, and so does the browser's own Print from the Ornament and Wreath tabs. Where there are several, each has its name, its printed neighbours' names, marks to trim and line up by, and a 50 mm bar. All are in the margins, at least 5 mm from the paper's edge.
 - Joined by their marks, the sheets make exactly the saved picture. For One sheet the file is that sheet. Otherwise it's the whole picture, with 15 mm margins and no joins. Lines to cut along are equally fine at every size.
+
+## A hole to hang it by
+
+- The tick box is under Keep it. It's off at first and in older designs, it's kept with the design, and Undo takes it back. Ticking it on the Apple tab shows the ornament.
+- It asks for one round hole, 4 mm across on either sheet and at every print size. That goes in the middle of the ribbon's width, at the top of the upper coil as the ornament prints, or as near to there as it can be. It follows the words, the paring, the cutouts, the Sheet and the Print size.
+- It's on the Ornament tab, in the file and in the printout, drawn like the other holes, and it counts toward the thinnest tie. When the ornament has it, the line under the picture says to hang it by the hole.
+- It isn't one of the peel's marks. The apple and a wreath have none, and Mend and Clear all cutouts don't remove it. Ticking the box moves, changes or removes no letter and no cutout.
+- The peel stays in one piece, and that comes first. Where the hole has no room, the ornament has none and the page says so. The box stays ticked, and the hole returns when there is room.
 
 ## Where the brief was silent
 
