@@ -11,7 +11,7 @@ import ./tiling { Tiling, overlap }
 pub type Survey { pub readonly edges: List<Outline>, width: F64, proportions: Proportions }
 
 // A tie is said to be a little thinner than it is, since a file rounds its scale.
-const caution = 0.999
+pub const caution = 0.999
 
 pub fn Survey.new(drawing: Drawing) -> Survey {
   edges = drawing.leaves + drawing.peels.map(cuts => cuts.edge)

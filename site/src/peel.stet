@@ -273,6 +273,15 @@ fn Peel.has_cutout(self, index: Int) -> Bool {
   @snips.any(snip => snip.mark.source == :cutout(index))
 }
 
+// Whether the knife would cut one more patch here.
+pub fn Peel.has_room_for(self, patch: Patch) -> Bool {
+  claim result
+    == (patch.is_within_hems(@ribbon.length())
+      and every snip in @snips { snip.mark.patch.is_clear_of(patch) })
+
+  @strip.refusal(patch) is none
+}
+
 // What would come of punching a spot: where the cutout would go, and why it can't, if it can't.
 pub data Trial { cutout: Cutout, snip: Snip, refusal: Refusal? }
 

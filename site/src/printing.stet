@@ -48,6 +48,18 @@ pub data Finish { width: Int, height: Int, tie: Int?, is_one_sheet: Bool, fell_s
 
 pub fn Finish.is_too_fine(self) -> Bool { is_too_fine(@tie) }
 
+// The least paper that one more hole has to leave, so that the picture is no harder to snip.
+pub fn Finish.least_new_tie(self) -> Int {
+  claim 1 <= result <= 80
+  claim if @tie is some(thinnest) and thinnest < 80 {
+    result == max(thinnest, 1)
+  } else {
+    result == 80
+  }
+
+  (@tie else snippable).clamp(1, snippable)
+}
+
 fn is_too_fine(tie: Int?) -> Bool { tie is some(hundredths) and hundredths < snippable }
 
 pub fn Printing.finish(self, picture: Proportions) -> Finish {

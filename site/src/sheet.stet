@@ -40,13 +40,15 @@ pub data Drawing {
   peels: List<Cuts>,
   // How many times larger it would be at life size.
   life_scale: F64,
+  // How an ornament's flat peel is laid in it. A wreath has none.
+  placement: Placement? = none,
 }
 
 // The peel by itself, turned so that it's as large as the sheet allows.
 pub fn ornament(peel: Peel) -> Drawing {
   choices = List.filled_by(10, i => fit(peel.flat.outline, F64(i) * 0.08 - peel.flat.axis(), frame))
   largest = choices.max_by(choice => choice.turn.length()) else panic("there are ten choices")
-  Drawing { peels: [cuts_of(peel, largest)], life_scale: life_scale(peel, largest) }
+  Drawing { peels: [cuts_of(peel, largest)], life_scale: life_scale(peel, largest), placement: largest }
 }
 
 pub fn life_scale(peel: Peel, placement: Placement) -> F64 {

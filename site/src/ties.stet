@@ -21,7 +21,7 @@ pub fn thinnest_tie(peels: [Cuts]) -> F64? {
 
 fn thinner_tie(cuts: Cuts, known: F64) -> F64 {
   var least = known
-  holes = cuts.holes.map(hole => Line(hole + [hole[0]])).sorted_by(hole => hole.box.low.x)
+  holes = hole_lines(cuts).sorted_by(hole => hole.box.low.x)
   for i, hole in holes {
     for later in i + 1..holes.size {
       if holes[later].box.low.x > hole.box.high.x + least { break }
@@ -29,12 +29,36 @@ fn thinner_tie(cuts: Cuts, known: F64) -> F64 {
     }
   }
 
-  edge = cuts.edge + [cuts.edge[0]]
-  for from in 0..cuts.edge.size by stride {
-    part = Line(edge[from..min(from + stride + 1, edge.size)].list())
+  for part in edge_lines(cuts) {
     for hole in holes { least = narrower_gap(hole, part, least) }
   }
 
+  least
+}
+
+fn hole_lines(cuts: Cuts) -> List<Line> { cuts.holes.map(hole => Line(hole + [hole[0]])) }
+
+fn edge_lines(cuts: Cuts) -> List<Line> {
+  edge = cuts.edge + [cuts.edge[0]]
+  var parts = List<Line>()
+  for from in 0..cuts.edge.size by stride {
+    parts.push(Line(edge[from..min(from + stride + 1, edge.size)].list()))
+  }
+
+  parts
+}
+
+// Tells how far a point is from the nearest of a peel's cuts.
+pub type Clearance { lines: List<Line> }
+
+pub fn Clearance.new(cuts: Cuts) -> Clearance {
+  Clearance { lines: edge_lines(cuts) + hole_lines(cuts) }
+}
+
+pub fn Clearance.round(self, point: Point, at_most: F64) -> F64 {
+  dot = Line([point])
+  var least = at_most
+  for line in @lines { least = nearer_corner(dot, line, least) }
   least
 }
 
@@ -58,7 +82,7 @@ fn nearer_corner(line: Line, other: Line, known: F64) -> F64 {
 }
 
 // From a point to the nearest part of a side.
-fn squared_distance(point: Point, from: Point, to: Point) -> F64 {
+pub fn squared_distance(point: Point, from: Point, to: Point) -> F64 {
   (side, offset) = (to.minus(from), point.minus(from))
   along = offset.dot(side)
   if along <= 0.0 { return offset.dot(offset) }

@@ -1,0 +1,151 @@
+import math { pi }
+import ./helpers { area_of, distance_to_edge, encloses, guides_for, meeting_in }
+import ./layout { Survey }
+import ./motifs { Punch }
+import ./peel { Cutout }
+import ./point { bounds }
+import ./printing { Printing }
+import ./ribbon { Place }
+import ./sheet { ornament }
+import ./spelling { longest_message, spell }
+import ./spiral { Width, broadest, thinnest }
+import ./wreath { Wreath }
+
+const sample = "I would peel you an apple every day of my life"
+const pangram = "Pack my box with 5 dozen quince & fig jars, love! "
+
+data Hung { peel: Peel, drawing: Drawing, layout: Layout, eyelet: Eyelet? }
+
+fn Hung.new(take peel: Peel, choice: Printing) -> Hung {
+  drawing = ornament(peel)
+  layout = Layout(Survey(drawing), choice)
+  Hung { eyelet: eyelet_for(peel, drawing, layout), peel, drawing, layout }
+}
+
+fn peel_of(message: Str, widths: [Width]) -> Peel {
+  Peel(spell(message).letters, guides_for(widths), [])
+}
+
+fn Hung.in_mm(self, length: F64) -> F64 { length * @layout.scale / 40.0 }
+
+fn Hung.drawn_at(self, spot: Spot) -> Point {
+  (@drawing.placement else panic("it's an ornament")).of(@peel.flat.at(spot))
+}
+
+fn Hung.square(self, along: Int, across: Int) -> Point {
+  @drawn_at(@peel.ribbon.spot_of(Point(F64(along), F64(across))))
+}
+
+fn Hung.top(self) -> Point {
+  ribs = @peel.ribbon.spiral.last_rib()
+  middles = List.filled_by(ribs, rib => @drawn_at(Spot { rib: F64(rib), across: 0.5 }))
+  middles.min_by(middle => middle.y) else panic("a peel has ribs")
+}
+
+// How many millimetres of paper a 4 mm hole would leave here.
+fn Hung.paper_round(self, centre: Point) -> F64 {
+  cuts = @drawing.peels[0]
+  var least = distance_to_edge(cuts.edge, centre)
+  for hole in cuts.holes { least = min(least, distance_to_edge(hole, centre)) }
+  @in_mm(least) - 2.0
+}
+
+// It's round and 4 mm across, lies in the middle of the ribbon, and parts nothing.
+fn Hung.expect_sound(self, eyelet: Eyelet) {
+  (cuts, outline) = (@drawing.peels[0], eyelet.outline())
+  centre = bounds(outline).middle()
+  expect outline.all(corner => @in_mm(corner.distance_to(centre)).is_near(2.0, 0.005))
+  expect @in_mm(@in_mm(area_of(outline).abs())).is_near(4.0 * pi, 0.05)
+
+  along = (eyelet.patch.left + eyelet.patch.right) / 2
+  expect @in_mm(centre.distance_to(@square(along, 50))) < 0.01
+  expect encloses(cuts.edge, centre) and not cuts.holes.any(hole => encloses(hole, centre))
+  expect meeting_in(cuts.holes + [cuts.edge, outline]) == none
+
+  // A thread in the middle of an O would hang the whole peel by that letter's ties.
+  expect not @peel.snips.any(snip => snip.mark.patch.has(along, 50))
+
+  paper = @paper_round(centre)
+  expect 0.99 * paper - 0.02 < F64(eyelet.tie) / 100.0 <= paper
+  expect paper >= F64(min(@layout.finish.tie else 80, 80)) / 100.0
+}
+
+// This tries every fifth square, and asks for a little more room than the eyelet needs.
+fn Hung.expect_no_room_within(self, reach: F64) {
+  top = @top()
+  for along in 0..@peel.ribbon.length() by 5 {
+    centre = @square(along, 50)
+    if @in_mm(centre.distance_to(top)) >= reach { continue }
+    width = @in_mm(@square(along, 0).distance_to(@square(along, 100)))
+    half = (220.0 / width).to_int_clamped() + 2
+    patch = Patch { left: along - half, top: 50 - half, right: along + half, bottom: 50 + half }
+    if width < 4.0 or not @peel.has_room_for(patch) { continue }
+    wanted = F64(min(@layout.finish.tie else 80, 80)) / 100.0 + 0.03
+    expect width < 4.0 + 2.0 * wanted or @paper_round(centre) < wanted
+  }
+}
+
+fn Hung.expect_the_nearest_room(self) {
+  eyelet = @eyelet else return @expect_no_room_within(F64.infinity())
+  @expect_sound(eyelet)
+  @expect_no_room_within(@in_mm(eyelet.centre.distance_to(@top())) - 0.001)
+}
+
+test "on a bare coil it's at the very top, on either sheet and at every size" (choice: Printing) {
+  set_time_limit(120s)
+  hung = Hung(peel_of("I love you", []), choice)
+  eyelet = hung.eyelet else panic("there's room")
+  hung.expect_sound(eyelet)
+  expect eyelet.centre.distance_to(hung.top())
+    < hung.square(1000, 50).distance_to(hung.square(1001, 50))
+}
+
+test "on any ornament it's in the nearest place that has room, and is left out only if none has" (
+  widths: [Width],
+  length: u8,
+  tries: [(Punch, u8, u8)],
+  filler: Punch?,
+  choice: Printing,
+) {
+  set_time_limit(120s)
+  letters = spell(pangram.repeat(5).first_bytes(min(length, longest_message))).letters
+  guides = guides_for(widths)
+  var cutouts = tries.map(((punch, round, down)) => Cutout {
+    punch,
+    place: Place { round: F64(round), down: F64(down) / 255.0 * pi },
+  })
+
+  if filler is some(punch) { cutouts += Peel(letters, guides, cutouts).fillers(punch) }
+  Hung(Peel(letters, guides, cutouts), choice).expect_the_nearest_room()
+}
+
+test "it gives way to letters at the top of the coil, and keeps out of their middles" {
+  set_time_limit(120s)
+  hung =
+    Hung(peel_of("O".repeat(each(120, 240)), []), Printing { size: :my_own, own: each(30, 150) })
+  eyelet = hung.eyelet else panic("the end of the ribbon is bare")
+  expect hung.in_mm(eyelet.centre.distance_to(hung.top())) > 4.0
+  hung.expect_the_nearest_room()
+}
+
+test "where the top of the coil is too thin, it goes to where the peel is wider" {
+  hung = Hung(peel_of("", [thinnest, thinnest, broadest]), Printing {})
+  eyelet = hung.eyelet else panic("a third of it is wide")
+  expect hung.in_mm(eyelet.centre.distance_to(hung.top())) > 20.0
+  hung.expect_the_nearest_room()
+}
+
+test "a bare ribbon has it from the size at which it leaves 0.8 mm on each side" {
+  set_time_limit(120s)
+  peel = peel_of("", [thinnest])
+  sizes = List.filled_by(12, i => Hung(peel, Printing { size: :my_own, own: 50 + i }))
+  expect sizes[0].eyelet is none and sizes[11].eyelet is not none
+  for hung in sizes { hung.expect_the_nearest_room() }
+}
+
+test "a wreath has none" {
+  peel = peel_of(sample, [])
+  drawing = Wreath {}.drawing(peel)
+  layout = Layout(Survey(drawing), Printing { size: :my_own, own: 150 })
+  expect eyelet_for(peel, drawing, layout) is none
+}
