@@ -19,6 +19,8 @@ pub data Design {
   cutouts: List<Cutout> = [],
   wreath: Wreath = Wreath {},
   printing: Printing = Printing {},
+  // A hole to hang the ornament by. It only gets one where there's room.
+  wants_eyelet: Bool = false,
 }
 
 Design is Json

@@ -1,6 +1,7 @@
 // The pictures, each under its tab.
 import extra/zoomable { Zoom, Zoomable }
 import widgets/tabs
+import ./eyelet { eyelet_for, punched }
 import ./hand
 import ./layout { Layout, Survey }
 import ./punching
@@ -42,6 +43,11 @@ pub fn show_outline(is_wanted: Bool) {
   @is_outline = is_wanted
 }
 
+pub fn ask_for_eyelet(is_wanted: Bool) {
+  if is_wanted and @picture == :apple { show(:ornament) }
+  studio.ask_for_eyelet(is_wanted)
+}
+
 pub live is_wreath = @picture == :wreath
 
 // The wreath if that's showing, and otherwise the ornament.
@@ -51,7 +57,9 @@ live drawing = if @is_wreath {
   sheet.ornament(studio.peel)
 }
 
-pub live pieces = @drawing.pieces(studio.variety, is_mixed: studio.wreath.is_mixed)
+// These are kept apart so that a change of size doesn't write out every letter again.
+live marked_pieces = @drawing.pieces(studio.variety, is_mixed: studio.wreath.is_mixed)
+pub live pieces = punched(@marked_pieces, @eyelet)
 
 // All that the drawing depends on.
 live subject = (studio.shaping, if @is_wreath { some(studio.wreath) } else { none })
@@ -61,6 +69,11 @@ var measured = (@subject, Survey(@drawing))
 pub live is_measured = @measured.0 == @subject
 pub live survey = @measured.1
 pub live plan = Layout(@survey, studio.print_choice)
+
+// Until a changed peel is measured, this goes by the last one's scale.
+live needs_eyelet = studio.wants_eyelet and not @is_wreath
+pub live eyelet = if @needs_eyelet { eyelet_for(studio.peel, @drawing, @plan) } else { none }
+pub live is_eyelet_left_out = @needs_eyelet and @eyelet is none
 
 task measure_after_pause {
   restart on @subject
@@ -107,9 +120,8 @@ pub view Easel() {
             "The copies overlap, so cut round the whole wreath, and not round each peel."
           </p>
         } else {
-          <p id="hint">
-            "The whole peel, as it will print. Cut round it, and hang it by one coil."
-          </p>
+          hanger = if @eyelet is none { "one coil" } else { "the hole" }
+          <p id="hint">"The whole peel, as it will print. Cut round it, and hang it by {hanger}."</p>
         }
       }
     </tabs.Panel>

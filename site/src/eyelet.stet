@@ -5,10 +5,10 @@
 import math { tau }
 import ./layout { Layout, caution }
 import ./peel { Peel }
-import ./point { Outline, Placement, Point, fine_corners, heading }
+import ./point { Outline, Placement, Point, fine_corners, fine_path, heading }
 import ./printing { mm }
 import ./ribbon { Spot }
-import ./sheet { Drawing }
+import ./sheet { Drawing, Piece }
 import ./stencil { Patch, breadth }
 import ./ties { Clearance, squared_distance }
 
@@ -22,14 +22,20 @@ const rounding = 0.01
 // hundredths of a millimetre.
 pub data Eyelet { centre: Point, radius: F64, patch: Patch, tie: Int }
 
-pub fn Eyelet.outline(self) -> Outline {
+fn Eyelet.outline(self) -> Outline {
   fine_corners(List.filled_by(sides, i => {
     @centre.plus(heading(F64(i) * tau / F64(sides)).times(@radius))
   }))
 }
 
-// Of the places along the ribbon's middle that have room, this takes the nearest to the highest.
-// `drawing` is this peel's.
+// An ornament is one piece, and the eyelet is drawn as the last of its holes.
+pub fn punched(take pieces: List<Piece>, eyelet: Eyelet?) -> List<Piece> {
+  if eyelet is some(hole) { pieces[0].holes.add(fine_path(hole.outline())) }
+  pieces
+}
+
+// Of the places along the ribbon's middle that have room, this takes the nearest to the ornament's
+// highest point. `drawing` is this peel's.
 pub fn eyelet_for(peel: Peel, drawing: Drawing, layout: Layout) -> Eyelet? {
   claim if drawing.placement is none { result is none }
   claim if result is some(eyelet) {
@@ -38,7 +44,7 @@ pub fn eyelet_for(peel: Peel, drawing: Drawing, layout: Layout) -> Eyelet? {
 
   placement = try drawing.placement
   ribs = List.filled_by(peel.ribbon.spiral.last_rib() + 1, i => Rib(peel, placement, F64(i)))
-  top = ribs.map(rib => rib.middle).min_by(middle => middle.y) else panic("a peel has ribs")
+  top = drawing.peels[0].edge.min_by(corner => corner.y) else panic("a peel has an edge")
   steps = List.filled_by(ribs.size - 1, i => {
     (i, squared_distance(top, ribs[i].middle, ribs[i + 1].middle).sqrt())
   })

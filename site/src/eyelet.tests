@@ -36,10 +36,13 @@ fn Hung.square(self, along: Int, across: Int) -> Point {
   @drawn_at(@peel.ribbon.spot_of(Point(F64(along), F64(across))))
 }
 
-fn Hung.top(self) -> Point {
-  ribs = @peel.ribbon.spiral.last_rib()
-  middles = List.filled_by(ribs, rib => @drawn_at(Spot { rib: F64(rib), across: 0.5 }))
-  middles.min_by(middle => middle.y) else panic("a peel has ribs")
+fn Hung.top(self) -> Point { @drawing.peels[0].edge.sorted_by(corner => corner.y)[0] }
+
+// How many millimetres farther it is from the top than the ribbon's middle comes.
+fn Hung.detour(self, eyelet: Eyelet) -> F64 {
+  top = @top()
+  distances = List.filled_by(@peel.ribbon.length(), along => @square(along, 50).distance_to(top))
+  @in_mm(eyelet.centre.distance_to(top) - (distances.min() else panic("a ribbon has a length")))
 }
 
 // How many millimetres of paper a 4 mm hole would leave here.
@@ -96,8 +99,7 @@ test "on a bare coil it's at the very top, on either sheet and at every size" (c
   hung = Hung(peel_of("I love you", []), choice)
   eyelet = hung.eyelet else panic("there's room")
   hung.expect_sound(eyelet)
-  expect eyelet.centre.distance_to(hung.top())
-    < hung.square(1000, 50).distance_to(hung.square(1001, 50))
+  expect hung.detour(eyelet) < 1e-6
 }
 
 test "on any ornament it's in the nearest place that has room, and is left out only if none has" (
@@ -124,14 +126,14 @@ test "it gives way to letters at the top of the coil, and keeps out of their mid
   hung =
     Hung(peel_of("O".repeat(each(120, 240)), []), Printing { size: :my_own, own: each(30, 150) })
   eyelet = hung.eyelet else panic("the end of the ribbon is bare")
-  expect hung.in_mm(eyelet.centre.distance_to(hung.top())) > 4.0
+  expect hung.detour(eyelet) > 4.0
   hung.expect_the_nearest_room()
 }
 
 test "where the top of the coil is too thin, it goes to where the peel is wider" {
   hung = Hung(peel_of("", [thinnest, thinnest, broadest]), Printing {})
   eyelet = hung.eyelet else panic("a third of it is wide")
-  expect hung.in_mm(eyelet.centre.distance_to(hung.top())) > 20.0
+  expect hung.detour(eyelet) > 20.0
   hung.expect_the_nearest_room()
 }
 

@@ -20,9 +20,26 @@ pub view Keeping() {
       <input type="checkbox" checked={easel.is_outline} on.change={easel.show_outline(checked)}/>
       "Outline only, to cut from your own paper"
     </label>
+    <label>
+      <input
+        type="checkbox"
+        checked={studio.wants_eyelet}
+        on.change={easel.ask_for_eyelet(checked)}
+      />
+      "A hole to hang it by"
+    </label>
     <div class="outcome">
       if easel.is_measured {
-        <Outcome layout={easel.plan} label={if easel.is_wreath { "wreath" } else { "ornament" }}/>
+        if easel.is_eyelet_left_out {
+          <p class="caution">
+            "There's no room for a hole to hang it by. Try a larger Print size, or fewer cutouts."
+          </p>
+        }
+        <Outcome
+          layout={easel.plan}
+          eyelet={easel.eyelet}
+          label={if easel.is_wreath { "wreath" } else { "ornament" }}
+        />
       } else {
         <p>"Measuring…"</p>
       }

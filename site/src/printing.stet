@@ -60,6 +60,20 @@ pub fn Finish.least_new_tie(self) -> Int {
   (@tie else snippable).clamp(1, snippable)
 }
 
+// The same picture with one more hole, which leaves this much paper.
+pub fn Finish.with_tie(self, tie: Int) -> Finish {
+  claim result == Finish { ..self, tie: result.tie }
+  claim result.tie == some(tie) or result.tie == @tie
+  claim result.tie is some(figure) and figure <= tie and figure <= (@tie else tie)
+
+  // So a size that was easy to snip still is, and one that wasn't has the same figure.
+  claim if tie >= @least_new_tie() {
+    if @is_too_fine() { result.tie == @tie } else { not result.is_too_fine() }
+  }
+
+  Finish { ..self, tie: min(@tie else tie, tie) }
+}
+
 fn is_too_fine(tie: Int?) -> Bool { tie is some(hundredths) and hundredths < snippable }
 
 pub fn Printing.finish(self, picture: Proportions) -> Finish {

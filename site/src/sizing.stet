@@ -1,4 +1,5 @@
 // The choices of Sheet and Print size, and what they'll give.
+import ./eyelet { Eyelet }
 import ./layout { Layout }
 import ./printing { PrintSize, Printing, Stock, largest_cm, mm, smallest_cm }
 import ./studio
@@ -41,8 +42,8 @@ pub view Sizing(choice: Printing) {
   }
 }
 
-pub view Outcome(layout: Layout, label: Str) {
-  finish = layout.finish
+pub view Outcome(layout: Layout, eyelet: Eyelet?, label: Str) {
+  finish = if eyelet is some(hole) { layout.finish.with_tie(hole.tie) } else { layout.finish }
   size = "{centimetres(finish.width)} by {centimetres(finish.height)} cm"
 
   <p>"The {label} is {size}, on {sheets_of(layout)}."</p>

@@ -5,6 +5,7 @@ import ./painting { Paper, on_paper }
 import ./point { Outline, Point }
 
 pub const outline_only = "Outline only, to cut from your own paper"
+pub const hole_to_hang = "A hole to hang it by"
 
 pub fn write(tab: BrowserTab, message: Str) { tab.type("Write them a sentence", message) }
 

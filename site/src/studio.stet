@@ -26,6 +26,7 @@ live cutouts = @design.cutouts
 pub live variety = @design.variety
 pub live wreath = @design.wreath
 pub live print_choice = @design.printing
+pub live wants_eyelet = @design.wants_eyelet
 
 pub live spelling = spell(@message)
 pub live peel = Peel(@spelling.letters, @guides, @cutouts)
@@ -91,6 +92,8 @@ pub fn arrange(wreath: Wreath) { change(:arranging, it => it.wreath = wreath) }
 pub fn choose_printing(choice: Printing) { change(none, it => it.printing = choice) }
 
 pub fn set_own_size(across: Centimetres) { change(:sizing, it => it.printing.own = across) }
+
+pub fn ask_for_eyelet(is_wanted: Bool) { change(none, it => it.wants_eyelet = is_wanted) }
 
 fn change(doing: Activity?, make_change: fn(edit Design)) {
   var changed = @design
