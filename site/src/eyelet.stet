@@ -7,7 +7,7 @@ import ./layout { Layout, caution }
 import ./peel { Peel }
 import ./point { Outline, Placement, Point, fine_corners, fine_path, heading }
 import ./printing { mm }
-import ./ribbon { Spot }
+import ./ribbon { Spot, kerf }
 import ./sheet { Drawing, Piece }
 import ./stencil { Patch, breadth }
 import ./ties { Clearance, squared_distance }
@@ -93,7 +93,8 @@ fn Rib.new(peel: Peel, placement: Placement, rib: F64) -> Rib {
   }
 }
 
-fn Rib.width(self) -> F64 { @span.length() }
+// As it's cut out, which is less the kerf.
+fn Rib.width(self) -> F64 { @span.length() * (1.0 - 2.0 * kerf) }
 
 // The patch of an eyelet on the first square after `from`.
 fn patch_for(radius: F64, from: Rib, to: Rib) -> Patch {
