@@ -17,6 +17,7 @@ from chromium import drive, wait_until
 SHEETS = {"a4": 297 + 210j, "letter": 279.4 + 215.9j}
 MARGINS = 15 + 15j
 BLUE = (0x25, 0x63, 0xa8)
+CREAM = (0xfb, 0xf3, 0xdf)
 SLACK = 0.05
 
 
@@ -168,7 +169,26 @@ def compare(pages, sheet, saved, is_outline):
         assert all(abs(a - b) < SLACK for ends in gradients for a, b in zip(ends, gradients[0]))
 
 
-def check(browser, address, folder, title, design, picture, is_outline, names):
+def eyelets_on(paths, sheet):
+    """The centre of each 4 mm circle that's within a page's margins, and the path that has it."""
+    for path in paths:
+        for outline in path.outlines:
+            centre = sum(box_of(outline)) / 2
+            errors = [abs(abs(corner - centre) - 2) for corner in outline]
+            is_round = len(outline) > 20 and max(errors) < SLACK / 2
+            if is_round and holds((MARGINS, sheet - MARGINS), centre):
+                yield centre, path
+
+
+def expect_one_eyelet(pages, sheet, is_outline, place):
+    found = [(i, *eyelet) for i, paths in enumerate(pages) for eyelet in eyelets_on(paths, sheet)]
+    [(page, centre, path)] = found
+    assert page == 0, "the hole isn't on the first page"
+    assert round(path.line_width, 3) == 0.1 if is_outline else path.paint == CREAM
+    assert place is None or abs((centre - place).real) < 2 and abs((centre - place).imag) < 0.5
+
+
+def check(browser, address, folder, title, design, picture, is_outline, names, eyelet_at=None):
     browser.call("Page.navigate", url=address)
     browser.wait_for("#message")
     browser.run("design => localStorage.setItem('design', design)", json.dumps(design))
@@ -189,6 +209,8 @@ def check(browser, address, folder, title, design, picture, is_outline, names):
     assert len(pages) == len(names.split()) and all(abs(size - sheet) < 0.2 for size, _ in pages)
     tiles = {(ord(name[0]), int(name[1])): paths for name, (_, paths) in zip(names.split(), pages)}
     compare(tiles, sheet, corners_in_file(file.read_text()), is_outline)
+    if design.get("wants_eyelet"):
+        expect_one_eyelet(tiles.values(), sheet, is_outline, eyelet_at)
 
 
 def design(stock, size, own=60, **rest):
@@ -204,6 +226,10 @@ CASES = [
     ("A wreath", design("a4", "my_own"), "wreath", True, "A1 A2 A3 B1 B2 B3 C1 C2 C3 D1 D2 D3"),
     ("240 W's", design("a4", "easy_to_snip", message="W" * 240), "ornament", False,
      "A1 A2 B1 B2 C1 C2 C3 C4 C5 C6 D1 D2 D3 D4 D5 D6 E5 E6 F5 F6"),
+    ("A hole on Letter", design("letter", "one_sheet", wants_eyelet=True), "ornament", True, "A1",
+     48.9 + 31.3j),
+    ("A hole at 60 cm", design("a4", "my_own", wants_eyelet=True), "ornament", False,
+     "A1 B1 B2 B3 C3"),
 ]
 
 

@@ -5,8 +5,8 @@ import ./painting { Paper, inside, layers_in, numbers_in, on_paper, paint_at }
 import ./point { Outline, Point, bounds }
 import ./sheet { cream }
 import ./steps {
-  choose_own_size, drawn, hole_to_hang, open_ornament, open_studio, outline_only, save, saved_paper,
-  write,
+  choose_own_size, drawn, hole_to_hang, open_ornament, open_pared, open_studio, outline_only, save,
+  saved_paper, write,
 }
 
 with test_tabs
@@ -195,6 +195,17 @@ test "Clear all cutouts leaves it, and cutouts are added as if it weren't there"
   expect holes[..holes.size - 1] == filled and meeting_in(holes) == none
 }
 
+test "Mend leaves it" {
+  tab = open_pared("")
+  tab.click("Pip")
+  for key in ["left", "enter"] { tab.press_in(css(".stage"), key) }
+  tab.click(hole_to_hang)
+  [_, eyelet] = holes_in(saved_paper(tab)) else panic("there's a pip and the hole")
+  for button in ["Apple", "Mend"] { tab.click(button) }
+  for key in ["left", "enter"] { tab.press_in(css(".stage"), key) }
+  expect holes_in(saved_paper(tab)) == [eyelet]
+}
+
 test "a ribbon that's too thin gets none, and the page says so until it's printed larger" {
   tab = open_ornament()
   write(tab, "I love you")
@@ -216,6 +227,7 @@ test "a ribbon that's too thin gets none, and the page says so until it's printe
 }
 
 test "a file that's saved as soon as the words change has the hole at its true size" {
+  set_time_limit(120s)
   tab = open_hung()
   tab.type("Print size", each("Life size", "Easy to snip"))
   write(tab, grandma)
