@@ -78,6 +78,7 @@ Page tests cover a full field, paring, winding, cutouts, the wreath, the saved f
 ## Where the brief was silent
 
 - Sheets join down the middle of the strip that they share, where blue diamonds in the margins point along the line. Trim each sheet's left side through its diamonds, and lay it on its neighbour so that the diamonds are whole again. When a row is joined, trim its top and lay it on the row above. A sheet's neighbours are the four at its sides.
+- **To line up two rows that differ in length,** go by the numbers in the sheets' names, so that C3 lies under B3. Lay the lower row's trimmed top along the line that the upper row's bottom diamonds point along, which is 20 mm above that row's bottom edge. Then slide it sideways. At an end where both rows stop in the same column, the diamond becomes whole. At any other end the diamonds don't meet, and the row that stops reaches 20 mm past the other's seam. The seams that both rows have then run straight on, and so does the picture.
 - The figures are worked out once typing or paring has paused for 0.15 s, and until then the page says "Measuring…". Saving and printing measure at once. On the Apple tab the figures are the ornament's, and the browser's own Print there prints the table.
 - The tie is measured between the middles of the lines to cut along, and a thousandth is taken off. Life size allows for the knife's kerf, so it's exact where the ribbon is widest, and at most 1.6% over where it's thinner.
 - My own is set with the Across slider, and keeps its width while another size is chosen. On the screen, a picture of several sheets has heavier lines than it will print with, so that they show.

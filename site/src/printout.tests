@@ -50,6 +50,26 @@ test "every guide is in a margin, and 5 mm or more from the paper's edge" {
   }
 }
 
+// README.md gives this figure for lining up rows that differ in length.
+test "every diamond points along a line that's 20 mm from the paper's edge" {
+  (sheet, width, height) = each(("A4", 297.0, 210.0), ("Letter", 279.4, 215.9))
+  tab = open_ornament()
+  tab.type("Sheet", sheet)
+  choose_own_size(tab, 60)
+  tab.set_printing(true)
+
+  // This is B2, which has all eight.
+  paper = tab.bounding_box(css(".page:nth-child(3) > svg"))
+  diamonds = tab.bounding_boxes(css(".page:nth-child(3) polygon"))
+  expect diamonds.size == 8
+  for box in diamonds {
+    x = (box.x + box.width / 2.0 - paper.x) * 25.4 / 96.0
+    y = (box.y + box.height / 2.0 - paper.y) * 25.4 / 96.0
+    from_edge = if box.width > box.height { min(y, height - y) } else { min(x, width - x) }
+    expect from_edge.is_near(20.0, 0.05)
+  }
+}
+
 test "a picture that fits one sheet prints with no guides" {
   tab = open_ornament()
   choose_own_size(tab, 20)
