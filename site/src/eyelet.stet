@@ -5,10 +5,10 @@
 import math { tau }
 import ./layout { Layout, caution }
 import ./peel { Peel }
-import ./point { Outline, Placement, Point, fine_corners, fine_path, heading }
+import ./point { Outline, Placement, Point, bounds, fine_corners, fine_path, heading, mix, shares }
 import ./printing { mm }
 import ./ribbon { Spot, kerf }
-import ./sheet { Drawing, Piece }
+import ./sheet { Cuts, Drawing, Piece }
 import ./stencil { Patch, breadth }
 import ./ties { Clearance, squared_distance }
 
@@ -42,9 +42,18 @@ pub fn eyelet_for(peel: Peel, drawing: Drawing, layout: Layout) -> Eyelet? {
     peel.has_room_for(eyelet.patch) and eyelet.tie >= layout.finish.least_new_tie()
   }
 
+  // It nicks neither edge, and never turns an ornament that could be snipped into one that can't.
+  claim if result is some(eyelet) {
+    0 < eyelet.patch.top
+      and eyelet.patch.bottom < breadth
+      and eyelet.tie > 0
+      and layout.finish.with_tie(eyelet.tie).is_too_fine() == layout.finish.is_too_fine()
+  }
+
   placement = try drawing.placement
+  cuts = drawing.peels[0]
+  top = cuts.edge.min_by(corner => corner.y) else panic("a peel has an edge")
   ribs = List.filled_by(peel.ribbon.spiral.last_rib() + 1, i => Rib(peel, placement, F64(i)))
-  top = drawing.peels[0].edge.min_by(corner => corner.y) else panic("a peel has an edge")
   steps = List.filled_by(ribs.size - 1, i => {
     (i, squared_distance(top, ribs[i].middle, ribs[i + 1].middle).sqrt())
   })
@@ -52,24 +61,21 @@ pub fn eyelet_for(peel: Peel, drawing: Drawing, layout: Layout) -> Eyelet? {
   radius = F64(diameter) / 2.0 / layout.scale
   hundredth = F64(mm) / 100.0 / layout.scale
   least_tie = layout.finish.least_new_tie()
-  clearance = Clearance(drawing.peels[0])
+  clearance = Clearance(cuts)
   var nearest: Eyelet? = none, reach = F64.infinity()
   for (i, distance) in steps.sorted_by(step => step.1) {
     if distance >= reach { break }
     (from, to) = (ribs[i], ribs[i + 1])
+    width = max(from.width, to.width)
 
     // Passing over what's plainly too thin saves measuring every square of a fine peel.
-    if max(from.width(), to.width()) < 2.0 * (radius + F64(least_tie) * hundredth) { continue }
+    if width * (1.0 - 2.0 * kerf) < 2.0 * (radius + F64(least_tie) * hundredth) { continue }
 
-    first = patch_for(radius, from, to)
-    for ahead in 0..whole_up(to.along) - whole_up(from.along) {
-      patch = Patch { ..first, left: first.left + ahead, right: first.right + ahead }
-      if not peel.has_room_for(patch) { continue }
-      share = (F64(whole_up(from.along) + ahead) - from.along) / (to.along - from.along)
-      centre = from.middle.toward(to.middle, share)
+    for along in whole_up(from.along)..whole_up(to.along) {
+      centre = from.middle.toward(to.middle, (F64(along) - from.along) / (to.along - from.along))
       if centre.distance_to(top) >= reach { continue }
-
-      paper = clearance.round(centre, at_most: from.width() + to.width()) - radius - rounding
+      patch = room_for(radius, along, width, peel, placement) else continue
+      paper = clearance.round(centre, at_most: width) - radius - rounding
       tie = (caution * paper / hundredth).floor().to_int() else panic("a tie has a size")
       if tie < least_tie { continue }
       nearest = Eyelet { centre, radius, patch, tie }
@@ -80,34 +86,53 @@ pub fn eyelet_for(peel: Peel, drawing: Drawing, layout: Layout) -> Eyelet? {
   nearest
 }
 
-// A rib as it's drawn. `span` runs from one edge to the other, and `along` counts squares.
-data Rib { middle: Point, span: Point, along: F64 }
+// A rib as it's drawn. `along` counts the stencil's squares.
+data Rib { middle: Point, width: F64, along: F64 }
 
 fn Rib.new(peel: Peel, placement: Placement, rib: F64) -> Rib {
   top = placement.of(peel.flat.at(Spot { rib, across: 0.0 }))
   bottom = placement.of(peel.flat.at(Spot { rib, across: 1.0 }))
   Rib {
     middle: top.toward(bottom, 0.5),
-    span: bottom.minus(top),
+    width: top.distance_to(bottom),
     along: peel.ribbon.square_at(Spot { rib, across: 0.5 }).x,
   }
 }
 
-// As it's cut out, which is less the kerf.
-fn Rib.width(self) -> F64 { @span.length() * (1.0 - 2.0 * kerf) }
+// A square patch that holds a circle in the ribbon's middle, if the knife has room for one. It
+// starts as it would be on a straight ribbon of this width, and grows where a bend or a taper
+// squeezes it.
+fn room_for(radius: F64, along: Int, width: F64, peel: Peel, placement: Placement) -> Patch? {
+  claim if result is some(patch) { peel.has_room_for(patch) }
 
-// The patch of an eyelet on the first square after `from`.
-fn patch_for(radius: F64, from: Rib, to: Rib) -> Patch {
-  span = from.span.toward(to.span, 0.5)
-  step = to.middle.minus(from.middle).cross(span).abs() / span.length()
-  half_length = whole_up(radius / step * (to.along - from.along))
-  half_height = whole_up(radius / span.length() * F64(breadth))
-  Patch {
-    left: whole_up(from.along) - half_length,
-    top: breadth / 2 - half_height,
-    right: whole_up(from.along) + half_length,
-    bottom: breadth / 2 + half_height,
+  middle = breadth / 2
+  for half in whole_up(radius / width * F64(breadth))..middle {
+    patch = Patch {
+      left: along - half,
+      top: middle - half,
+      right: along + half,
+      bottom: middle + half,
+    }
+
+    if not peel.has_room_for(patch) { break }
+    if reach_within(patch, peel, placement) >= radius { return patch }
   }
+
+  none
+}
+
+// From a patch's middle to the nearest part of its border, as they're drawn.
+fn reach_within(patch: Patch, peel: Peel, placement: Placement) -> F64 {
+  alongs = shares(8).map(share => mix(F64(patch.left), F64(patch.right), share))
+  squares = alongs.map(along => Point(along, F64(patch.top)))
+    + alongs.reversed().map(along => Point(along, F64(patch.bottom)))
+  border = squares.map(square => drawn(square, peel, placement))
+  centre = drawn(bounds(squares).middle(), peel, placement)
+  Clearance(Cuts { edge: border, holes: [] }).round(centre, at_most: F64.infinity())
+}
+
+fn drawn(square: Point, peel: Peel, placement: Placement) -> Point {
+  placement.of(peel.flat.at(peel.ribbon.spot_of(square)))
 }
 
 fn whole_up(squares: F64) -> Int { squares.ceil().to_int() else panic("a ribbon has a size") }

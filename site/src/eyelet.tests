@@ -3,7 +3,6 @@ import ./helpers { area_of, distance_to_edge, encloses, guides_for, meeting_in }
 import ./layout { Survey }
 import ./motifs { Punch }
 import ./peel { Cutout }
-import ./point { bounds }
 import ./printing { Printing }
 import ./ribbon { Place }
 import ./sheet { ornament }
@@ -36,6 +35,13 @@ fn Hung.square(self, along: Int, across: Int) -> Point {
   @drawn_at(@peel.ribbon.spot_of(Point(F64(along), F64(across))))
 }
 
+// The way round a patch as it's drawn, this many squares outside it.
+fn Hung.border_of(self, patch: Patch, slack: Int) -> Outline {
+  alongs = List.filled_by(patch.right - patch.left + 2 * slack + 1, i => patch.left - slack + i)
+  upper = alongs.map(along => @square(along, patch.top - slack))
+  upper + alongs.reversed().map(along => @square(along, patch.bottom + slack))
+}
+
 fn Hung.top(self) -> Point { @drawing.peels[0].edge.sorted_by(corner => corner.y)[0] }
 
 // How many millimetres farther it is from the top than the ribbon's middle comes.
@@ -65,6 +71,9 @@ fn Hung.expect_sound(self, eyelet: Eyelet) {
   expect encloses(cuts.edge, centre) and not cuts.holes.any(hole => encloses(hole, centre))
   expect meeting_in(cuts.holes + [cuts.edge, outline]) == none
 
+  border = @border_of(eyelet.patch, 1)
+  expect outline.all(corner => encloses(border, corner))
+
   // A thread in the middle of an O would hang the whole peel by that letter's ties.
   expect not @peel.snips.any(snip => snip.mark.patch.has(along, 50))
 
@@ -84,7 +93,9 @@ fn Hung.expect_no_room_within(self, reach: F64) {
     patch = Patch { left: along - half, top: 50 - half, right: along + half, bottom: 50 + half }
     if width < 4.0 or not @peel.has_room_for(patch) { continue }
     wanted = F64(min(@layout.finish.tie else 80, 80)) / 100.0 + 0.03
-    expect width < 4.0 + 2.0 * wanted or @paper_round(centre) < wanted
+    expect width < 4.0 + 2.0 * wanted
+      or @paper_round(centre) < wanted
+      or @in_mm(distance_to_edge(@border_of(patch, 0), centre)) < 2.05
   }
 }
 
@@ -143,6 +154,23 @@ test "a bare ribbon has it from the size at which it leaves 0.8 mm on each side"
   sizes = List.filled_by(12, i => Hung(peel, Printing { size: :my_own, own: 50 + i }))
   expect sizes[0].eyelet is none and sizes[11].eyelet is not none
   for hung in sizes { hung.expect_the_nearest_room() }
+}
+
+// There the ribbon tapers, and bends most tightly.
+test "a crowd of cutouts pushes it into the heart of the coil, where it's still sound" {
+  set_time_limit(120s)
+  guides = guides_for([150])
+  var cutouts = List<Cutout>()
+  for scale in [130, 100, 70] {
+    cutouts += Peel([], guides, cutouts).fillers(Punch { motif: :heart, scale })
+  }
+
+  peel = Peel([], guides, cutouts.filter(cutout => cutout.place.down > 0.3))
+  for own in 22..=40 by 2 {
+    hung = Hung(peel, Printing { size: :my_own, own })
+    expect (hung.eyelet else panic("the heart is bare")).patch.right < 400
+    hung.expect_the_nearest_room()
+  }
 }
 
 test "a wreath has none" {
