@@ -53,7 +53,12 @@ The proofs treat the peel as a straight strip of tiny squares, on which each let
 
 **Joined, the sheets make the saved picture.**
 - Proved: the rows and columns are the fewest that hold the finished size, lie about its middle, share 10 mm strips and leave none of it out. Each sheet that's found to carry some of the picture is listed once, row by row, and no other is.
-- Tested: finding which sheets carry any, and all that's drawn on them. test/sheets.py has Chromium print seven designs to PDF from a close-up, joins the pages by their diamonds, and finds the saved file's corners on them to 0.05 mm, with the same line widths and with the ornament's colours running on. No real printer has been tried.
+- Tested: finding which sheets carry any, and all that's drawn on them. test/sheets.py has Chromium print nine designs to PDF from a close-up, joins the pages by their diamonds, and finds the saved file's corners on them to 0.05 mm, with the same line widths and with the ornament's colours running on. No real printer has been tried.
+
+**The hole to hang it by parts nothing, and disturbs nothing.**
+- Proved: the hole's patch leaves a hem along the edges and a bridge to every letter and cutout. Given the paper that's measured round it, the hole never makes the figure for the tie greater, never brings on the warning, and leaves a figure under 0.8 mm as it was. That doesn't show that an ornament ever gets a hole.
+- Tested, on generated ornaments and sizes: it's round and 4 mm across within 0.01 mm, is in the ribbon's middle, keeps to its patch to within a square, and meets no cut. The paper round it is compared with a plain measure. A plain search finds no nearer place with room to spare, and none at all if the hole is left out.
+- Tested: ticking the box adds that one hole to the saved file, and changes no other cut, nor the size. The peel is worked out without knowing of the box. test/sheets.py finds the hole on the printed pages, once and 4 mm across.
 
 Page tests cover a full field, paring, winding, cutouts, the wreath, the saved files, Undo, reloading, two tabs at once, interrupted touches and a phone's screen. Nobody has yet cut one from real paper.
 
@@ -82,6 +87,8 @@ Page tests cover a full field, paring, winding, cutouts, the wreath, the saved f
 - The figures are worked out once typing or paring has paused for 0.15 s, and until then the page says "Measuring…". Saving and printing measure at once. On the Apple tab the figures are the ornament's, and the browser's own Print there prints the table.
 - The tie is measured between the middles of the lines to cut along, and a thousandth is taken off. Life size allows for the knife's kerf, so it's exact where the ribbon is widest, and at most 1.6% over where it's thinner.
 - My own is set with the Across slider, and keeps its width while another size is chosen. On the screen, a picture of several sheets has heavier lines than it will print with, so that they show.
+- The hole to hang it by has room where the knife would cut a square patch round it, so it's never inside a letter. It also has to leave 0.8 mm of paper, or as much as the ornament's thinnest tie if that's less. So the ribbon has to be about 4.6 mm wide on paper, or 5.6 mm if nothing else is too fine to snip. The thinnest peel has no room on one sheet, and has it at Life size.
+- Ticking the box never changes the print's size, even at Easy to snip. The hole goes to the place with room that's nearest, in a straight line, to the ornament's highest point. That may be between two words, on an inner turn of the coil, or far along the peel. It gives way to cutouts that are added later.
 - The apple is a ball 8 cm across, which is only drawn in an apple's shape.
 - The rules above count squares, which shrink with the ribbon and grow with the print size. On one sheet of A4, the paper that holds a letter's middle is about 0.4 mm wide on the sample ornament, 0.17 mm with 240 characters, and 0.08 mm on the thinnest peel. In a wreath of eight it's a third of that.
 - A wreath is one picture of overlapping copies, to be cut round as a whole. Following every line, as a cutting machine would, parts the peels.
@@ -110,6 +117,7 @@ It's all in site/src. proofs/found has proofs that took the prover a long search
 | point, globe, pose, scene, picking | Where it's drawn as it comes off the apple |
 | sheet, wreath, svg_file | The pictures to keep |
 | ties, layout | What's measured of a picture, and the sheets that carry it |
+| eyelet | Where the hole to hang it by goes |
 | studio, bench, hand, punching | The state: the design, its motion, gestures and tools |
 | app, easel, stage, apple, sheet_view, writing, paring, decorating, keeping, sizing, printout, undoing | The views |
 
