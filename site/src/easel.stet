@@ -121,7 +121,9 @@ pub view Easel() {
           </p>
         } else {
           hanger = if @eyelet is none { "one coil" } else { "the hole" }
-          <p id="hint">"The whole peel, as it will print. Cut round it, and hang it by {hanger}."</p>
+          <p id="hint">
+            "The whole peel, as it will print. Cut round it, and hang it by {hanger}."
+          </p>
         }
       }
     </tabs.Panel>

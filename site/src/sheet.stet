@@ -48,7 +48,11 @@ pub data Drawing {
 pub fn ornament(peel: Peel) -> Drawing {
   choices = List.filled_by(10, i => fit(peel.flat.outline, F64(i) * 0.08 - peel.flat.axis(), frame))
   largest = choices.max_by(choice => choice.turn.length()) else panic("there are ten choices")
-  Drawing { peels: [cuts_of(peel, largest)], life_scale: life_scale(peel, largest), placement: largest }
+  Drawing {
+    peels: [cuts_of(peel, largest)],
+    life_scale: life_scale(peel, largest),
+    placement: largest,
+  }
 }
 
 pub fn life_scale(peel: Peel, placement: Placement) -> F64 {
