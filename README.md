@@ -56,7 +56,8 @@ The proofs treat the peel as a straight strip of tiny squares, on which each let
 - Tested: finding which sheets carry any, and all that's drawn on them. test/sheets.py has Chromium print nine designs to PDF from a close-up, joins the pages by their diamonds, and finds the saved file's corners on them to 0.05 mm, with the same line widths and with the ornament's colours running on. No real printer has been tried.
 
 **The hole to hang it by parts nothing, and disturbs nothing.**
-- Proved: the hole's patch leaves a hem along the edges and a bridge to every letter and cutout. Given the paper that's measured round it, the hole never makes the figure for the tie greater, never brings on the warning, and leaves a figure under 0.8 mm as it was. That doesn't show that an ornament ever gets a hole.
+- Checked on every call, with a proof that no hole escapes the check: its patch leaves a hem along the edges and a bridge to every letter and cutout.
+- Proved: given the paper that's measured round it, the hole never makes the figure for the tie greater, never brings on the warning, and leaves a figure under 0.8 mm as it was. Neither proof shows that an ornament ever gets a hole.
 - Tested, on generated ornaments and sizes: it's round and 4 mm across within 0.01 mm, is in the ribbon's middle, keeps to its patch to within a square, and meets no cut. The paper round it is compared with a plain measure. A plain search finds no nearer place with room to spare, and none at all if the hole is left out.
 - Tested: ticking the box adds that one hole to the saved file, and changes no other cut, nor the size. The peel is worked out without knowing of the box. test/sheets.py finds the hole on the printed pages, once and 4 mm across.
 
