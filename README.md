@@ -16,26 +16,31 @@ The design stays in your browser, and is sent nowhere. The page is written in St
 
 ## The rules that it keeps
 
-The proofs treat the peel as a straight strip of tiny squares, on which each letter or cutout has a rectangular patch. Bending that strip round the apple or into its S, and all drawing, are only tested. The proofs are about calls that return, and don't show that the page never panics.
+The proofs treat the peel as a straight strip of tiny squares, on which each letter or cutout has a rectangular *patch*. The *hem* is the paper that's kept along each edge, and a *bridge* is what's kept between two patches. A *tie* is the paper between two holes, or a hole and the edge, as it's printed.
+
+These gaps apply to every rule below:
+- The squares shrink with the ribbon, so no proof says that a hem or a bridge is wide enough to snip round, or to hang the peel by.
+- Bending the strip round the apple or into its S is only tested. So are all drawing, and that the page's controls use the proved rules and show their answers.
+- The proofs don't show that the page never hangs or stops with an error.
 
 **The peel stays in one piece.**
-- Proved: all the paper outside the patches is connected, and no patch touches either long edge. The snips that the pictures are drawn from have exactly those patches. However the knife is guided, its spiral never runs into itself.
+- Proved: all the paper outside the patches is connected, and no patch touches either long edge. However the knife is guided, its spiral never runs into itself.
 - Tested: each mark's holes keep to its patch, and its middle is held by at least three squares of paper, whether between two holes or two parts of one. That's tried for every letter with every accent, and every cutout at every setting of the sliders. The flat peel doesn't lie over itself, on generated and extreme ways of paring.
 
 **Nothing goes missing.**
-- Proved: every letter that's spelled gets one patch, of its own size and at its own height. Every cutout either gets one of its own size, or is counted as set aside. Each is cut where it was put, unless that's too near an edge, a letter, or another cutout that's where it was put.
+- Proved: once the sentence has been turned into letters, each gets one patch, of its own size and at its own height. Every cutout either gets one of its own size, or is counted as set aside. A cutout is cut where it was put, unless that's too near an edge, a letter, or another cutout that's where it was put.
 - Proved: discarding keeps every cutout that's on the peel, and no other. That they're then cut in the same places is only tested.
 - Tested: turning what's typed into letters, finding a cutout's patch from its place on the apple, laying each shape upright in its patch, and that adding or mending one cutout moves no other. Every letter, accent and cutout is compared with a picture in site/specimens. The code drew those, and they were then read by eye. Those are coarse, so the ring, the caron and the breve are measured too.
 
 **The knife refuses a cut that would part it.**
 - Proved: a patch is accepted exactly when it leaves a hem along the edges and a bridge to every other patch, and a refusal changes nothing. That's cautious, so it also refuses some cuts that the paper would survive. A cutout that slides to find room keeps its size, and ends where there is room.
-- Tested: the exact sizes of the hem and the bridge, how far and which way a cutout slides, and what the page says when there's no room.
+- Tested: the exact sizes of the hem and the bridge, that a cutout does slide when there's room near by, how far and which way, and what the Apple tab says when there's no room.
 
 **You guide the width, and the more you say, the thinner you pare.**
 - Proved: setting the width at some depth holds the knife at it from there down, and leaves the widths above alone. Each step of the cut follows that width, or the words' limit if that's less, so after a whole turn at an allowed width the ribbon is exactly that wide, until it tapers at the base. Longer lettering never allows a wider cut, and the ribbon is nowhere wider than its words allow.
 - Proved: changing the words keeps the width that was last set. That Width shows it, or the words' limit if that's less, is tested.
-- Proved: whatever is typed, and however it's pared, the strip is long enough for all the letters that are spelled, at full size and in order. Spelling stops at 32,500 squares, and the page would list any letters beyond that as left out.
-- Tested: that no message gets that far, since no character of Unicode takes more than a 240th of it. Also that the strip's measure agrees with trigonometry, that the limit does fall as the words grow, and that the hand and the slider set the width where the knife is.
+- Proved: however it's pared, the strip is long enough for all the letters, in order and with none squeezed. They do shrink with the ribbon. This holds for up to 32,500 squares of lettering.
+- Tested: that no message needs more, since no character of Unicode takes over a 240th of that. Also that the strip's measure agrees with trigonometry, that the limit does fall as the words grow, and that the hand and the slider set the width where the knife is.
 - Tested: where the words lie, on generated sentences and widths, and that guiding the knife moves no letter that it has passed.
 - Checked on every call, and tested for the whole alphabet: a letter fits between the hems.
 
@@ -48,17 +53,18 @@ The proofs treat the peel as a straight strip of tiny squares, on which each let
 **What you keep can be cut out.** This is only tested. Saved files are read back, and no cut of a peel crosses or touches another. That's tried on an even peel of every width, with the finest lettering, and on generated ornaments and wreaths, of which the top copy is checked by itself. A wreath's copies do cross each other, and are tested to make one piece with its leaves. A printout has the same cuts as the file, however the picture was zoomed. The words are cream and the lines to cut along are dark. test/pixels.py has Chromium draw the apple, and the ornament's printouts and files, and looks for the peel and the words in each.
 
 **It prints at the size that you chose.**
-- Proved, given the picture's measured proportions: One sheet is as large as fits and takes one row and one column, My own is just as asked, and Easy to snip is the fewest centimetres that will do. Nothing is over 150 cm across, and a size is marked as falling short exactly when it gives less than was asked. The figure for the tie is the measured tie at that size, rounded down.
+- Proved, of the size that's worked out from the picture's measurements: One sheet is as large as fits on one, My own is just as asked, and Easy to snip is the fewest centimetres that will do. No width is over 150 cm, though a wreath can be a little taller than that. A size is marked as falling short exactly when it gives less than was asked. The figure for the tie is the measured tie at that size, rounded down.
+- Tested: that the file and the printout really come out at that size.
 - Tested: the measuring. The tie is compared with a plain search of the path data, on generated ornaments and the finest wreaths, and with the saved files. At Life size, the ribbon's width is checked at every step between its tapered ends. Also tested are what the page says, that neither choice disturbs a mark, and that the sample's files on one sheet of A4 are the same to the byte as before there was a choice.
 
 **Joined, the sheets make the saved picture.**
 - Proved: the rows and columns are the fewest that hold the finished size, lie about its middle, share 10 mm strips and leave none of it out. Each sheet that's found to carry some of the picture is listed once, row by row, and no other is.
-- Tested: finding which sheets carry any, and all that's drawn on them. test/sheets.py has Chromium print nine designs to PDF from a close-up, joins the pages by their diamonds, and finds the saved file's corners on them to 0.05 mm, with the same line widths and with the ornament's colours running on. No real printer has been tried.
+- Tested: finding which sheets carry any, putting the right part of the picture on each, and the marks to join them by. test/sheets.py has Chromium print nine designs to PDF from a close-up, joins the pages by their diamonds, and finds the saved file's corners on them to 0.05 mm, with the same line widths and with the ornament's colours running on. No real printer has been tried.
 
 **The hole to hang it by parts nothing, and disturbs nothing.**
-- Checked on every call, with a proof that no hole escapes the check: its patch leaves a hem along the edges and a bridge to every letter and cutout.
-- Proved: given the paper that's measured round it, the hole never makes the figure for the tie greater, never brings on the warning, and leaves a figure under 0.8 mm as it was. Neither proof shows that an ornament ever gets a hole.
-- Tested, on generated ornaments and sizes: it's round and 4 mm across within 0.01 mm, is in the ribbon's middle, keeps to its patch to within a square, and meets no cut. The paper round it is compared with a plain measure. A plain search finds no nearer place with room to spare, and none at all if the hole is left out.
+- Checked on every call, and proved never to be skipped: the hole's patch leaves a hem along the edges and a bridge to every letter and cutout. That the hole is drawn in that patch is only tested.
+- Proved, if the paper round the hole is measured correctly: it never brings on the warning that the holes are too fine to snip. It may lower the figure for the tie as far as 0.8 mm, and leaves one that's already less as it was. On such a fine ornament, the hole may have less than 0.8 mm of paper round it too.
+- Tested, on generated ornaments and sizes: there is a hole when there's room for one. It's round and 4 mm across within 0.01 mm, is in the ribbon's middle, keeps to its patch to within a square, and meets no cut. The paper round it is compared with a plain measure. A plain search finds no nearer place with room to spare, and none at all if the hole is left out.
 - Tested: ticking the box adds that one hole to the saved file, and changes no other cut, nor the size. The peel is worked out without knowing of the box. test/sheets.py finds the hole on the printed pages, once and 4 mm across.
 
 Page tests cover a full field, paring, winding, cutouts, the wreath, the saved files, Undo, reloading, two tabs at once, interrupted touches and a phone's screen. Nobody has yet cut one from real paper.
