@@ -31,3 +31,37 @@ README.md allows the first two.
 - **The hole can be in the lower coil,** so that the ornament hangs the other way up. Write "I love you", pare four fifths of the way down at 7.0 mm, set Width to 25.0 mm, and tick the box. On one sheet of A4 the hole is at 237 and 161 mm, in the heart of the lower coil. Should the page say that it's not at the top, or leave it out?
 - **Typing while the knife runs makes two steps of Undo for each key.** Press Pare and type 18 characters, and it takes 36 presses of Undo to get the old words back. Undo keeps 200 steps. Should those be one?
 - **Outline only is forgotten on a reload,** unlike the other choices under Keep it. Should it be kept?
+
+## 2027-01-08, of 2fd240c
+
+A second look at the same code, where the review above didn't go. I found two more bugs, both small and both in Undo. The two above still stand.
+
+### What I tried
+
+- 81 sessions of 60 random actions each, with Chromium's own mouse and key events, at three window sizes. None gave an error. After each, Undo went back to the sample, and Redo and a reload each gave the same ornament and figures.
+- The page's Undo mixed with the field's own, Undo after a button has disabled itself, and sliders moved by touch.
+- 14,784 cutouts on 1,500 peels of lurching widths, most at the hems or the tips, in a test that I didn't commit. Each was cut where its preview was. Mending one moved no other mark, and a new width moved no mark behind the knife.
+- Pointing at 300 places on a whole and a pared apple. The ring was always under the pointer.
+- Storage that's full, which the page reports, and storage that's refused, which it survives. Letting go of the knife outside the picture, or with two buttons down. Printing while the "Saved" notice shows. A screen 320 pixels wide, and high-contrast colours.
+- 120 words and 200 pips on the thinnest peel. Paring took 34 s, and a key took 0.07 s with a wreath of 12 showing.
+
+### Bugs, worst first
+
+**1. After the Undo button, Ctrl+Z in the field can double the sentence, or lose the one that was undone.**
+- Input: on a first visit, type "I love you" over the sample. Select it all and press Backspace. Press the Undo button, which brings it back. Click in the field, and press Ctrl+Z.
+- Right answer: some earlier wording, or no change. Undo should never make words that nobody wrote.
+- What it did: the field, the peel and the saved design became "I love youI love you". The Undo button takes that back.
+- Input: on a first visit, type "I love you" over the sample, and press the Undo button. Click in the field, and press Ctrl+Z.
+- Right answer: no change, since there's nothing left to undo, and Redo still brings back "I love you".
+- What it did: the words stayed, but the half-pared apple became whole, and Redo was disabled. No presses of Undo, Redo, Ctrl+Z or Ctrl+Shift+Z got "I love you" back.
+
+**2. One Undo can take back what was done with two controls.**
+- Input: on a first visit, click the Width slider at about 9 mm. Hold the apple for a second, let go, and press Undo. It happens by mouse and by touch, though not when I had typed new words first.
+- Right answer: the paring is undone and the width stays, as happens with the Pare button. README.md says that "Undo takes back what was done with one control."
+- What it did: both were undone, and Width went back to 20.5 mm.
+- Likewise on the Wreath tab by touch, which I emulated: slide Copies to 12, slide Swirl to near 0, and tap Undo. Swirl went back to 48, and Copies to 8 as well. With a mouse, Copies stays at 12.
+
+### For the owner to decide
+
+- **Ctrl+Y isn't Redo, and can change the words from outside the field.** Paste "Hello", type " mum", and press Ctrl+Z in the field. Press Pare and Pause, then Ctrl+Z and Ctrl+Y. The paring stays undone, and " mum" comes back. Should Ctrl+Y be Redo, as it usually is on Windows?
+- **In high-contrast colours, the papers that aren't chosen are three empty rings.** Should they keep their colours?
