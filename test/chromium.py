@@ -12,6 +12,11 @@ import tempfile
 import threading
 import time
 
+MIDDLE_OF = """selector => {
+  const box = document.querySelector(selector).getBoundingClientRect()
+  return JSON.stringify([box.x + box.width / 2, box.y + box.height / 2])
+}"""
+
 
 class Browser:
     """One tab, driven through the DevTools protocol."""
@@ -53,6 +58,18 @@ class Browser:
     def click(self, selector):
         self.wait_for(selector)
         self.run("s => document.querySelector(s).click()", selector)
+
+    def click_by_mouse(self, selector):
+        """Unlike `click`, this moves the focus."""
+        x, y = json.loads(self.run(MIDDLE_OF, selector))
+        for kind in ["mousePressed", "mouseReleased"]:
+            self.call("Input.dispatchMouseEvent", type=kind, x=x, y=y, button="left", clickCount=1)
+
+    def press(self, key, code, modifiers=0, **rest):
+        """Presses the key with this name and Windows code."""
+        event = {"key": key, "windowsVirtualKeyCode": code, "modifiers": modifiers}
+        self.call("Input.dispatchKeyEvent", type="keyDown", **event, **rest)
+        self.call("Input.dispatchKeyEvent", type="keyUp", **event)
 
     def save(self, file):
         """Presses Save the picture, and waits for it to arrive as this file."""

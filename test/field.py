@@ -1,0 +1,89 @@
+#!/usr/bin/env python3
+"""Works the sentence's field in ways that a page test can't: by the browser's own Undo and Redo."""
+import itertools
+import json
+import sys
+
+sys.dont_write_bytecode = True
+from chromium import drive, wait_until
+
+SAMPLE = "I would peel you an apple every day of my life"
+FIELD, UNDO, REDO = "#message", ".undoing button:first-child", ".undoing button:last-child"
+
+
+class Page:
+    """A first visit."""
+
+    visits = itertools.count()
+
+    def __init__(self, browser, address):
+        self.browser, self.address = browser, address
+        browser.call("Storage.clearDataForOrigin", origin=address, storageTypes="local_storage")
+        self.load()
+
+    def load(self):
+        query = f"?{next(self.visits)}"
+        self.browser.call("Page.navigate", url=self.address + query)
+        wait_until(lambda: self.browser.run("() => location.search") == query)
+        self.browser.wait_for(FIELD)
+
+    def click(self, selector):
+        self.browser.click_by_mouse(selector)
+
+    def select(self, start, end):
+        self.click(FIELD)
+        self.browser.run("(s, a, b) => document.querySelector(s).setSelectionRange(a, b)",
+                         FIELD, start, end)
+
+    def type(self, text):
+        for character in text:
+            self.browser.press(character, 0, text=character)
+
+    def write(self, text):
+        self.select(0, 999)
+        self.type(text) if text else self.browser.press("Backspace", 8)
+
+    def use_menu(self, command):
+        self.browser.press("Unidentified", 0, commands=[command])
+
+    def use_script(self, command):
+        """An extension might do this. The page hears of it only when it has been done."""
+        self.browser.run("command => document.execCommand(command)", command)
+
+    def design(self):
+        return json.loads(self.browser.run("() => localStorage.design"))
+
+    def words(self):
+        """What's in the field, which has to be what's kept."""
+        words = self.browser.run("s => document.querySelector(s).value", FIELD)
+        assert words == self.design()["message"], (words, self.design())
+        return words
+
+
+def undo_after_the_button(page, use_command):
+    page.write("I love you")
+    page.write("")
+    page.click(UNDO)
+    page.click(FIELD)
+    use_command(page, "undo")
+    assert page.words() == "I love you", page.words()
+
+
+def undo_with_nothing_to_undo(page, use_command):
+    page.write("I love you")
+    page.click(UNDO)
+    page.click(FIELD)
+    use_command(page, "undo")
+    assert page.words() == SAMPLE and page.design()["pared"] == 0.55, page.design()
+    page.click(REDO)
+    assert page.words() == "I love you", page.words()
+
+
+def check_all(browser, address, _):
+    browser.call("Emulation.setFocusEmulationEnabled", enabled=True)
+    for use_command in [Page.use_menu, Page.use_script]:
+        undo_after_the_button(Page(browser, address), use_command)
+        undo_with_nothing_to_undo(Page(browser, address), use_command)
+
+
+drive(check_all)
