@@ -2,6 +2,7 @@
 """Works the sentence's field in ways that a page test can't: by the browser's own Undo and Redo."""
 import itertools
 import json
+import random
 import sys
 
 sys.dont_write_bytecode = True
@@ -59,6 +60,10 @@ class Page:
         assert words == self.design()["message"], (words, self.design())
         return words
 
+    def state(self):
+        is_disabled = "s => document.querySelector(s).disabled"
+        return self.words(), self.design(), [self.browser.run(is_disabled, s) for s in [UNDO, REDO]]
+
 
 def undo_after_the_button(page, use_command):
     page.write("I love you")
@@ -79,11 +84,33 @@ def undo_with_nothing_to_undo(page, use_command):
     assert page.words() == "I love you", page.words()
 
 
+def commands_change_nothing(page, seed):
+    """Whatever has gone before, and wherever the focus is."""
+    draw = random.Random(seed)
+    deeds = [
+        lambda: page.write(draw.choice(["", "Hi", "I love you"])),
+        lambda: (page.select(1, 1), page.type("oh")),
+        lambda: page.click(UNDO),
+        lambda: page.click(REDO),
+    ]
+
+    page.write("Hello")
+    for turn in range(12):
+        draw.choice(deeds)()
+        page.click(draw.choice([FIELD, "h1"]))
+        before = page.state()
+        use_command = draw.choice([page.use_menu, page.use_script])
+        use_command(draw.choice(["undo", "redo"]))
+        assert page.state() == before, (seed, turn, before, page.state())
+
+
 def check_all(browser, address, _):
     browser.call("Emulation.setFocusEmulationEnabled", enabled=True)
     for use_command in [Page.use_menu, Page.use_script]:
         undo_after_the_button(Page(browser, address), use_command)
         undo_with_nothing_to_undo(Page(browser, address), use_command)
+    for seed in range(6):
+        commands_change_nothing(Page(browser, address), seed)
 
 
 drive(check_all)

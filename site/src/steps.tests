@@ -1,5 +1,7 @@
 // Steps and questions that the page's tests share.
+import json
 import test_tabs { BrowserTab, css, open_tab, wait }
+import ./design { Design }
 import ./helpers { outlines_in }
 import ./painting { Paper, on_paper }
 import ./point { Outline, Point }
@@ -8,6 +10,11 @@ pub const outline_only = "Outline only, to cut from your own paper"
 pub const hole_to_hang = "A hole to hang it by"
 
 pub fn write(tab: BrowserTab, message: Str) { tab.type("Write them a sentence", message) }
+
+// What a reload would bring back.
+pub fn kept_design(tab: BrowserTab) -> Design {
+  json.decode<Design>(tab.stored(:local, "design") else return Design {})
+}
 
 // The outlines that one <path> draws.
 pub fn drawn(tab: BrowserTab, selector: Str) -> List<Outline> {

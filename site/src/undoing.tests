@@ -1,5 +1,6 @@
-import test_tabs { BrowserTab, wait }
-import ./steps { open_studio, write }
+import test_tabs { BrowserTab, css, wait }
+import ./design { Design }
+import ./steps { kept_design, open_studio, write }
 
 with test_tabs
 
@@ -39,4 +40,76 @@ test "with nothing to redo, the keys for it don't stop the knife" {
   wait(1s)
   tab.press(each("ctrl+shift+z", "ctrl+y"))
   expect tab.is_visible("Pause")
+}
+
+table Asking   | way: Travel | keys: Str? {
+  undo_button  | :undo       | none
+  redo_button  | :redo       | none
+  ctrl_z       | :undo       | "ctrl+z"
+  ctrl_shift_z | :redo       | "ctrl+shift+z"
+  ctrl_y       | :redo       | "ctrl+y"
+  cmd_z        | :undo       | "meta+z"
+  cmd_shift_z  | :redo       | "meta+shift+z"
+}
+
+type Change = write_over | wipe | add_letter | overfill | set_width
+type Focus = in_field | on_slider | on_menu | on_apple
+type Deed = change(Change) | ask(Asking, Focus)
+
+fn make(tab: BrowserTab, change: Change, turn: Int) {
+  tab.focus("Print")
+  match change {
+    :write_over => write(tab, "{turn}")
+    :wipe => write(tab, "")
+    :add_letter => tab.press_in(field, "x")
+    :overfill => tab.paste(field, " ".repeat(241))
+    :set_width => tab.type("Width", "{200 - turn}")
+  }
+}
+
+fn ask(tab: BrowserTab, asking: Asking, focus: Focus) {
+  button = if asking.way == :undo { "Undo" } else { "Redo" }
+  keys = asking.keys else return if tab.is_enabled(button) { tab.click(button) }
+  match focus {
+    :in_field => tab.press_in(field, keys)
+    :on_slider => tab.press_in("Width", keys)
+    :on_menu => tab.press_in("Sheet", keys)
+    :on_apple => tab.press_in(css(".stage"), keys)
+  }
+}
+
+// The model is a list of the designs that were made, and a place in it.
+fn expect_one_history(deeds: [Deed]) {
+  tab = open_studio()
+  var made: List<Design> = [Design {}], at = 0
+  for turn, deed in deeds {
+    match deed {
+      :change(change) => {
+        make(tab, change, turn)
+        if kept_design(tab) != made[at] {
+          made = made[..=at] + [kept_design(tab)]
+          at += 1
+        }
+      }
+      :ask(asking, focus) => {
+        ask(tab, asking, focus)
+        at = if asking.way == :undo { max(at - 1, 0) } else { min(at + 1, made.size - 1) }
+      }
+    }
+
+    expect kept_design(tab) == made[at] and tab.value(field) == made[at].message
+    expect tab.is_enabled("Undo") == (at > 0) and tab.is_enabled("Redo") == (at < made.size - 1)
+  }
+}
+
+test "each way of asking goes one step, wherever the focus is, and stops at the end" {
+  set_time_limit(120s)
+  asked = Deed.ask(each(Asking.all), each(Focus.all))
+  back = Deed.ask(:undo_button, :in_field)
+  expect_one_history([:change(:write_over), :change(:add_letter), back, asked, asked])
+}
+
+test "however changes, Undo and Redo are mixed, there's one history" (deeds: [Deed; 8]) {
+  set_time_limit(120s)
+  expect_one_history(deeds)
 }
