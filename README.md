@@ -87,6 +87,13 @@ Page tests cover a full field, paring, winding, cutouts, the wreath, the saved f
 - It isn't one of the peel's marks. The apple and a wreath have none, and Mend and Clear all cutouts don't remove it. Ticking the box moves, changes or removes no letter and no cutout.
 - The peel stays in one piece, and that comes first. Where the hole has no room, the ornament has none and the page says so. The box stays ticked, and the hole returns when there is room.
 
+## Undo
+
+- There's one history, and Undo and Redo only bring back a design that you had before. A reload, or a change in another tab, forgets it.
+- In the field or out of it, Ctrl+Z or Cmd+Z is the Undo button, and Ctrl+Shift+Z, Cmd+Shift+Z or Ctrl+Y is Redo. With nothing to undo or redo they change nothing, and don't stop the knife.
+- Undo and Redo in the browser's menu do nothing. Nor do the keys while an input method is composing a word, since it has them to itself.
+- Undo takes back what was done with one control. Wiping out words at a stroke starts a new step.
+
 ## Where the brief was silent
 
 - Sheets join down the middle of the strip that they share, where blue diamonds in the margins point along the line. Trim each sheet's left side through its diamonds, and lay it on its neighbour so that the diamonds are whole again. When a row is joined, trim its top and lay it on the row above. A sheet's neighbours are the four at its sides.
@@ -99,7 +106,7 @@ Page tests cover a full field, paring, winding, cutouts, the wreath, the saved f
 - The apple is a ball 8 cm across, which is only drawn in an apple's shape.
 - The rules above count squares, which shrink with the ribbon and grow with the print size. On one sheet of A4, the paper that holds a letter's middle is about 0.4 mm wide on the sample ornament, 0.17 mm with 240 characters, and 0.08 mm on the thinnest peel. In a wreath of eight it's a third of that.
 - A wreath is one picture of overlapping copies, to be cut round as a whole. Following every line, as a cutting machine would, parts the peels.
-- The field takes 240 characters as the counter counts them, so 🍎 is one. Of an edit that would go over, it takes what fits, and the words that were already there stay. A word that an input method is still composing is trimmed when it's finished. After any trim, Ctrl+Z in the field is the page's Undo.
+- The field takes 240 characters as the counter counts them, so 🍎 is one. Of an edit that would go over, it takes what fits, and the words that were already there stay. A word that an input method is still composing is trimmed when it's finished.
 - The alphabet is the page's own: Latin capitals with most accents, Đ, Ð and Þ, digits, common punctuation and ♥. A ring is cut as a ring, a caron is pointed and a breve is round. Đ and Ð look alike. The page lists any character that it leaves out or that loses an accent.
 - The words can be changed at any time, and the peel is worked out again, thinner if need be. Writing over the half-pared sample starts a whole apple, at the width that was last set, or else at its full width.
 - At the widest cut, the words are set close in the middle of the S. On a thinner peel of one width they spread out about the middle, with equal gaps. Guiding the knife moves no letter that it has passed, and that comes first: a sentence starts early enough for the rest to fit if the knife goes back to its widest. So a very lopsided one can be off the middle, at worst by about a ninth of the peel, for a single word of 200 letters.
@@ -108,7 +115,6 @@ Page tests cover a full field, paring, winding, cutouts, the wreath, the saved f
 - "Discard them" removes just the cutouts that are set aside, and moves no mark that's on the peel. They don't return with the old words. "Clear all cutouts" removes every one, shown or set aside. Each is one step of Undo, and changes nothing else.
 - Width is disabled once the apple is pared, and only then does the page say that Pare afresh lets you choose another.
 - The knife pauses when its window is left, so that it can't save over work in another.
-- Undo takes back what was done with one control. Wiping out words at a stroke starts a new step. A reload, or a change in another tab, forgets the steps.
 - Saving gives the whole peel, even if the paring isn't finished.
 
 ## The code

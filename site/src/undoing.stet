@@ -1,19 +1,29 @@
-// Undo and Redo, by button or by key.
+// Undo and Redo, by button or by key. There's one history, in the field and out of it.
 import icons { Icon }
 import widgets/shortcuts { Command, Listener }
 import ./bench
 import ./hand
 import ./studio { Travel }
 
-const commands = [
+const commands: List<Command<Travel>> = [
   Command { id: Travel.undo, label: "Undo", keys: "mod+z" },
   Command { id: Travel.redo, label: "Redo", keys: "mod+shift+z" },
 ]
 
+// Cmd+Y is left to the browser.
+const commands_with_ctrl = commands + [Command { id: Travel.redo, label: "Redo", keys: "mod+y" }]
+
 var listener = Listener()
 
+// The listener would otherwise leave these keys to the field.
 pub fn hear_key(event: KeyEvent) {
-  if @listener.press(event, commands) is some(way) { travel(way) }
+  known = if event.ctrl { commands_with_ctrl } else { commands }
+  if @listener.press(KeyEvent { ..event, in_text_field: false }, known) is some(way) { travel(way) }
+}
+
+// The browser keeps a history of the field too, which knows nothing of the page's.
+pub fn is_browsers_own(event: TextEvent) -> Bool {
+  event.input_type is "historyUndo" | "historyRedo"
 }
 
 // What was done with one control is undone by itself. A cut that's under way stays one step, or
@@ -22,7 +32,12 @@ pub fn leave_control() {
   if not bench.is_paring { studio.end_step() }
 }
 
+fn can_travel(way: Travel) -> Bool {
+  if way == :undo { studio.history.can_undo() } else { studio.history.can_redo() }
+}
+
 fn travel(way: Travel) {
+  if not can_travel(way) { return }
   hand.let_go()
   bench.stop_paring()
   studio.travel(way)
@@ -30,10 +45,10 @@ fn travel(way: Travel) {
 
 pub view UndoButtons() {
   <div class="undoing">
-    <button class="ghost small" disabled={not studio.history.can_undo()} on.click={travel(:undo)}>
+    <button class="ghost small" disabled={not can_travel(:undo)} on.click={travel(:undo)}>
       <Icon name={icons.undo_2}/>"Undo"
     </button>
-    <button class="ghost small" disabled={not studio.history.can_redo()} on.click={travel(:redo)}>
+    <button class="ghost small" disabled={not can_travel(:redo)} on.click={travel(:redo)}>
       <Icon name={icons.redo_2}/>"Redo"
     </button>
   </div>

@@ -1,3 +1,4 @@
+import random
 import test_tabs { BrowserTab, css, wait }
 import ./design { Design }
 import ./steps { kept_design, open_studio, write }
@@ -109,7 +110,17 @@ test "each way of asking goes one step, wherever the focus is, and stops at the 
   expect_one_history([:change(:write_over), :change(:add_letter), back, asked, asked])
 }
 
-test "however changes, Undo and Redo are mixed, there's one history" (deeds: [Deed; 8]) {
+// Each run opens a page in Chromium, so a few long ones cost less than many short ones.
+test "however changes, Undo and Redo are mixed, there's one history" {
   set_time_limit(120s)
+  var rng = random.new(each(0..12)), deeds = List<Deed>()
+  for _ in 0..30 {
+    if rng.below(3) == 0 {
+      deeds.push(:change(Change.all[rng.below(Change.all.size)]))
+    } else {
+      deeds.push(:ask(Asking.all[rng.below(Asking.all.size)], Focus.all[rng.below(Focus.all.size)]))
+    }
+  }
+
   expect_one_history(deeds)
 }

@@ -4,9 +4,6 @@ import ./studio
 import ./undoing
 import ./variety { Variety }
 
-// Trimming the field wipes the browser's own history of it, so the page's Undo then takes its keys.
-var was_trimmed = false
-
 pub view Writing() {
   <section class="writing">
     <h2><label for="message">"Write them a sentence"</label></h2>
@@ -15,8 +12,8 @@ pub view Writing() {
       rows="2"
       placeholder="Who would you peel an apple for?"
       value={studio.design.message[..]}
+      on.beforeinput={if undoing.is_browsers_own(event) { event.prevent_default() }}
       on.input={hear_edit(value, event)}
-      on.keydown={if @was_trimmed { undoing.hear_key(KeyEvent { ..event, in_text_field: false }) }}
     ></textarea>
     <div class="row">
       <Papers/>
@@ -38,12 +35,14 @@ pub view Writing() {
 // This does the job of maxlength, which counts most emoji as two. What was just put in ends at the
 // caret, so that's where any characters that don't fit are taken from.
 fn hear_edit(typed: Str, event: TextEvent) {
+  // An Undo that comes with no warning can't be prevented, but the field is then put back.
+  if undoing.is_browsers_own(event) { return }
+
   caret = event.selection.map(((_, end)) => end) else typed.size
   (before, after) = (typed[..caret], typed[caret..])
   kept = message_from(before, reserved: after.char_count())
   if kept == before { return studio.write(typed) }
 
-  @was_trimmed = true
   studio.end_step()
   studio.write(kept + after)
 
