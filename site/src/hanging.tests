@@ -237,3 +237,37 @@ test "a file that's saved as soon as the words change has the hole at its true s
   wait(1s)
   expect save(tab) == at_once
 }
+
+test "a ribbon that would leave 0.3 mm beside it gets none, and a wider or larger one does" {
+  tab = open_ornament()
+  write(tab, "I love you")
+  tab.type("Width", "105")
+  before = save(tab)
+  tab.click(hole_to_hang)
+  expect outcome(tab)[0] == no_room and hangs_by(tab, "one coil")
+  expect tab.is_checked(hole_to_hang) and save(tab) == before
+
+  choose_own_size(tab, 40)
+  expect_eyelet_at(saved_paper(tab), 69.7, 18.5)
+  tab.type("Print size", "One sheet")
+  tab.type("Width", "130")
+  expect_eyelet_at(saved_paper(tab), 50.6, 19.6)
+}
+
+test "it keeps 0.8 mm from letters that are finer than that, and stays in the upper coil" {
+  tab = open_hung()
+  expect_eyelet_at(saved_paper(tab), 51.5, 23.0)
+  write(
+    tab,
+    "Grandma, you always gave me the bigger half, and you never once let the peel break. I still try every autumn.",
+  )
+
+  paper = saved_paper(tab)
+  (centre, holes) = (eyelet_in(paper), holes_in(paper))
+  for cut in holes[..holes.size - 1] + paper.layers[0].outlines {
+    expect distance_to_edge(cut, centre) - 2.0 >= 0.8
+  }
+
+  expect centre.x < paper.width / 2.0 and centre.y < paper.height / 2.0
+  expect outcome(tab)[1] == "Its thinnest tie is 0.26 mm." and hangs_by(tab, "the hole")
+}
