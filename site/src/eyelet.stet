@@ -20,7 +20,9 @@ const rounding = 0.01
 
 // `patch` is the part of the stencil that it takes up. `tie` is the least paper round it, in
 // hundredths of a millimetre.
-pub data Eyelet { centre: Point, radius: F64, patch: Patch, tie: Int }
+pub type Eyelet { centre: Point, radius: F64, patch: Patch, pub readonly tie: Int }
+  // A thread would tear less than 0.8 mm.
+  claim @tie >= 80
 
 fn Eyelet.outline(self) -> Outline {
   fine_corners(List.filled_by(sides, i => {

@@ -79,12 +79,12 @@ fn Hung.expect_sound(self, eyelet: Eyelet) {
 
   paper = @paper_round(centre)
   expect 0.99 * paper - 0.02 < F64(eyelet.tie) / 100.0 <= paper
-  expect paper >= F64(min(@layout.finish.tie else 80, 80)) / 100.0
+  expect paper >= 0.8
 }
 
 // This tries every fifth square, and asks for a little more room than the eyelet needs.
 fn Hung.expect_no_room_within(self, reach: F64) {
-  top = @top()
+  (top, wanted) = (@top(), 0.83)
   for along in 0..@peel.ribbon.length() by 5 {
     centre = @square(along, 50)
     if @in_mm(centre.distance_to(top)) >= reach { continue }
@@ -92,7 +92,6 @@ fn Hung.expect_no_room_within(self, reach: F64) {
     half = (220.0 / width).to_int_clamped() + 2
     patch = Patch { left: along - half, top: 50 - half, right: along + half, bottom: 50 + half }
     if width < 4.0 or not @peel.has_room_for(patch) { continue }
-    wanted = F64(min(@layout.finish.tie else 80, 80)) / 100.0 + 0.03
     expect width < 4.0 + 2.0 * wanted
       or @paper_round(centre) < wanted
       or @in_mm(distance_to_edge(@border_of(patch, 0), centre)) < 2.05
