@@ -63,7 +63,8 @@ These gaps apply to every rule below:
 
 **The hole to hang it by parts nothing, and disturbs nothing.**
 - Checked on every call, and proved never to be skipped: the hole's patch leaves a hem along the edges and a bridge to every letter and cutout. That the hole is drawn in that patch is only tested.
-- Proved, if the paper round the hole is measured correctly: it never brings on the warning that the holes are too fine to snip. It may lower the figure for the tie as far as 0.8 mm, and leaves one that's already less as it was. On such a fine ornament, the hole may have less than 0.8 mm of paper round it too.
+- Checked on every call, and proved never to be skipped: the paper round the hole measures at least 0.8 mm, at every print size. The measuring is only tested.
+- Proved, if that paper is measured correctly: the hole never brings on the warning that the holes are too fine to snip. It may lower the figure for the tie as far as 0.8 mm, and leaves one that's already less as it was.
 - Tested, on generated ornaments and sizes: there is a hole when there's room for one. It's round and 4 mm across within 0.01 mm, is in the ribbon's middle, keeps to its patch to within a square, and meets no cut. The paper round it is compared with a plain measure. A plain search finds no nearer place with room to spare, and none at all if the hole is left out.
 - Tested: ticking the box adds that one hole to the saved file, and changes no other cut, nor the size. The peel is worked out without knowing of the box. test/sheets.py finds the hole on the printed pages, once and 4 mm across.
 
@@ -85,6 +86,7 @@ Page tests cover a full field, paring, winding, cutouts, the wreath, the saved f
 - It asks for one round hole, 4 mm across on either sheet and at every print size. That goes in the middle of the ribbon's width, at the top of the upper coil as the ornament prints, or as near to there as it can be. It follows the words, the paring, the cutouts, the Sheet and the Print size.
 - It's on the Ornament tab, in the file and in the printout, drawn like the other holes, and it counts toward the thinnest tie. When the ornament has it, the line under the picture says to hang it by the hole.
 - It isn't one of the peel's marks. The apple and a wreath have none, and Mend and Clear all cutouts don't remove it. Ticking the box moves, changes or removes no letter and no cutout.
+- It has room only where it leaves at least 0.8 mm of paper to both edges and to every other hole, however fine the letters are.
 - The peel stays in one piece, and that comes first. Where the hole has no room, the ornament has none and the page says so. The box stays ticked, and the hole returns when there is room.
 
 ## Undo
@@ -101,8 +103,8 @@ Page tests cover a full field, paring, winding, cutouts, the wreath, the saved f
 - The figures are worked out once typing or paring has paused for 0.15 s, and until then the page says "Measuring…". Saving and printing measure at once. On the Apple tab the figures are the ornament's, and the browser's own Print there prints the table.
 - The tie is measured between the middles of the lines to cut along, and a thousandth is taken off. Life size allows for the knife's kerf, so it's exact where the ribbon is widest, and at most 1.6% over where it's thinner.
 - My own is set with the Across slider, and keeps its width while another size is chosen. On the screen, a picture of several sheets has heavier lines than it will print with, so that they show.
-- The hole to hang it by has room where the knife would cut a square patch round it, so it's never inside a letter. It also has to leave 0.8 mm of paper, or as much as the ornament's thinnest tie if that's less. So the ribbon has to be about 4.6 mm wide on paper, or 5.6 mm if nothing else is too fine to snip. The thinnest peel has no room on one sheet, and has it at Life size.
-- Ticking the box never changes the print's size, even at Easy to snip. The hole goes to the place with room that's nearest, in a straight line, to the ornament's highest point. That may be between two words, on an inner turn of the coil, or far along the peel. It gives way to cutouts that are added later.
+- The hole to hang it by has room where the knife would cut a square patch round it, so it's never inside a letter. To leave its 0.8 mm, it needs a ribbon that's at least 5.6 mm wide on paper. The thinnest peel has no room on one sheet, and has it at Life size.
+- Ticking the box never changes the print's size, even at Easy to snip. The hole goes to the place with room that's nearest, in a straight line, to the ornament's highest point. That may be between two words, on an inner turn of the coil, or far along the peel, even in the lower coil, with no notice. It gives way to cutouts that are added later.
 - The apple is a ball 8 cm across, which is only drawn in an apple's shape.
 - The rules above count squares, which shrink with the ribbon and grow with the print size. On one sheet of A4, the paper that holds a letter's middle is about 0.4 mm wide on the sample ornament, 0.17 mm with 240 characters, and 0.08 mm on the thinnest peel. In a wreath of eight it's a third of that.
 - A wreath is one picture of overlapping copies, to be cut round as a whole. Following every line, as a cutting machine would, parts the peels.

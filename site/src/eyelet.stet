@@ -6,7 +6,7 @@ import math { tau }
 import ./layout { Layout, caution }
 import ./peel { Peel }
 import ./point { Outline, Placement, Point, bounds, fine_corners, fine_path, heading, mix, shares }
-import ./printing { mm }
+import ./printing { mm, snippable }
 import ./ribbon { Spot, kerf }
 import ./sheet { Cuts, Drawing, Piece }
 import ./stencil { Patch, breadth }
@@ -40,15 +40,12 @@ pub fn punched(take pieces: List<Piece>, eyelet: Eyelet?) -> List<Piece> {
 // highest point. `drawing` is this peel's.
 pub fn eyelet_for(peel: Peel, drawing: Drawing, layout: Layout) -> Eyelet? {
   claim if drawing.placement is none { result is none }
-  claim if result is some(eyelet) {
-    peel.has_room_for(eyelet.patch) and eyelet.tie >= layout.finish.least_new_tie()
-  }
+  claim if result is some(eyelet) { peel.has_room_for(eyelet.patch) }
 
   // It nicks neither edge, and never turns an ornament that could be snipped into one that can't.
   claim if result is some(eyelet) {
     0 < eyelet.patch.top
       and eyelet.patch.bottom < breadth
-      and eyelet.tie > 0
       and layout.finish.with_tie(eyelet.tie).is_too_fine() == layout.finish.is_too_fine()
   }
 
@@ -62,7 +59,6 @@ pub fn eyelet_for(peel: Peel, drawing: Drawing, layout: Layout) -> Eyelet? {
 
   radius = F64(diameter) / 2.0 / layout.scale
   hundredth = F64(mm) / 100.0 / layout.scale
-  least_tie = layout.finish.least_new_tie()
   clearance = Clearance(cuts)
   var nearest: Eyelet? = none, reach = F64.infinity()
   for (i, distance) in steps.sorted_by(step => step.1) {
@@ -71,7 +67,7 @@ pub fn eyelet_for(peel: Peel, drawing: Drawing, layout: Layout) -> Eyelet? {
     width = max(from.width, to.width)
 
     // Passing over what's plainly too thin saves measuring every square of a fine peel.
-    if width * (1.0 - 2.0 * kerf) < 2.0 * (radius + F64(least_tie) * hundredth) { continue }
+    if width * (1.0 - 2.0 * kerf) < 2.0 * (radius + F64(snippable) * hundredth) { continue }
 
     for along in whole_up(from.along)..whole_up(to.along) {
       centre = from.middle.toward(to.middle, (F64(along) - from.along) / (to.along - from.along))
@@ -79,7 +75,7 @@ pub fn eyelet_for(peel: Peel, drawing: Drawing, layout: Layout) -> Eyelet? {
       patch = room_for(radius, along, width, peel, placement) else continue
       paper = clearance.round(centre, at_most: width) - radius - rounding
       tie = (caution * paper / hundredth).floor().to_int() else panic("a tie has a size")
-      if tie < least_tie { continue }
+      if tie < snippable { continue }
       nearest = Eyelet { centre, radius, patch, tie }
       reach = centre.distance_to(top)
     }

@@ -133,10 +133,18 @@ test "on any ornament it's in the nearest place that has room, and is left out o
 
 test "it gives way to letters at the top of the coil, and keeps out of their middles" {
   set_time_limit(120s)
-  hung =
-    Hung(peel_of("O".repeat(each(120, 240)), []), Printing { size: :my_own, own: each(30, 150) })
+  (letters, own) = each((120, 30), (120, 150), (240, 40), (240, 150))
+  hung = Hung(peel_of("O".repeat(letters), []), Printing { size: :my_own, own })
   eyelet = hung.eyelet else panic("the end of the ribbon is bare")
   expect hung.detour(eyelet) > 4.0
+  hung.expect_the_nearest_room()
+}
+
+test "a ribbon under 5.6 mm wide has none, however fine its letters are" {
+  hung = Hung(peel_of("O".repeat(240), []), Printing { size: :my_own, own: 30 })
+  middle = hung.peel.ribbon.length() / 2
+  expect 4.6 < hung.in_mm(hung.square(middle, 0).distance_to(hung.square(middle, 100))) < 5.6
+  expect hung.eyelet is none
   hung.expect_the_nearest_room()
 }
 

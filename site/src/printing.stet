@@ -48,18 +48,6 @@ pub data Finish { width: Int, height: Int, tie: Int?, is_one_sheet: Bool, fell_s
 
 pub fn Finish.is_too_fine(self) -> Bool { is_too_fine(@tie) }
 
-// The least paper that one more hole has to leave, so that the picture is no harder to snip.
-pub fn Finish.least_new_tie(self) -> Int {
-  claim 1 <= result <= 80
-  claim if @tie is some(thinnest) and thinnest < 80 {
-    result == max(thinnest, 1)
-  } else {
-    result == 80
-  }
-
-  (@tie else snippable).clamp(1, snippable)
-}
-
 // The same picture with one more hole, which leaves this much paper.
 pub fn Finish.with_tie(self, tie: Int) -> Finish {
   claim result == Finish { ..self, tie: result.tie }
@@ -67,7 +55,7 @@ pub fn Finish.with_tie(self, tie: Int) -> Finish {
   claim result.tie is some(figure) and figure <= tie and figure <= (@tie else tie)
 
   // So a size that was easy to snip still is, and one that wasn't has the same figure.
-  claim if tie >= @least_new_tie() {
+  claim if tie >= snippable {
     if @is_too_fine() { result.tie == @tie } else { not result.is_too_fine() }
   }
 
