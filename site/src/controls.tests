@@ -1,8 +1,10 @@
 // Where one step of Undo ends and the next begins, as a person goes from control to control.
+import json
 import test_tabs { BrowserTab, css, wait }
 import ./design { Design }
 import ./globe
 import ./point { Point }
+import ./printing { Printing }
 import ./steps { kept_design, open_studio, point_at }
 
 with test_tabs
@@ -71,4 +73,89 @@ test "a cut is one step with the widths that are set during it, by slider or by 
   tab.pointer_up()
   tab.click("Undo")
   expect kept_design(tab) == Design {} and tab.is_disabled("Undo")
+}
+
+type Means = mouse | touch | keys
+
+// Lean changes no design, but going to it is still leaving another control.
+table Control | label: Str {
+  words       | "Write them a sentence"
+  width       | "Width"
+  knife       | "Pare"
+  copies      | "Copies"
+  swirl       | "Swirl"
+  mix         | "Mix the papers"
+  across      | "Across"
+  lean        | "Lean"
+}
+
+fn push(tab: BrowserTab, target: Str, means: Means) {
+  match means {
+    :mouse => tab.click(target)
+    :touch => tab.tap(target)
+    :keys => tab.press_in(target, "space")
+  }
+}
+
+fn use_knife(tab: BrowserTab, means: Means) {
+  if tab.count(css(".stage.with-knife")) == 0 { tab.click("Knife") }
+  match means {
+    :mouse => hold_apple(tab)
+    :touch => {
+      tab.finger_down(css(".stage"), globe.middle.x, globe.middle.y)
+      wait(1s)
+      tab.finger_up()
+    }
+    :keys => {
+      push(tab, "Pare", means)
+      wait(1s)
+      push(tab, "Pause", means)
+    }
+  }
+}
+
+// Each turn leaves a slider somewhere new.
+fn use(tab: BrowserTab, control: Control, means: Means, turn: Int) {
+  if control is :copies | :swirl | :mix and not tab.is_visible("Copies") { tab.click("Wreath") }
+  share = 0.05 + 0.15 * F64(turn * 3 % 7)
+  match (control, means) {
+    (:knife, _) => use_knife(tab, means)
+    (:mix, _) => push(tab, control.label, means)
+    (:words, _) => {
+      push(tab, control.label, means)
+      tab.press(".")
+    }
+    (_, :mouse) => click_slider(tab, control.label, share)
+    (_, :touch) => slide_by_touch(tab, control.label, share)
+    (_, :keys) => tab.press_in(control.label, "left")
+  }
+}
+
+// The first control is used before and after each one, itself included.
+test "a step is all that was done with one control before the next, by mouse, touch or keys" {
+  set_time_limit(120s)
+  (first, means) = (each(Control.all), each(Means.all))
+  start = Design { message: "Hi", pared: 0.0, printing: Printing { size: :my_own } }
+  tab = open_studio()
+  tab.store(:local, "design", json.encode(start))
+
+  var befores = List<Design>(), stepping: Control? = none
+  for turn, control in Control.all.flat_map(other => [first, other]) {
+    // Each cut is a step of its own.
+    if stepping != some(control) or control == :knife { stepping = none }
+    before = kept_design(tab)
+    use(tab, control, means, turn)
+    if stepping is none and kept_design(tab) != before {
+      befores.push(before)
+      stepping = control
+    }
+  }
+
+  expect befores.size >= 7
+  for before in reverse befores {
+    tab.click("Undo")
+    expect kept_design(tab) == before
+  }
+
+  expect tab.is_disabled("Undo")
 }
