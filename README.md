@@ -94,7 +94,8 @@ Page tests cover a full field, paring, winding, cutouts, the wreath, the saved f
 - There's one history, and Undo and Redo only bring back a design that you had before. A reload, or a change in another tab, forgets it.
 - In the field or out of it, Ctrl+Z or Cmd+Z is the Undo button, and Ctrl+Shift+Z, Cmd+Shift+Z or Ctrl+Y is Redo. With nothing to undo or redo they change nothing, and don't stop the knife.
 - Undo and Redo in the browser's menu do nothing. Nor do the keys while an input method is composing a word, since it has them to itself.
-- Undo takes back what was done with one control. Wiping out words at a stroke starts a new step.
+- Undo takes back what was done with one control. Going to another starts a new step, by mouse, touch or keys, and so does wiping out words at a stroke.
+- A cut that's under way is one step, with any widths that are set during it. Typing while the knife runs makes several.
 
 ## Where the brief was silent
 
@@ -115,7 +116,7 @@ Page tests cover a full field, paring, winding, cutouts, the wreath, the saved f
 - A width holds from the depth of the apple at which it was set. If new words thin what's been pared, the knife may have a few millimetres to go before it's that deep again.
 - A cutout belongs to its place on the apple. If new words or a new width leave no room there, it comes in from the edge, and slides along the ribbon to the nearest room within six widths. It doesn't look above or below the words. Failing that, it's set aside until there is room. Once any cutout is mended, the rest belong where they're shown. A peel holds 200, counting those that are set aside.
 - "Discard them" removes just the cutouts that are set aside, and moves no mark that's on the peel. They don't return with the old words. "Clear all cutouts" removes every one, shown or set aside. Each is one step of Undo, and changes nothing else.
-- Width is disabled once the apple is pared, and only then does the page say that Pare afresh lets you choose another.
+- Once the apple is pared, neither Width nor a hand that's still on the apple changes the width. Only then does the page say that Pare afresh lets you choose another.
 - The knife pauses when its window is left, so that it can't save over work in another.
 - Saving gives the whole peel, even if the paring isn't finished.
 

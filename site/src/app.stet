@@ -12,7 +12,8 @@ view Page() {
     class="studio light on-{studio.print_choice.stock.name}"
     class.is-keepsake={easel.picture != :apple}
     on.keydown={undoing.hear_key(event)}
-    on.focusout={undoing.leave_control()}
+    on.pointerdown={undoing.hear_press(event.handle)}
+    on.focusout={undoing.hear_focus_leave(event.handle)}
   >
     <header>
       <h1>"One Long Peel"</h1>

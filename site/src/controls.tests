@@ -139,6 +139,9 @@ test "a step is all that was done with one control before the next, by mouse, to
   tab = open_studio()
   tab.store(:local, "design", json.encode(start))
 
+  // The knife can't cut until the sample's peel is back on the apple.
+  wait(2s)
+
   var befores = List<Design>(), stepping: Control? = none
   for turn, control in Control.all.flat_map(other => [first, other]) {
     // Each cut is a step of its own.

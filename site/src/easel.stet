@@ -139,25 +139,15 @@ view WreathDials(wreath: Wreath) {
         min="4"
         max="12"
         value={wreath.copies}
-        on.input={studio.arrange(Wreath { ..wreath, copies: value })}
+        on.input={studio.set_copies(value)}
       />
     </label>
     <label>
       "Swirl"
-      <input
-        type="range"
-        min="0"
-        max="60"
-        value={wreath.swirl}
-        on.input={studio.arrange(Wreath { ..wreath, swirl: value })}
-      />
+      <input type="range" min="0" max="60" value={wreath.swirl} on.input={studio.set_swirl(value)}/>
     </label>
     <label>
-      <input
-        type="checkbox"
-        checked={wreath.is_mixed}
-        on.change={studio.arrange(Wreath { ..wreath, is_mixed: checked })}
-      />
+      <input type="checkbox" checked={wreath.is_mixed} on.change={studio.mix_papers(checked)}/>
       "Mix the papers"
     </label>
   </div>

@@ -73,9 +73,10 @@ pub fn move(event: PointerEvent) {
   if held.pointer != event.id { return }
 
   if held.gesture is :guiding(first_width) {
-    studio.hold_knife(
-      first_width + ((point.y - held.start.y) / travel_per_width).round().to_int_clamped()
-    )
+    wish = first_width + ((point.y - held.start.y) / travel_per_width).round().to_int_clamped()
+
+    // A hand may stay on the apple after the cut is through.
+    if bench.is_paring { studio.hold_knife(wish, is_paring: true) }
   } else if held.gesture == :dragging or point.distance_to(held.start) > click_slop {
     drag(held, point)
     @grip = Grip { ..held, gesture: :dragging, last: point }

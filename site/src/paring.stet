@@ -25,7 +25,7 @@ pub view Paring() {
         aria-describedby={if studio.is_pared { "width-remark" } else { none }}
         disabled={studio.is_pared}
         value={Int(studio.width)}
-        on.input={studio.hold_knife(value)}
+        on.input={studio.hold_knife(value, bench.is_paring)}
       />
       <span class="width">{millimetres(studio.width)}</span>
     </div>

@@ -7,14 +7,15 @@ import ./printing { Centimetres, Printing }
 import ./spelling { message_from, spell }
 import ./spiral { thinnest }
 import ./variety { Variety }
-import ./wreath { Wreath }
+import ./wreath { Copies, Swirl }
 
 live saved = storage.slot("design", Design {}, on.outside_change: adopt_saved())
 
 pub var design = @saved.value
 
-// Changes that follow one another in the same activity are undone together.
-type Activity = writing | paring | arranging | sizing
+// Changes that follow one another in the same activity are undone together. No two controls share
+// one, except that a cut takes in the widths that are set during it.
+type Activity = writing | setting_width | paring | copying | swirling | mixing | sizing
 
 pub var history = undo.History<Design>.new(max_steps: 200)
 var activity: Activity? = none
@@ -64,9 +65,10 @@ fn shared_start(a: [Char], b: [Char]) -> Size {
 
 pub fn choose_variety(variety: Variety) { change(none, it => it.variety = variety) }
 
-pub fn hold_knife(wish: Int) {
+pub fn hold_knife(wish: Int, is_paring: Bool) {
   (depth, allowed) = (@cut_depth, wish.clamp(thinnest, @peel.widest()))
-  if allowed != @width { change(:paring, it => it.guide(depth, allowed)) }
+  if allowed == @width { return }
+  change(if is_paring { :paring } else { :setting_width }, it => it.guide(depth, allowed))
 }
 
 pub fn pare_to(progress: Progress) { change(:paring, it => it.pared = progress) }
@@ -87,7 +89,11 @@ pub fn discard_set_aside() { change(none, it => it.discard_set_aside()) }
 
 pub fn clear_cutouts() { change(none, it => it.cutouts.clear()) }
 
-pub fn arrange(wreath: Wreath) { change(:arranging, it => it.wreath = wreath) }
+pub fn set_copies(copies: Copies) { change(:copying, it => it.wreath.copies = copies) }
+
+pub fn set_swirl(swirl: Swirl) { change(:swirling, it => it.wreath.swirl = swirl) }
+
+pub fn mix_papers(is_mixed: Bool) { change(:mixing, it => it.wreath.is_mixed = is_mixed) }
 
 pub fn choose_printing(choice: Printing) { change(none, it => it.printing = choice) }
 

@@ -1,4 +1,5 @@
 // Undo and Redo, by button or by key. There's one history, in the field and out of it.
+import browser
 import icons { Icon }
 import widgets/shortcuts { Command, Listener }
 import ./bench
@@ -14,10 +15,13 @@ const commands: List<Command<Travel>> = [
 const commands_with_ctrl = commands + [Command { id: Travel.redo, label: "Redo", keys: "mod+y" }]
 
 var listener = Listener()
+var last_reached: EventTarget? = none
 
-// The listener would otherwise leave these keys to the field.
 pub fn hear_key(event: KeyEvent) {
+  hear_press(event.handle)
   known = if event.ctrl { commands_with_ctrl } else { commands }
+
+  // The listener would otherwise leave these keys to the field.
   if @listener.press(KeyEvent { ..event, in_text_field: false }, known) is some(way) { travel(way) }
 }
 
@@ -26,10 +30,19 @@ pub fn is_browsers_own(event: TextEvent) -> Bool {
   event.input_type is "historyUndo" | "historyRedo"
 }
 
+// A finger can go to another control and leave the focus where it was.
+pub fn hear_press(handle: EventHandle) { reach(browser.event_of(handle)?.target) }
+
+// A mouse moves a slider before the focus gets there, so what counts is where it's going.
+pub fn hear_focus_leave(handle: EventHandle) {
+  reach(browser.event_of(handle)?.as<FocusEvent>()?.related_target)
+}
+
 // What was done with one control is undone by itself. A cut that's under way stays one step, or
 // reaching for Undo would split it.
-pub fn leave_control() {
-  if not bench.is_paring { studio.end_step() }
+fn reach(control: EventTarget?) {
+  if control != @last_reached and not bench.is_paring { studio.end_step() }
+  @last_reached = control
 }
 
 fn can_travel(way: Travel) -> Bool {
