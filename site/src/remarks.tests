@@ -1,6 +1,6 @@
 // What the line under the picture says of Fill the gaps.
-import test_tabs { BrowserTab, css, role }
-import ./steps { kept_design, open_ornament, open_studio, write }
+import test_tabs { BrowserTab, css, role, wait }
+import ./steps { kept_design, open_ornament, open_studio, save, write }
 
 with test_tabs
 
@@ -38,4 +38,58 @@ test "at 200 cutouts the Ornament tab says so, and the Wreath tab then has its u
   expect line(tab) == no_more and is_on(tab, "Ornament")
   tab.click("Wreath")
   expect line(tab) == "The copies overlap, so cut round the whole wreath, and not round each peel."
+}
+
+const pictures: List<Text> = ["Apple", "Ornament", "Wreath"]
+
+test "on any tab, each press either adds cutouts or says why not, even while the knife runs" {
+  set_time_limit(120s)
+  (tab, picture) = (open_studio(), each(pictures))
+  if each(false, true) { tab.click("Pare") }
+  tab.click(picture)
+  for _ in 0..3 {
+    before = kept_design(tab).cutouts.size
+    has_added = fill(tab) > before
+    wait(500ms)
+    expect has_added != (tab.texts(css("#hint[role=status]")) == [no_gap]) and is_on(tab, picture)
+  }
+}
+
+// Gives the line as it was before the refusal.
+fn fill_until_refused(tab: BrowserTab) -> Text {
+  _ = fill(tab)
+  usual = line(tab)
+  _ = fill(tab)
+  expect line(tab) == no_gap
+  usual
+}
+
+type Change = words | width | paper | sheet | undo_and_redo | tab_and_back | in_another_window
+
+test "on any tab, any change of the design or the tab brings back the usual line" {
+  (tab, at) = (open_studio(), each(0..3))
+  tab.click(pictures[at])
+  usual = fill_until_refused(tab)
+  match each(Change.all) {
+    :words => write(tab, "Hi")
+    :width => tab.type("Width", "200")
+    :paper => tab.click("Green paper")
+    :sheet => tab.type("Sheet", "Letter")
+    :undo_and_redo => for button in ["Undo", "Redo"] { tab.click(button) }
+    :tab_and_back => for next in [at + 1, at] { tab.click(pictures[next % 3]) }
+    :in_another_window => tab.store(:local, "design", `{"message": "Hi"}`)
+  }
+
+  expect line(tab) == usual
+}
+
+test "under a picture to keep, a remark stays, but is never saved or printed" {
+  tab = open_studio()
+  tab.click(each("Ornament", "Wreath"))
+  _ = fill_until_refused(tab)
+  wait(1m)
+  file = save(tab)
+  expect line(tab) == no_gap and not file.contains("no gap")
+  tab.set_printing(true)
+  expect tab.is_visible(css(".sheet")) and not tab.is_visible(no_gap)
 }
