@@ -117,6 +117,7 @@ Page tests cover a full field, paring, winding, cutouts, the wreath, the saved f
 - A cutout belongs to its place on the apple. If new words or a new width leave no room there, it comes in from the edge, and slides along the ribbon to the nearest room within six widths. It doesn't look above or below the words. Failing that, it's set aside until there is room. Once any cutout is mended, the rest belong where they're shown. A peel holds 200, counting those that are set aside.
 - "Discard them" removes just the cutouts that are set aside, and moves no mark that's on the peel. They don't return with the old words. "Clear all cutouts" removes every one, shown or set aside. Each is one step of Undo, and changes nothing else.
 - Once the apple is pared, neither Width nor a hand that's still on the apple changes the width. Only then does the page say that Pare afresh lets you choose another.
+- Fill the gaps says why it refuses in the line under the picture, and stays on the tab that you're on. The usual line returns when you change the design, the tab or the tool, and on the Apple tab after 5 s in any case. A knife that's already running doesn't bring it back. Remarks are never printed or saved.
 - The knife pauses when its window is left, so that it can't save over work in another.
 - Saving gives the whole peel, even if the paring isn't finished.
 

@@ -26,6 +26,7 @@ pub fn show(wanted: Picture) {
   if wanted == @picture { return }
   hand.let_go()
   hand.look_away()
+  punching.drop_remark()
   @picture = wanted
   @zoom = Zoom.new()
   measure()
@@ -105,9 +106,7 @@ pub view Easel() {
     <tabs.Panel id="pictures">
       if @picture == :apple {
         <div class="frame"><Stage/></div>
-        <p id="hint" role="status" class.remark={punching.remark is not none}>
-          {punching.remark else hand.hint}
-        </p>
+        <Hint usual={hand.hint} remark={punching.fresh_remark}/>
       } else {
         <div class="frame" class.lines-only={@is_outline}>
           <Zoomable label="Close-up" zoom={edit @zoom}>
@@ -116,18 +115,25 @@ pub view Easel() {
         </div>
         if @picture == :wreath {
           <WreathDials wreath={studio.wreath}/>
-          <p id="hint">
-            "The copies overlap, so cut round the whole wreath, and not round each peel."
-          </p>
+          <Hint
+            usual="The copies overlap, so cut round the whole wreath, and not round each peel."
+            remark={punching.remark}
+          />
         } else {
           hanger = if @eyelet is none { "one coil" } else { "the hole" }
-          <p id="hint">
-            "The whole peel, as it will print. Cut round it, and hang it by {hanger}."
-          </p>
+          <Hint
+            usual="The whole peel, as it will print. Cut round it, and hang it by {hanger}."
+            remark={punching.remark}
+          />
         }
       }
     </tabs.Panel>
   </div>
+}
+
+// The line under the picture.
+view Hint(usual: Str, remark: Text?) {
+  <p id="hint" role="status" class.remark={remark is not none}>{remark else usual}</p>
 }
 
 view WreathDials(wreath: Wreath) {

@@ -27,7 +27,7 @@ pub var aim: Spot? = none
 var has_acted = false
 
 // A cutout that has just been made would otherwise be shown refusing itself.
-pub live trial = if punching.tool != :punch or (@has_acted and punching.remark is none) {
+pub live trial = if punching.tool != :punch or (@has_acted and punching.fresh_remark is none) {
   none
 } else {
   @aim.map(spot => studio.peel.try_punch(punching.punch, spot))

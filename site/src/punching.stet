@@ -13,12 +13,18 @@ pub type Tool = knife | punch | mend
 pub var tool = Tool.knife
 pub var punch = Punch { motif: :leaf, lean: 15 }
 
-// What came of the last thing that was tried, if that needs saying.
-pub var remark: Text? = none
+// What came of the last thing that was tried, if that needs saying. It holds for one revision of
+// the design, and is fresh for a few seconds.
+var told: Text? = none
+var told_at = 0
+pub live remark = if @told_at == studio.revision { @told } else { none }
+pub live fresh_remark = if tell.running { @remark } else { none }
+
+pub fn drop_remark() { @told = none }
 
 pub fn take_up(wanted: Tool) {
   @tool = wanted
-  @remark = none
+  drop_remark()
 }
 
 pub fn choose(motif: Motif) {
@@ -37,7 +43,7 @@ pub fn set_lean(lean: Lean) {
 }
 
 pub fn use_tool(spot: Spot) {
-  @remark = none
+  drop_remark()
   match @tool {
     :knife => {}
     :punch => cut_at(spot)
@@ -94,7 +100,7 @@ fn mend(index: Int) {
 action tell(words: Text) {
   restart if running
 
-  @remark = words
+  @told = words
+  @told_at = studio.revision
   await sleep(5s)
-  @remark = none
 }

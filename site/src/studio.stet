@@ -20,6 +20,9 @@ type Activity = writing | setting_width | paring | copying | swirling | mixing |
 pub var history = undo.History<Design>.new(max_steps: 200)
 var activity: Activity? = none
 
+// This counts the changes to the design, apart from the knife's advance.
+pub var revision = 0
+
 // These are kept apart so that a change to one doesn't redo the work for the others.
 pub live message = @design.message
 pub live guides = @design.guides
@@ -107,6 +110,7 @@ fn change(doing: Activity?, make_change: fn(edit Design)) {
   if changed == @design { return }
 
   if doing is none or doing != @activity { @history.record(@design) }
+  if doing != some(:paring) or changed.guides != @design.guides { @revision += 1 }
   @activity = doing
   @design = changed
   @saved.set(@design)
@@ -120,12 +124,15 @@ pub type Travel = undo | redo
 pub fn travel(way: Travel) {
   end_step()
   has_moved = if way == :undo { @history.undo(edit @design) } else { @history.redo(edit @design) }
-  if has_moved { @saved.set(@design) }
+  if not has_moved { return }
+  @revision += 1
+  @saved.set(@design)
 }
 
 // The history is dropped, since Undo would otherwise erase the other tab's work.
 fn adopt_saved() {
   end_step()
   @history.clear()
+  @revision += 1
   @design = @saved.value
 }
