@@ -1,5 +1,5 @@
 #!/usr/bin/env python3
-"""Works the sentence's field in ways that a page test can't: by the browser's own Undo and Redo."""
+"""Works the sentence's field as a page test can't: by an input method, and the browser's Undo."""
 import itertools
 import json
 import random
@@ -10,6 +10,7 @@ from chromium import drive, wait_until
 
 SAMPLE = "I would peel you an apple every day of my life"
 FIELD, UNDO, REDO = "#message", ".undoing button:first-child", ".undoing button:last-child"
+ORNAMENT = "[role=tab]:nth-of-type(2)"
 
 
 class Page:
@@ -43,6 +44,14 @@ class Page:
     def write(self, text):
         self.select(0, 999)
         self.type(text) if text else self.browser.press("Backspace", 8)
+
+    def put_in(self, text):
+        """This finishes a word that's being composed, and otherwise is like a paste."""
+        self.browser.call("Input.insertText", text=text)
+
+    def compose(self, word, caret):
+        self.browser.call("Input.imeSetComposition", text=word, selectionStart=caret,
+                          selectionEnd=caret)
 
     def use_menu(self, command):
         self.browser.press("Unidentified", 0, commands=[command])
@@ -104,6 +113,17 @@ def commands_change_nothing(page, seed):
         assert page.state() == before, (seed, turn, before, page.state())
 
 
+def leave_a_word_unfinished(page, leave):
+    old = "a" * 228 + " love Mum"
+    page.select(0, 999)
+    page.put_in(old)
+    page.select(0, 0)
+    for caret in [7, 1]:
+        page.compose("darling", caret)
+    leave(page)
+    assert page.words() == "dar" + old, page.words()
+
+
 def check_all(browser, address, _):
     browser.call("Emulation.setFocusEmulationEnabled", enabled=True)
     for use_command in [Page.use_menu, Page.use_script]:
@@ -111,6 +131,8 @@ def check_all(browser, address, _):
         undo_with_nothing_to_undo(Page(browser, address), use_command)
     for seed in range(6):
         commands_change_nothing(Page(browser, address), seed)
+    for leave in [lambda page: page.click(ORNAMENT), Page.load]:
+        leave_a_word_unfinished(Page(browser, address), leave)
 
 
 drive(check_all)
