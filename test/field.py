@@ -124,6 +124,51 @@ def leave_a_word_unfinished(page, leave):
     assert page.words() == "dar" + old, page.words()
 
 
+def units(text):
+    """Its length as the browser counts it."""
+    return len(text.encode("utf-16-le")) // 2
+
+
+def only_the_new_word_is_trimmed(page, seed):
+    """Wherever it's composed, wherever the caret goes, and however it's left.
+
+    There are few letters, so that the word often looks like what's beside it.
+    """
+    draw = random.Random(seed)
+    letters = lambda count: "".join(draw.choices("ab 愛🍎", k=count))
+    for turn in range(10):
+        room, selected = draw.choice([0, 1, 3, 9]), letters(draw.choice([0, 0, 2]))
+        rest = 240 - room - len(selected)
+        before = letters(draw.choice([0, 1, 100, rest]))
+        after = letters(rest - len(before))
+        page.select(0, 999)
+        page.put_in(before + selected + after)
+        page.select(units(before), units(before + selected))
+        for _ in range(3):
+            word = letters(draw.randint(1, 8))
+            page.compose(word, units(word[:draw.randint(0, len(word))]))
+            expected = before + word[:room + len(selected)] + after
+            assert page.design()["message"] == expected, (seed, turn, word)
+
+        match draw.choice(["finish", "click", "tab", "undo", "reload", "type at the end"]):
+            case "finish":
+                page.put_in(word)
+            case "click":
+                page.click("h1")
+            case "tab":
+                page.browser.press("Tab", 9)
+            case "undo":
+                page.use_menu("undo")
+                page.click("h1")
+            case "reload":
+                page.load()
+            case "type at the end":
+                page.select(999, 999)
+                page.type("x")
+                expected = (expected + "x")[:240]
+        assert page.words() == expected, (seed, turn, word)
+
+
 def check_all(browser, address, _):
     browser.call("Emulation.setFocusEmulationEnabled", enabled=True)
     for use_command in [Page.use_menu, Page.use_script]:
@@ -133,6 +178,8 @@ def check_all(browser, address, _):
         commands_change_nothing(Page(browser, address), seed)
     for leave in [lambda page: page.click(ORNAMENT), Page.load]:
         leave_a_word_unfinished(Page(browser, address), leave)
+    for seed in range(5):
+        only_the_new_word_is_trimmed(Page(browser, address), seed)
 
 
 drive(check_all)
