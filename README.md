@@ -109,7 +109,7 @@ Page tests cover a full field, paring, winding, cutouts, the wreath, the saved f
 - The apple is a ball 8 cm across, which is only drawn in an apple's shape.
 - The rules above count squares, which shrink with the ribbon and grow with the print size. On one sheet of A4, the paper that holds a letter's middle is about 0.4 mm wide on the sample ornament, 0.17 mm with 240 characters, and 0.08 mm on the thinnest peel. In a wreath of eight it's a third of that.
 - A wreath is one picture of overlapping copies, to be cut round as a whole. Following every line, as a cutting machine would, parts the peels.
-- The field takes 240 characters as the counter counts them, so 🍎 is one. Of an edit that would go over, it takes what fits, and the words that were already there stay. A word that an input method is still composing is trimmed when it's finished.
+- The field takes 240 characters as the counter counts them, so 🍎 is one. Of an edit that would go over, it takes what fits, and the words that were already there stay. A word that an input method is composing is trimmed from its end when it's finished or left, by a reload too, wherever the caret is.
 - The alphabet is the page's own: Latin capitals with most accents, Đ, Ð and Þ, digits, common punctuation and ♥. A ring is cut as a ring, a caron is pointed and a breve is round. Đ and Ð look alike. The page lists any character that it leaves out or that loses an accent.
 - The words can be changed at any time, and the peel is worked out again, thinner if need be. Writing over the half-pared sample starts a whole apple, at the width that was last set, or else at its full width.
 - At the widest cut, the words are set close in the middle of the S. On a thinner peel of one width they spread out about the middle, with equal gaps. Guiding the knife moves no letter that it has passed, and that comes first: a sentence starts early enough for the rest to fit if the knife goes back to its widest. So a very lopsided one can be off the middle, at worst by about a ninth of the peel, for a single word of 200 letters.
@@ -128,6 +128,7 @@ It's all in site/src. proofs/found has proofs that took the prover a long search
 | Files | What they have |
 |-|-|
 | stencil, lettering, spiral, tape, nudging, printing, tiling | The proved rules |
+| editing | How much of an edit the field takes |
 | strokes, alphabet, spelling, motifs, shape | The shapes of letters and cutouts |
 | spreading | Where each word would like to start |
 | ribbon, flat, peel, design, variety | A whole peel, worked out from what someone chose, and proved to use those rules |

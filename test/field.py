@@ -124,6 +124,20 @@ def leave_a_word_unfinished(page, leave):
     assert page.words() == "dar" + old, page.words()
 
 
+def go_on_after_a_key_elsewhere(page):
+    """Chromium keeps the word open meanwhile."""
+    old = "a" * 228 + " love Mum"
+    page.select(0, 999)
+    page.put_in(old)
+    page.select(0, 0)
+    page.compose("d", 1)
+    page.select(999, 999)
+    page.type("!")
+    page.compose("darling", 1)
+    page.click(ORNAMENT)
+    assert page.words() == f"d{old}!", page.words()
+
+
 def units(text):
     """Its length as the browser counts it."""
     return len(text.encode("utf-16-le")) // 2
@@ -165,6 +179,7 @@ def only_the_new_word_is_trimmed(page, seed):
             case "type at the end":
                 page.select(999, 999)
                 page.type("x")
+                page.click("h1")
                 expected = (expected + "x")[:240]
         assert page.words() == expected, (seed, turn, word)
 
@@ -178,6 +193,7 @@ def check_all(browser, address, _):
         commands_change_nothing(Page(browser, address), seed)
     for leave in [lambda page: page.click(ORNAMENT), Page.load]:
         leave_a_word_unfinished(Page(browser, address), leave)
+    go_on_after_a_key_elsewhere(Page(browser, address))
     for seed in range(5):
         only_the_new_word_is_trimmed(Page(browser, address), seed)
 

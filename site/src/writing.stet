@@ -1,8 +1,13 @@
 // The controls for the message and the paper.
-import ./spelling { longest_message, message_from }
+import ./editing { Gap }
+import ./spelling { longest_message }
 import ./studio
 import ./undoing
 import ./variety { Variety }
+
+// Where an input method last began a word, and whether the field still has more of it than fits.
+var word_gap = Gap {}
+var is_overfull = false
 
 pub view Writing() {
   <section class="writing">
@@ -13,6 +18,8 @@ pub view Writing() {
       placeholder="Who would you peel an apple for?"
       value={studio.design.message[..]}
       on.beforeinput={if undoing.is_browsers_own(event) { event.prevent_default() }}
+      on.compositionstart={start_word(value, event.selection)}
+      on.compositionend={@is_overfull = false}
       on.input={hear_edit(value, event)}
     ></textarea>
     <div class="row">
@@ -32,22 +39,30 @@ pub view Writing() {
   </section>
 }
 
-// This does the job of maxlength, which counts most emoji as two. What was just put in ends at the
-// caret, so that's where any characters that don't fit are taken from.
-fn hear_edit(typed: Str, event: TextEvent) {
-  // An Undo that comes with no warning can't be prevented, but the field is then put back.
-  if undoing.is_browsers_own(event) { return }
+fn start_word(text: Str, selection: (Int, Int)?) {
+  (start, end) = selection else (text.size, text.size)
+  @word_gap = Gap { before: text[..start], after: text[end..] }
+}
 
+// What's typed or pasted ends at the caret, but an input method can put the caret anywhere.
+fn hear_edit(typed: Str, event: TextEvent) {
   caret = event.selection.map(((_, end)) => end) else typed.size
-  (before, after) = (typed[..caret], typed[caret..])
-  kept = message_from(before, reserved: after.char_count())
-  if kept == before { return studio.write(typed) }
+  gap = if event.is_composing or @is_overfull { @word_gap } else { Gap { after: typed[caret..] } }
+  fits = typed.char_count() <= longest_message
+  @is_overfull = event.is_composing and not fits
+
+  // An edit that isn't written is taken out of the field again.
+  if undoing.is_browsers_own(event) { return }
+  if fits { return studio.write(typed) }
+  message = gap.trim(typed) else return
 
   studio.end_step()
-  studio.write(kept + after)
+  studio.write(message)
 
   // An input method has the field to itself until its word is finished.
-  if not event.is_composing { Window.place_caret("message", kept) }
+  if not event.is_composing {
+    Window.place_caret("message", message[..message.size - gap.after.size])
+  }
 }
 
 view Papers() {

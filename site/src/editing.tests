@@ -1,0 +1,15 @@
+test "the new text keeps as much of its start as there's room for" (new: Text, room: u8, at: u8) {
+  old_words = "🍎 ab".repeat(60).chars.list()[room % 16..]
+  cut = min(Int(at), old_words.size)
+  gap = Gap { before: text_of(old_words[..cut]), after: text_of(old_words[cut..]) }
+  start = text_of(new.chars.list()[..min(Int(room % 16), new.char_count())])
+  expect gap.trim(gap.before + new + gap.after) == Message.of(gap.before + start + gap.after)
+}
+
+fn text_of(characters: [Char]) -> Text { characters.map(character => "{character}").join("") }
+
+test "text that's too long is turned down if it wasn't put in the gap" {
+  gap = Gap { before: "Dear ", after: " Mum".repeat(58) }
+  expect gap.trim("Oh, Dear old{gap.after}") is none
+  expect gap.trim("Dear old{gap.after}!") is none
+}
