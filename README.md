@@ -68,6 +68,12 @@ These gaps apply to every rule below:
 - Tested, on generated ornaments and sizes: there is a hole when there's room for one. It's round and 4 mm across within 0.01 mm, is in the ribbon's middle, keeps to its patch to within a square, and meets no cut. The paper round it is compared with a plain measure. A plain search finds no nearer place with room to spare, and none at all if the hole is left out.
 - Tested: ticking the box adds that one hole to the saved file, and changes no other cut, nor the size. The peel is worked out without knowing of the box. test/sheets.py finds the hole on the printed pages, once and 4 mm across.
 
+**Typing into a full field removes no words that were there.**
+- Checked on every call, and proved never to be skipped: a trim keeps the words that it's told are on each side of the edit. For typing or pasting, it's told only of those after the caret.
+- Tested: finding those words, that the ones before the caret stay too, and that the field takes all that fits. test/field.py composes words in Chromium, moves the caret, and leaves them in six ways. No real input method has been tried.
+
+**Undo and Redo only bring back a design that you had.** This is only tested. The buttons and the keys are compared with a plain list of designs, wherever the focus is. The steps are checked for each pair of eight controls, by mouse, touch and keys. test/field.py checks that the browser's own commands change nothing. Touch and a Mac's keys were emulated.
+
 Page tests cover a full field, paring, winding, cutouts, the wreath, the saved files, Undo, reloading, two tabs at once, interrupted touches and a phone's screen. Nobody has yet cut one from real paper.
 
 ## Printing
@@ -116,10 +122,11 @@ Page tests cover a full field, paring, winding, cutouts, the wreath, the saved f
 - A width holds from the depth of the apple at which it was set. If new words thin what's been pared, the knife may have a few millimetres to go before it's that deep again.
 - A cutout belongs to its place on the apple. If new words or a new width leave no room there, it comes in from the edge, and slides along the ribbon to the nearest room within six widths. It doesn't look above or below the words. Failing that, it's set aside until there is room. Once any cutout is mended, the rest belong where they're shown. A peel holds 200, counting those that are set aside.
 - "Discard them" removes just the cutouts that are set aside, and moves no mark that's on the peel. They don't return with the old words. "Clear all cutouts" removes every one, shown or set aside. Each is one step of Undo, and changes nothing else.
-- Once the apple is pared, neither Width nor a hand that's still on the apple changes the width. Only then does the page say that Pare afresh lets you choose another.
-- Fill the gaps says why it refuses in the line under the picture, and stays on the tab that you're on. The usual line returns when you change the design, the tab or the tool, and on the Apple tab after 5 s in any case. A knife that's already running doesn't bring it back. Remarks are never printed or saved.
+- Width is disabled once the apple is pared, and only then does the page say that Pare afresh lets you choose another. A hand that stays on the apple then sets no width either.
+- Fill the gaps says why it refuses in the line under the picture, and stays on the tab that you're on. The usual line returns when you change the design, the tab or the tool, and on the Apple tab after 5 s in any case. A running knife doesn't count as a change. Remarks are never printed or saved.
 - The knife pauses when its window is left, so that it can't save over work in another.
-- Saving gives the whole peel, even if the paring isn't finished.
+- Saving gives the whole peel, even if the paring isn't finished. A reload turns Outline only off.
+- In high-contrast colours, the papers that aren't chosen are rings.
 
 ## The code
 
