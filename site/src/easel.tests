@@ -1,6 +1,6 @@
-import test_tabs { css, wait }
+import test_tabs { BrowserTab, css, wait }
 import ./helpers { area_of }
-import ./steps { choose_own_size, drawn, open_ornament, open_studio, write }
+import ./steps { choose_own_size, drawn, is_on, open_ornament, open_studio, outline_only, write }
 
 with test_tabs
 
@@ -63,4 +63,35 @@ test "at life size, I love you on the thinnest peel takes five sheets" {
   tab.type("Print size", "Life size")
   wait(1s)
   expect tab.texts(css(".joins text")) == ["A1", "B1", "B2", "B3", "C3"]
+}
+
+test "Outline only leaves just the Apple tab, and is no part of the design" {
+  tab = open_studio()
+  tab.click(outline_only)
+  expect is_on(tab, "Ornament") and tab.is_checked(outline_only) and tab.is_disabled("Undo")
+  tab.click("Wreath")
+  for is_ticked in [false, true] {
+    tab.click(outline_only)
+    expect is_on(tab, "Wreath") and tab.is_checked(outline_only) == is_ticked
+  }
+
+  tab.reload()
+  expect is_on(tab, "Apple") and not tab.is_checked(outline_only)
+}
+
+fn is_close_up(tab: BrowserTab) -> Bool {
+  wait(1s)
+  tab.bounding_box(css(".sheet")).width > tab.bounding_box(css(".frame")).width
+}
+
+test "going to another tab or saving ends a close-up" {
+  tab = open_ornament()
+  for button in ["Wreath", "Save the picture"] {
+    tab.click("Zoom in")
+    expect is_close_up(tab)
+    tab.click(button)
+    expect not is_close_up(tab) and is_on(tab, "Wreath")
+  }
+
+  expect tab.is_visible("Saved as one-long-peel-wreath.svg")
 }

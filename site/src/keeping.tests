@@ -4,7 +4,7 @@ import test_tabs { css, role, wait }
 import ./helpers { crosses_itself, encloses, meeting_in }
 import ./painting { layers_in }
 import ./point { Outline }
-import ./steps { drawn, open_studio, outline_only, write }
+import ./steps { drawn, hole_to_hang, open_studio, outline_only, write }
 
 with test_tabs
 
@@ -106,6 +106,8 @@ test "names are cut with their own letters, and no two of their cuts meet" {
   expect meeting_in(paths_in(file).flat_map(cuts => cuts)) == none
 }
 
+fn fingerprint(file: [u8]) -> Text { codec.hex(sha256(file)[..8]) }
+
 // These are the fingerprints of the files that were saved before there was a choice of size.
 test "on one sheet of A4, the sample's files are just as they always were" {
   (picture, colored, outlined) = each(
@@ -118,5 +120,21 @@ test "on one sheet of A4, the sample's files are just as they always were" {
     tab.click(button)
   }
 
-  expect tab.downloads().map(file => codec.hex(sha256(file.body)[..8])) == [colored, outlined]
+  expect tab.downloads().map(file => fingerprint(file.body)) == [colored, outlined]
+}
+
+test "with cutouts, the hole and a size of one's own, the files are the same to the byte" {
+  set_time_limit(120s)
+  tab = open_studio()
+  for button in ["Green paper", "Fill the gaps"] { tab.click(button) }
+  for (label, value) in [("Sheet", "Letter"), ("Print size", "My own")] { tab.type(label, value) }
+  tab.click(hole_to_hang)
+  expect tab.is_visible("Its thinnest tie is 0.56 mm.")
+  ornament = steps.save(tab)
+  expect ornament.size == 63_311 and fingerprint(ornament) == "8f3218f0ec49cd6a"
+
+  for button in ["Wreath", "Mix the papers"] { tab.click(button) }
+  expect fingerprint(steps.save(tab)) == "9113832eeb61ac63"
+  tab.click(outline_only)
+  expect fingerprint(steps.save(tab)) == "7f9838321ca0247c"
 }

@@ -1,17 +1,11 @@
-// What the line under the picture says of Fill the gaps.
-import test_tabs { BrowserTab, css, role, wait }
-import ./steps { kept_design, open_ornament, open_studio, save, write }
+// What the line under the picture says, and for how long.
+import test_tabs { BrowserTab, css, wait }
+import ./steps { is_on, kept_design, line, open_ornament, open_studio, save, write }
 
 with test_tabs
 
 const no_gap = "There’s no gap left that’s large enough."
 const no_more = "One peel holds 200 cutouts. Mend some to cut more."
-
-fn line(tab: BrowserTab) -> Text { tab.texts(css("#hint")).join("") }
-
-fn is_on(tab: BrowserTab, picture: Str) -> Bool {
-  tab.attribute(role(:tab, picture), "aria-selected") == some("true")
-}
 
 // Returns how many cutouts there then are.
 fn fill(tab: BrowserTab) -> Size {
@@ -92,4 +86,55 @@ test "under a picture to keep, a remark stays, but is never saved or printed" {
   expect line(tab) == no_gap and not file.contains("no gap")
   tab.set_printing(true)
   expect tab.is_visible(css(".sheet")) and not tab.is_visible(no_gap)
+}
+
+test "the usual line says how to use the tool that's in hand" {
+  tab = open_studio()
+  expect line(tab)
+    == "Press and hold the apple to pare it. Slide up for a thinner cut, and down for a wider one."
+  tab.click("Wind it back")
+  expect line(tab) == "Drag the apple to turn it. Point at any mark to find its matching place."
+  tab.click("Pip")
+  expect line(tab)
+    == "Press the peel or the apple to cut a pip there, or use the arrow keys and Enter. Hold Shift for finer steps."
+}
+
+test "on the Apple tab, a remark is still there after 4 s, and is gone after 6 s" {
+  tab = open_studio()
+  write(tab, "O")
+  tab.click("Mend")
+  for key in ["up", "enter"] { tab.press_in(css(".stage"), key) }
+  expect line(tab) == "To mend a letter, change your sentence."
+  wait(4s)
+  expect line(tab) == "To mend a letter, change your sentence."
+  wait(2s)
+  expect line(tab)
+    == "Press a cutout to close it up again, or use the arrow keys and Enter. Hold Shift for finer steps."
+}
+
+test "moving Lean ends a remark and stays on the Wreath tab, but Pip goes to the apple" {
+  tab = open_studio()
+  tab.click("Wreath")
+  _ = fill_until_refused(tab)
+  tab.type("Lean", "30")
+  expect is_on(tab, "Wreath")
+  expect line(tab) == "The copies overlap, so cut round the whole wreath, and not round each peel."
+  tab.click("Pip")
+  expect is_on(tab, "Apple")
+}
+
+test "once the tool is used, its preview stays only while the line says why it refused" {
+  tab = open_studio()
+  write(tab, "O")
+  tab.click("Leaf")
+  for key in ["up", "enter"] { tab.press_in(css(".stage"), key) }
+  wait(4s)
+  expect tab.count(css(".preview.refused")) == 1
+  wait(2s)
+  expect tab.count(css(".preview")) == 0
+
+  for _ in 0..4 { tab.press("right") }
+  expect tab.count(css(".preview")) == 1
+  tab.press("enter")
+  expect kept_design(tab).cutouts.size == 1 and tab.count(css(".preview")) == 0
 }

@@ -245,3 +245,15 @@ test "an older design opens on A4 and One sheet" {
   expect tab.value("Write them a sentence") == "For Ada"
   expect tab.value("Sheet") == "a4" and tab.value("Print size") == "one_sheet"
 }
+
+test "My own keeps its width while another size is chosen" {
+  tab = open_studio()
+  choose_own_size(tab, 77)
+  tab.type("Print size", "Life size")
+  expect outcome(tab)[0].starts_with("The ornament is 43.2 by 28.6 cm")
+  tab.type("Print size", "My own")
+  expect outcome(tab) == [
+    "The ornament is 77.0 by 51.0 cm, on 5 sheets out of 3 rows and 3 columns.",
+    "Its thinnest tie is 1.19 mm.",
+  ]
+}

@@ -1,6 +1,6 @@
 // Steps and questions that the page's tests share.
 import json
-import test_tabs { BrowserTab, css, open_tab, wait }
+import test_tabs { BrowserTab, css, open_tab, role, wait }
 import ./design { Design }
 import ./helpers { outlines_in }
 import ./painting { Paper, on_paper }
@@ -15,6 +15,13 @@ pub fn write(tab: BrowserTab, message: Str) { tab.type("Write them a sentence", 
 pub fn kept_design(tab: BrowserTab) -> Design {
   json.decode<Design>(tab.stored(:local, "design") else return Design {})
 }
+
+pub fn is_on(tab: BrowserTab, picture: Str) -> Bool {
+  tab.attribute(role(:tab, picture), "aria-selected") == some("true")
+}
+
+// The line under the picture.
+pub fn line(tab: BrowserTab) -> Text { tab.texts(css("#hint")).join("") }
 
 // The outlines that one <path> draws.
 pub fn drawn(tab: BrowserTab, selector: Str) -> List<Outline> {

@@ -171,3 +171,13 @@ test "a window that's been left saves nothing, whatever it was doing" {
   wait(6s)
   expect tab.stored(:local, "design") is none
 }
+
+test "typing is two steps if the window was left, or a key didn't fit, in between" {
+  (tab, full) = (open_studio(), " ".repeat(240))
+  steps.write(tab, "")
+  tab.paste(field, full)
+  if each(false, true) { leave_in_view(tab) } else { tab.press("x") }
+  tab.press("backspace")
+  tab.click("Undo")
+  expect tab.value(field) == full
+}

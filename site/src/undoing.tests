@@ -124,3 +124,17 @@ test "however changes, Undo and Redo are mixed, there's one history" {
 
   expect_one_history(deeds)
 }
+
+test "Undo goes back 200 steps and no further, and Cmd+Y isn't Redo" {
+  set_time_limit(120s)
+  tab = open_studio()
+  for turn in 0..201 { tab.click(if turn % 2 == 0 { "Green paper" } else { "Damson paper" }) }
+  for _ in 0..200 {
+    expect tab.is_enabled("Undo")
+    tab.click("Undo")
+  }
+
+  expect tab.is_disabled("Undo") and kept_design(tab) == Design { variety: :green }
+  tab.press("meta+y")
+  expect tab.is_disabled("Undo") and kept_design(tab) == Design { variety: :green }
+}
