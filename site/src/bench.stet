@@ -1,6 +1,7 @@
 // How the apple and its peel are moving.
 import math { pi, tau }
 import ./globe { Globe }
+import ./history
 import ./point { Point }
 import ./pose { Pose, globe_for, settled }
 import ./ribbon { Spot }
@@ -49,7 +50,7 @@ pub fn start_paring() {
 
 pub fn stop_paring() {
   @is_paring = false
-  studio.end_step()
+  history.hear(:knife_put_down)
 }
 
 // Once the peel is on, the apple turns once round to show its words.

@@ -17,3 +17,16 @@ pub fn Gap.trim(self, typed: Str) -> Message? {
   kept = message_from(try typed.strip_suffix(@after), reserved: @after.char_count())
   if kept.starts_with(@before) { Message.of(kept + @after) } else { none }
 }
+
+// An edit replaces one run of characters, and keeps those on each side of it.
+pub fn count_erased(before: Str, after: Str) -> Int {
+  (was, now) = (before.chars.list(), after.chars.list())
+  start = shared_start(was, now)
+  was.size - start - shared_start(was[start..].reversed(), now[start..].reversed())
+}
+
+fn shared_start(a: [Char], b: [Char]) -> Size {
+  var count: Size = 0
+  while count < min(a.size, b.size) and a[count] == b[count] { count += 1 }
+  count
+}

@@ -13,3 +13,11 @@ test "text that's too long is turned down if it wasn't put in the gap" {
   expect gap.trim("Oh, Dear old{gap.after}") is none
   expect gap.trim("Dear old{gap.after}!") is none
 }
+
+test count_erased {
+  "For Zoë", "For Zo"       => 1
+  "For Zoë", "For dear Zoë" => 0
+  "For Zoë!", "For Ada!"    => 3
+  "aaa", "a"                => 2
+  "", "a"                   => 0
+}

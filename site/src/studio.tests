@@ -98,14 +98,6 @@ test "a slip that's corrected while typing is undone with its sentence" {
   expect tab.is_disabled("Undo")
 }
 
-test count_erased {
-  "For Zoë", "For Zo"       => 1
-  "For Zoë", "For dear Zoë" => 0
-  "For Zoë!", "For Ada!"    => 3
-  "aaa", "a"                => 2
-  "", "a"                   => 0
-}
-
 type Deed = write_over | wipe | add_word | erase_letter | set_width | set_copies | set_swirl | mix
 
 // Each is what a person would call one change. Only writing over and wiping stay in the field.

@@ -4,7 +4,8 @@ import icons { Icon }
 import widgets/shortcuts { Command, Listener }
 import ./bench
 import ./hand
-import ./studio { Travel }
+import ./history { Travel, can_travel }
+import ./studio
 
 const commands: List<Command<Travel>> = [
   Command { id: Travel.undo, label: "Undo", keys: "mod+z" },
@@ -38,15 +39,9 @@ pub fn hear_focus_leave(handle: EventHandle) {
   reach(browser.event_of(handle)?.as<FocusEvent>()?.related_target)
 }
 
-// What was done with one control is undone by itself. A cut that's under way stays one step, or
-// reaching for Undo would split it.
 fn reach(control: EventTarget?) {
-  if control != @last_reached and not bench.is_paring { studio.end_step() }
+  if control != @last_reached { history.hear(:reached_another_control(bench.is_paring)) }
   @last_reached = control
-}
-
-fn can_travel(way: Travel) -> Bool {
-  if way == :undo { studio.history.can_undo() } else { studio.history.can_redo() }
 }
 
 fn travel(way: Travel) {

@@ -128,7 +128,10 @@ test "however changes, Undo and Redo are mixed, there's one history" {
 test "Undo goes back 200 steps and no further, and Cmd+Y isn't Redo" {
   set_time_limit(120s)
   tab = open_studio()
-  for turn in 0..201 { tab.click(if turn % 2 == 0 { "Green paper" } else { "Damson paper" }) }
+  for turn in 0..201 {
+    tab.click(if turn % 2 == 0 { "Green paper" } else { "Damson paper" })
+  }
+
   for _ in 0..200 {
     expect tab.is_enabled("Undo")
     tab.click("Undo")

@@ -56,8 +56,7 @@ fn hear_edit(typed: Str, event: TextEvent) {
   if fits { return studio.write(typed) }
   message = gap.trim(typed) else return
 
-  studio.end_step()
-  studio.write(message)
+  studio.write(message, was_trimmed: true)
 
   // An input method has the field to itself until its word is finished.
   if not event.is_composing {
