@@ -5,12 +5,13 @@ import ./keeping { Keeping, Pages }
 import ./paring { Paring }
 import ./studio
 import ./undoing
+import ./viewing
 import ./writing { Writing }
 
 view Page() {
   <main
     class="studio light on-{studio.print_choice.stock.name}"
-    class.is-keepsake={easel.picture != :apple}
+    class.is-keepsake={viewing.picture != :apple}
     on.keydown={undoing.hear_key(event)}
     on.pointerdown={undoing.hear_press(event.handle)}
     on.focusout={undoing.hear_focus_leave(event.handle)}

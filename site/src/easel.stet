@@ -4,52 +4,45 @@ import widgets/tabs
 import ./eyelet { eyelet_for, punched }
 import ./hand
 import ./layout { Layout, Survey }
-import ./punching
+import ./remarks
 import ./sheet
 import ./sheet_view { Sheet }
 import ./stage { Stage }
 import ./studio
 import ./undoing { UndoButtons }
+import ./viewing { Picture }
 import ./wreath { Wreath }
 
-pub table Picture | label: Str {
-  apple           | "Apple"
-  ornament        | "Ornament"
-  wreath          | "Wreath"
-}
-
-pub var picture = Picture.apple
-pub var is_outline = false
 var zoom = Zoom.new()
 
 pub fn show(wanted: Picture) {
-  if wanted == @picture { return }
+  if wanted == viewing.picture { return }
   hand.let_go()
   hand.look_away()
-  punching.drop_remark()
-  @picture = wanted
+  remarks.hear(:tab_changed)
+  viewing.set_picture(wanted)
   @zoom = Zoom.new()
   measure()
 }
 
 // Shows all of what would be saved or printed.
 pub fn show_keepsake() {
-  if @picture == :apple { show(:ornament) }
+  if viewing.picture == :apple { show(:ornament) }
   @zoom = Zoom.new()
   measure()
 }
 
 pub fn show_outline(is_wanted: Bool) {
-  if @picture == :apple { show(:ornament) }
-  @is_outline = is_wanted
+  if viewing.picture == :apple { show(:ornament) }
+  viewing.set_outline(is_wanted)
 }
 
 pub fn ask_for_eyelet(is_wanted: Bool) {
-  if is_wanted and @picture == :apple { show(:ornament) }
+  if is_wanted and viewing.picture == :apple { show(:ornament) }
   studio.ask_for_eyelet(is_wanted)
 }
 
-pub live is_wreath = @picture == :wreath
+pub live is_wreath = viewing.picture == :wreath
 
 // The wreath if that's showing, and otherwise the ornament.
 live drawing = if @is_wreath {
@@ -88,7 +81,7 @@ pub fn measure() {
 }
 
 pub fn caption() -> Text {
-  "A {if @picture == :wreath { "wreath" } else { "peel" }} that says: {studio.spelling.words()}"
+  "A {if viewing.picture == :wreath { "wreath" } else { "peel" }} that says: {studio.spelling.words()}"
 }
 
 pub view Easel() {
@@ -97,34 +90,28 @@ pub view Easel() {
       id="pictures"
       aria-label="Pictures"
       items={Picture.all}
-      selected={@picture}
+      selected={viewing.picture}
       on.select={show(value)}
     >
       view label(tab) { {tab.label} }
     </tabs.Tabs>
     <UndoButtons/>
     <tabs.Panel id="pictures">
-      if @picture == :apple {
+      if viewing.picture == :apple {
         <div class="frame"><Stage/></div>
-        <Hint usual={hand.hint} remark={punching.fresh_remark}/>
+        <Hint usual={hand.hint}/>
       } else {
-        <div class="frame" class.lines-only={@is_outline}>
+        <div class="frame" class.lines-only={viewing.is_outline}>
           <Zoomable label="Close-up" zoom={edit @zoom}>
             <Sheet pieces={@pieces} layout={@plan} label={caption()}/>
           </Zoomable>
         </div>
-        if @picture == :wreath {
+        if viewing.picture == :wreath {
           <WreathDials wreath={studio.wreath}/>
-          <Hint
-            usual="The copies overlap, so cut round the whole wreath, and not round each peel."
-            remark={punching.remark}
-          />
+          <Hint usual="The copies overlap, so cut round the whole wreath, and not round each peel."/>
         } else {
           hanger = if @eyelet is none { "one coil" } else { "the hole" }
-          <Hint
-            usual="The whole peel, as it will print. Cut round it, and hang it by {hanger}."
-            remark={punching.remark}
-          />
+          <Hint usual="The whole peel, as it will print. Cut round it, and hang it by {hanger}."/>
         }
       }
     </tabs.Panel>
@@ -132,7 +119,9 @@ pub view Easel() {
 }
 
 // The line under the picture.
-view Hint(usual: Str, remark: Text?) {
+view Hint(usual: Str) {
+  remark = remarks.current?.words
+
   <p id="hint" role="status" class.remark={remark is not none}>{remark else usual}</p>
 }
 

@@ -4,6 +4,7 @@ import ./globe
 import ./picking { pick }
 import ./point { Point }
 import ./punching
+import ./remarks
 import ./ribbon { Spot }
 import ./sheet
 import ./stencil { breadth }
@@ -26,11 +27,14 @@ pub var aim: Spot? = none
 // Whether the tool has been used since the aim last moved.
 var has_acted = false
 
-// A cutout that has just been made would otherwise be shown refusing itself.
-pub live trial = if punching.tool != :punch or (@has_acted and punching.fresh_remark is none) {
-  none
-} else {
+// A cutout that has just been made would otherwise be shown refusing itself. One that was refused
+// is still shown, for as long as the page says why.
+live is_previewing = punching.tool == :punch and (not @has_acted or remarks.is_cut_refused)
+
+pub live trial = if @is_previewing {
   @aim.map(spot => studio.peel.try_punch(punching.punch, spot))
+} else {
+  none
 }
 
 live can_pare = punching.tool == :knife and not studio.is_pared and not bench.is_wound

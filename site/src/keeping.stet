@@ -7,6 +7,7 @@ import ./printout { Printout }
 import ./sizing { Outcome, Sizing }
 import ./studio
 import ./svg_file { svg_file }
+import ./viewing
 
 pub view Keeping() {
   <section class="keeping">
@@ -17,7 +18,7 @@ pub view Keeping() {
       <button on.click={await print_sheet()}><Icon name={icons.printer}/>"Print"</button>
     </div>
     <label>
-      <input type="checkbox" checked={easel.is_outline} on.change={easel.show_outline(checked)}/>
+      <input type="checkbox" checked={viewing.is_outline} on.change={easel.show_outline(checked)}/>
       "Outline only, to cut from your own paper"
     </label>
     <label>
@@ -49,8 +50,8 @@ pub view Keeping() {
 
 fn save() {
   easel.show_keepsake()
-  name = "one-long-peel-{easel.picture.name}.svg"
-  text = svg_file(easel.pieces, easel.plan, easel.caption(), easel.is_outline)
+  name = "one-long-peel-{viewing.picture.name}.svg"
+  text = svg_file(easel.pieces, easel.plan, easel.caption(), viewing.is_outline)
   Files.download(Files.from_bytes(name, "image/svg+xml", text))
   toasts.show("Saved as {name}", kind: :success)
 }
@@ -65,7 +66,7 @@ fn print_sheet() {
 // Keeping many pages up to date would slow typing, so they're drawn only while they're wanted.
 var is_printing = false
 var has_print_styles = false
-live are_pages_wanted = (@is_printing or @has_print_styles) and easel.picture != :apple
+live are_pages_wanted = (@is_printing or @has_print_styles) and viewing.picture != :apple
 
 fn set_printing(has_begun: Bool) {
   easel.measure()
@@ -83,7 +84,7 @@ fn listen_for_printing() {
 }
 
 pub view Pages() {
-  <div class="pages" class.lines-only={easel.is_outline} on.mount={listen_for_printing()}>
+  <div class="pages" class.lines-only={viewing.is_outline} on.mount={listen_for_printing()}>
     if @are_pages_wanted and easel.is_measured and easel.plan.is_tiled() {
       <Printout pieces={easel.pieces} edges={easel.survey.edges} layout={easel.plan}/>
     }

@@ -1,6 +1,7 @@
 // Adding and mending cutouts, and what the knife says when it won't.
 import ./motifs { Lean, Motif, Punch, Scale }
 import ./peel { Cutout }
+import ./remarks { refuse_cut, tell }
 import ./ribbon { Spot }
 import ./stencil { Refusal }
 import ./studio
@@ -13,18 +14,9 @@ pub type Tool = knife | punch | mend
 pub var tool = Tool.knife
 pub var punch = Punch { motif: :leaf, lean: 15 }
 
-// What came of the last thing that was tried, if that needs saying. It holds for one revision of
-// the design, and is fresh for a few seconds.
-var told: Text? = none
-var told_at = 0
-pub live remark = if @told_at == studio.revision { @told } else { none }
-pub live fresh_remark = if tell.running { @remark } else { none }
-
-pub fn drop_remark() { @told = none }
-
 pub fn take_up(wanted: Tool) {
   @tool = wanted
-  drop_remark()
+  remarks.hear(:tool_taken_up)
 }
 
 pub fn choose(motif: Motif) {
@@ -43,7 +35,7 @@ pub fn set_lean(lean: Lean) {
 }
 
 pub fn use_tool(spot: Spot) {
-  drop_remark()
+  remarks.hear(:tool_used)
   match @tool {
     :knife => {}
     :punch => cut_at(spot)
@@ -53,20 +45,20 @@ pub fn use_tool(spot: Spot) {
 
 fn cut_at(spot: Spot) {
   trial = studio.peel.try_punch(@punch, spot)
-  if trial.refusal is some(refusal) { tell(explain(refusal)) } else { add([trial.cutout]) }
+  if trial.refusal is some(refusal) { refuse_cut(explain(refusal)) } else { add([trial.cutout]) }
 }
 
 pub fn fill_gaps() {
   take_up(:punch)
   cutouts = studio.peel.fillers(@punch)
-  if cutouts.is_empty() { tell("There’s no gap left that’s large enough.") } else { add(cutouts) }
+  if cutouts.is_empty() { refuse_cut("There’s no gap left that’s large enough.") } else { add(cutouts) }
 }
 
 fn add(cutouts: [Cutout]) {
   room = (most_cutouts - studio.design.cutouts.size).clamp(0, cutouts.size)
   studio.add_cutouts(cutouts[..room])
   if room < cutouts.size {
-    tell("One peel holds {most_cutouts} cutouts. Mend some to cut more.")
+    refuse_cut("One peel holds {most_cutouts} cutouts. Mend some to cut more.")
   }
 }
 
@@ -95,12 +87,4 @@ fn mend(index: Int) {
   if studio.peel.set_aside < waiting {
     tell("That’s mended, and made room for a cutout that was set aside.")
   }
-}
-
-action tell(words: Text) {
-  restart if running
-
-  @told = words
-  @told_at = studio.revision
-  await sleep(5s)
 }

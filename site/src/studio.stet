@@ -5,6 +5,7 @@ import ./editing { count_erased }
 import ./history { Activity, Travel }
 import ./peel { Cutout, Peel }
 import ./printing { Centimetres, Printing }
+import ./remarks
 import ./spelling { message_from, spell }
 import ./spiral { thinnest }
 import ./variety { Variety }
@@ -13,9 +14,6 @@ import ./wreath { Copies, Swirl }
 live saved = storage.slot("design", Design {}, on.outside_change: adopt_saved())
 
 pub var design = @saved.value
-
-// This counts the changes to the design, apart from the knife's advance.
-pub var revision = 0
 
 // These are kept apart so that a change to one doesn't redo the work for the others.
 pub live message = @design.message
@@ -90,19 +88,19 @@ fn change(activity: Activity, make_change: fn(edit Design)) {
   if changed == @design { return }
 
   history.record(@design, activity)
-  if activity != :paring { @revision += 1 }
+  remarks.hear(if activity == :paring { :knife_advanced } else { :design_changed })
   @design = changed
   @saved.set(@design)
 }
 
 pub fn travel(way: Travel) {
   if not history.travel(way, edit @design) { return }
-  @revision += 1
+  remarks.hear(:design_changed)
   @saved.set(@design)
 }
 
 fn adopt_saved() {
   history.forget()
-  @revision += 1
+  remarks.hear(:design_changed)
   @design = @saved.value
 }
