@@ -1,8 +1,9 @@
 import widgets/toasts
 import ./decorating { Decorating }
 import ./easel { Easel }
-import ./keeping { Keeping, Pages }
+import ./keeping { Keeping }
 import ./paring { Paring }
+import ./printout { Pages }
 import ./studio
 import ./undoing
 import ./viewing

@@ -1,11 +1,9 @@
 // The pictures, each under its tab.
 import extra/zoomable { Zoom, Zoomable }
 import widgets/tabs
-import ./eyelet { eyelet_for, punched }
 import ./hand
-import ./layout { Layout, Survey }
+import ./keepsake
 import ./remarks
-import ./sheet
 import ./sheet_view { Sheet }
 import ./stage { Stage }
 import ./studio
@@ -22,66 +20,29 @@ pub fn show(wanted: Picture) {
   remarks.hear(:tab_changed)
   viewing.set_picture(wanted)
   @zoom = Zoom.new()
-  measure()
+  keepsake.measure()
+}
+
+// The controls under Keep it work on a picture to keep, so they show one.
+fn leave_apple() {
+  if viewing.picture == :apple { show(:ornament) }
 }
 
 // Shows all of what would be saved or printed.
 pub fn show_keepsake() {
-  if viewing.picture == :apple { show(:ornament) }
+  leave_apple()
   @zoom = Zoom.new()
-  measure()
+  keepsake.measure()
 }
 
 pub fn show_outline(is_wanted: Bool) {
-  if viewing.picture == :apple { show(:ornament) }
+  leave_apple()
   viewing.set_outline(is_wanted)
 }
 
 pub fn ask_for_eyelet(is_wanted: Bool) {
-  if is_wanted and viewing.picture == :apple { show(:ornament) }
+  if is_wanted { leave_apple() }
   studio.ask_for_eyelet(is_wanted)
-}
-
-pub live is_wreath = viewing.picture == :wreath
-
-// The wreath if that's showing, and otherwise the ornament.
-live drawing = if @is_wreath {
-  studio.wreath.drawing(studio.peel)
-} else {
-  sheet.ornament(studio.peel)
-}
-
-// These are kept apart so that a change of size doesn't write out every letter again.
-live marked_pieces = @drawing.pieces(studio.variety, is_mixed: studio.wreath.is_mixed)
-pub live pieces = punched(@marked_pieces, @eyelet)
-
-// All that the drawing depends on.
-live subject = (studio.shaping, if @is_wreath { some(studio.wreath) } else { none })
-
-// Measuring at every key would slow typing and paring, so it waits for a pause.
-var measured = (@subject, Survey(@drawing))
-pub live is_measured = @measured.0 == @subject
-pub live survey = @measured.1
-pub live plan = Layout(@survey, studio.print_choice)
-
-// Until a changed peel is measured, this goes by the last one's scale.
-live needs_eyelet = studio.wants_eyelet and not @is_wreath
-pub live eyelet = if @needs_eyelet { eyelet_for(studio.peel, @drawing, @plan) } else { none }
-pub live is_eyelet_left_out = @needs_eyelet and @eyelet is none
-
-task measure_after_pause {
-  restart on @subject
-
-  await sleep(150ms)
-  measure()
-}
-
-pub fn measure() {
-  if not @is_measured { @measured = (@subject, Survey(@drawing)) }
-}
-
-pub fn caption() -> Text {
-  "A {if viewing.picture == :wreath { "wreath" } else { "peel" }} that says: {studio.spelling.words()}"
 }
 
 pub view Easel() {
@@ -103,14 +64,14 @@ pub view Easel() {
       } else {
         <div class="frame" class.lines-only={viewing.is_outline}>
           <Zoomable label="Close-up" zoom={edit @zoom}>
-            <Sheet pieces={@pieces} layout={@plan} label={caption()}/>
+            <Sheet pieces={keepsake.pieces} layout={keepsake.layout} label={keepsake.caption}/>
           </Zoomable>
         </div>
         if viewing.picture == :wreath {
           <WreathDials wreath={studio.wreath}/>
           <Hint usual="The copies overlap, so cut round the whole wreath, and not round each peel."/>
         } else {
-          hanger = if @eyelet is none { "one coil" } else { "the hole" }
+          hanger = if keepsake.eyelet is none { "one coil" } else { "the hole" }
           <Hint usual="The whole peel, as it will print. Cut round it, and hang it by {hanger}."/>
         }
       }

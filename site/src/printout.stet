@@ -1,16 +1,54 @@
-// The pages of a picture that takes several sheets. Each is drawn in fortieths of a millimetre.
+// Printing, and the pages of a picture that takes several sheets. Each page is drawn in fortieths
+// of a millimetre.
+import browser
+import ./keepsake
 import ./layout { Layout, Tile, join }
 import ./point { Outline }
 import ./printing { margin, mm }
 import ./sheet { Pens, Piece }
 import ./sheet_view { Pieces }
+import ./viewing
 
 // The guides lie along the middle of the 10 mm between the picture and the 5 mm that a printer
 // can't reach.
 const track = 10 * mm
 
+// Keeping many pages up to date would slow typing, so they're drawn only while they're wanted.
+var is_printing = false
+var has_print_styles = false
+live are_pages_wanted = (@is_printing or @has_print_styles) and viewing.picture != :apple
+
+pub fn print_pages() {
+  set_printing(true)
+  await next_draw()
+  Window.print()
+}
+
+fn set_printing(has_begun: Bool) {
+  keepsake.measure()
+  @is_printing = has_begun
+}
+
+// The browser's own Print is announced in one or both of these ways.
+fn listen_for_printing() {
+  window.on_beforeprint(_ => set_printing(true))
+  window.on_afterprint(_ => set_printing(false))
+  window.match_media("print").on_change(change => {
+    keepsake.measure()
+    @has_print_styles = change.matches
+  })
+}
+
+pub view Pages() {
+  <div class="pages" class.lines-only={viewing.is_outline} on.mount={listen_for_printing()}>
+    if @are_pages_wanted and keepsake.is_measured and keepsake.layout.is_tiled() {
+      <Printout pieces={keepsake.pieces} edges={keepsake.survey.edges} layout={keepsake.layout}/>
+    }
+  </div>
+}
+
 // `edges` has the edge of each piece.
-pub view Printout(pieces: [Piece], edges: [Outline], layout: Layout) {
+view Printout(pieces: [Piece], edges: [Outline], layout: Layout) {
   stock = layout.stock
 
   <div class="printout">

@@ -6,8 +6,8 @@ import ./history { Activity, Travel }
 import ./peel { Cutout, Peel }
 import ./printing { Centimetres, Printing }
 import ./remarks
-import ./spelling { message_from, spell }
-import ./spiral { thinnest }
+import ./spelling { Message, message_from, spell }
+import ./spiral { Guide, thinnest }
 import ./variety { Variety }
 import ./wreath { Copies, Swirl }
 
@@ -28,7 +28,9 @@ pub live spelling = spell(@message)
 pub live peel = Peel(@spelling.letters, @guides, @cutouts)
 
 // All that the peel is made from, which is quicker to compare than the peel.
-pub live shaping = (@message, @guides, @cutouts)
+pub data Shaping { message: Message, guides: List<Guide>, cutouts: List<Cutout> }
+
+pub live shaping = Shaping { message: @message, guides: @guides, cutouts: @cutouts }
 
 pub live is_whole = @design.pared == 0.0
 pub live is_pared = @design.pared == 1.0

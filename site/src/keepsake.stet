@@ -1,0 +1,53 @@
+// The picture to keep, which is the wreath if that's showing, and otherwise the ornament.
+import ./eyelet { eyelet_for, punched }
+import ./layout { Layout, Survey }
+import ./sheet
+import ./studio { Shaping }
+import ./viewing
+import ./wreath { Wreath }
+
+pub live is_wreath = viewing.picture == :wreath
+pub live name: Text = if @is_wreath { "wreath" } else { "ornament" }
+pub live caption = "A {if @is_wreath { "wreath" } else { "peel" }} that says: {studio.spelling.words()}"
+
+live drawing = if @is_wreath {
+  studio.wreath.drawing(studio.peel)
+} else {
+  sheet.ornament(studio.peel)
+}
+
+// All that the drawing depends on.
+data Subject { shaping: Shaping, wreath: Wreath? }
+
+live subject = Subject {
+  shaping: studio.shaping,
+  wreath: if @is_wreath { some(studio.wreath) } else { none },
+}
+
+// Measuring at every key would slow typing and paring, so it waits for a pause. Until then, the
+// layout and the eyelet go by the last drawing that was measured.
+data Measured { subject: Subject, survey: Survey }
+
+var measured = Measured { subject: @subject, survey: Survey(@drawing) }
+pub live is_measured = @measured.subject == @subject
+pub live survey = @measured.survey
+pub live layout = Layout(@survey, studio.print_choice)
+
+task measure_after_pause {
+  restart on @subject
+
+  await sleep(150ms)
+  measure()
+}
+
+pub fn measure() {
+  if not @is_measured { @measured = Measured { subject: @subject, survey: Survey(@drawing) } }
+}
+
+live needs_eyelet = studio.wants_eyelet and not @is_wreath
+pub live eyelet = if @needs_eyelet { eyelet_for(studio.peel, @drawing, @layout) } else { none }
+pub live is_eyelet_left_out = @needs_eyelet and @eyelet is none
+
+// These are kept apart so that a change of size doesn't write out every letter again.
+live marked_pieces = @drawing.pieces(studio.variety, is_mixed: studio.wreath.is_mixed)
+pub live pieces = punched(@marked_pieces, @eyelet)
