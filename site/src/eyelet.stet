@@ -5,10 +5,10 @@
 import math { tau }
 import ./layout { Layout, caution }
 import ./peel { Peel }
-import ./point { Outline, Placement, Point, bounds, fine_corners, fine_path, heading, mix, shares }
+import ./point { Outline, Placement, Point, bounds, fine_corners, heading, mix, shares }
 import ./printing { mm, snippable }
 import ./ribbon { Spot, kerf }
-import ./sheet { Cuts, Drawing, Piece }
+import ./sheet { Cuts, Drawing }
 import ./stencil { Patch, breadth }
 import ./ties { Clearance, squared_distance }
 
@@ -24,22 +24,16 @@ pub type Eyelet { centre: Point, radius: F64, patch: Patch, pub readonly tie: In
   // A thread would tear less than 0.8 mm.
   claim @tie >= 80
 
-fn Eyelet.outline(self) -> Outline {
+pub fn Eyelet.outline(self) -> Outline {
   fine_corners(List.filled_by(sides, i => {
     @centre.plus(heading(F64(i) * tau / F64(sides)).times(@radius))
   }))
 }
 
-// An ornament is one piece, and the eyelet is drawn as the last of its holes.
-pub fn punched(take pieces: List<Piece>, eyelet: Eyelet?) -> List<Piece> {
-  if eyelet is some(hole) { pieces[0].holes.add(fine_path(hole.outline())) }
-  pieces
-}
-
 // Of the places along the ribbon's middle that have room, this takes the nearest to the ornament's
 // highest point. `drawing` is this peel's.
 pub fn eyelet_for(peel: Peel, drawing: Drawing, layout: Layout) -> Eyelet? {
-  claim if drawing.placement is none { result is none }
+  claim if drawing.kind is :wreath { result is none }
   claim if result is some(eyelet) { peel.has_room_for(eyelet.patch) }
 
   // It nicks neither edge, and never turns an ornament that could be snipped into one that can't.
@@ -49,7 +43,7 @@ pub fn eyelet_for(peel: Peel, drawing: Drawing, layout: Layout) -> Eyelet? {
       and layout.finish.with_tie(eyelet.tie).is_too_fine() == layout.finish.is_too_fine()
   }
 
-  placement = try drawing.placement
+  :ornament(placement) = drawing.kind else return none
   cuts = drawing.peels[0]
   top = cuts.edge.min_by(corner => corner.y) else panic("a peel has an edge")
   ribs = List.filled_by(peel.ribbon.spiral.last_rib() + 1, i => Rib(peel, placement, F64(i)))

@@ -28,7 +28,8 @@ fn peel_of(message: Str, widths: [Width]) -> Peel {
 fn Hung.in_mm(self, length: F64) -> F64 { length * @layout.scale / 40.0 }
 
 fn Hung.drawn_at(self, spot: Spot) -> Point {
-  (@drawing.placement else panic("it's an ornament")).of(@peel.flat.at(spot))
+  :ornament(placement) = @drawing.kind else panic("it's an ornament")
+  placement.of(@peel.flat.at(spot))
 }
 
 fn Hung.square(self, along: Int, across: Int) -> Point {

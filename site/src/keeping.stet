@@ -30,16 +30,7 @@ pub view Keeping() {
       "A hole to hang it by"
     </label>
     <div class="outcome">
-      if keepsake.is_measured {
-        if keepsake.is_eyelet_left_out {
-          <p class="caution">
-            "There's no room for a hole to hang it by. Try a larger Print size, or fewer cutouts."
-          </p>
-        }
-        <Outcome layout={keepsake.layout} eyelet={keepsake.eyelet} label={keepsake.name}/>
-      } else {
-        <p>"Measuring…"</p>
-      }
+      if keepsake.is_measured { <Outcome/> } else { <p>"Measuring…"</p> }
     </div>
   </section>
 }

@@ -1,20 +1,24 @@
 // The picture to keep, which is the wreath if that's showing, and otherwise the ornament.
-import ./eyelet { eyelet_for, punched }
+import ./eyelet { eyelet_for }
 import ./layout { Layout, Survey }
 import ./sheet
 import ./studio { Shaping }
 import ./viewing
 import ./wreath { Wreath }
 
-pub live is_wreath = viewing.picture == :wreath
+live is_wreath = viewing.picture == :wreath
 pub live name: Text = if @is_wreath { "wreath" } else { "ornament" }
-pub live caption = "A {if @is_wreath { "wreath" } else { "peel" }} that says: {studio.spelling.words()}"
+live noun: Text = if @is_wreath { "wreath" } else { "peel" }
+pub live caption = "A {@noun} that says: {studio.spelling.words()}"
 
 live drawing = if @is_wreath {
   studio.wreath.drawing(studio.peel)
 } else {
   sheet.ornament(studio.peel)
 }
+
+// These lack the eyelet, so that a change of size doesn't write out every letter again.
+live marked_pieces = @drawing.pieces(studio.variety, is_mixed: studio.wreath.is_mixed)
 
 // All that the drawing depends on.
 data Subject { shaping: Shaping, wreath: Wreath? }
@@ -48,6 +52,14 @@ live needs_eyelet = studio.wants_eyelet and not @is_wreath
 pub live eyelet = if @needs_eyelet { eyelet_for(studio.peel, @drawing, @layout) } else { none }
 pub live is_eyelet_left_out = @needs_eyelet and @eyelet is none
 
-// These are kept apart so that a change of size doesn't write out every letter again.
-live marked_pieces = @drawing.pieces(studio.variety, is_mixed: studio.wreath.is_mixed)
-pub live pieces = punched(@marked_pieces, @eyelet)
+// What's shown, saved and printed, and the figures that the page gives of it. The eyelet is one
+// more hole in the first, and one more tie in the second.
+pub live pieces = match @eyelet {
+  some(hole) => @marked_pieces.map(piece => piece.with_hole(hole.outline()))
+  none => @marked_pieces
+}
+
+pub live finish = match @eyelet {
+  some(hole) => @layout.finish.with_tie(hole.tie)
+  none => @layout.finish
+}

@@ -31,17 +31,23 @@ pub fn Pens.new(scale: F64) -> Pens {
 // aren't of any apple's paper.
 pub data Piece { outline: Text, holes: Text = "", paper: Variety? }
 
+pub fn Piece.with_hole(self, hole: [Point]) -> Piece {
+  Piece { ..self, holes: @holes + fine_path(hole) }
+}
+
 // The cuts of one peel, with just the corners that are saved and printed.
 pub data Cuts { edge: Outline, holes: List<Outline> }
 
+// An ornament's placement says how the flat peel is laid in its drawing.
+pub type Kind = ornament(placement: Placement) | wreath
+
 // An ornament or a wreath, in the middle of the frame. The peels lie on the leaves.
 pub data Drawing {
+  kind: Kind,
   leaves: List<Outline> = [],
   peels: List<Cuts>,
   // How many times larger it would be at life size.
   life_scale: F64,
-  // How an ornament's flat peel is laid in it. A wreath has none.
-  placement: Placement? = none,
 }
 
 // The peel by itself, turned so that it's as large as the sheet allows.
@@ -49,9 +55,9 @@ pub fn ornament(peel: Peel) -> Drawing {
   choices = List.filled_by(10, i => fit(peel.flat.outline, F64(i) * 0.08 - peel.flat.axis(), frame))
   largest = choices.max_by(choice => choice.turn.length()) else panic("there are ten choices")
   Drawing {
+    kind: :ornament(largest),
     peels: [cuts_of(peel, largest)],
     life_scale: life_scale(peel, largest),
-    placement: largest,
   }
 }
 

@@ -1,5 +1,5 @@
 // The choices of Sheet and Print size, and what they'll give.
-import ./eyelet { Eyelet }
+import ./keepsake
 import ./layout { Layout }
 import ./printing { PrintSize, Printing, Stock, largest_cm, mm, smallest_cm }
 import ./studio
@@ -42,11 +42,17 @@ pub view Sizing(choice: Printing) {
   }
 }
 
-pub view Outcome(layout: Layout, eyelet: Eyelet?, label: Str) {
-  finish = if eyelet is some(hole) { layout.finish.with_tie(hole.tie) } else { layout.finish }
+// The figures of the picture to keep, and all the cautions about it.
+pub view Outcome() {
+  (layout, finish) = (keepsake.layout, keepsake.finish)
   size = "{centimetres(finish.width)} by {centimetres(finish.height)} cm"
 
-  <p>"The {label} is {size}, on {sheets_of(layout)}."</p>
+  if keepsake.is_eyelet_left_out {
+    <p class="caution">
+      "There's no room for a hole to hang it by. Try a larger Print size, or fewer cutouts."
+    </p>
+  }
+  <p>"The {keepsake.name} is {size}, on {sheets_of(layout)}."</p>
   if finish.tie is some(tie) {
     <p>"Its thinnest tie is {tie / 100}.{(tie % 100).zero_pad(2)} mm."</p>
   }

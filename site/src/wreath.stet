@@ -21,6 +21,7 @@ pub fn Wreath.drawing(self, peel: Peel) -> Drawing {
   onto_sheet = fit(corners + leaves.flat_map(leaf => leaf), 0.0, frame)
 
   Drawing {
+    kind: :wreath,
     leaves: leaves.map(leaf => fine_corners(leaf.map(point => onto_sheet.of(point)))),
     peels: copies.map(placement => cuts_of(peel, placement.followed_by(onto_sheet))),
     life_scale: life_scale(peel, copies[0].followed_by(onto_sheet)),
