@@ -14,6 +14,19 @@ test "text that's too long is turned down if it wasn't put in the gap" {
   expect gap.trim("Dear old{gap.after}!") is none
 }
 
+const nearly_full = "a".repeat(228) + " love Mum"
+
+test "a key that's pressed elsewhere erases no old words to make room for an open word" {
+  var edits = Editing()
+  edits.start_word(nearly_full, 0, 0)
+  expect edits.decide("darling{nearly_full}", 1, true) == :part("dar{nearly_full}", "dar")
+  expect edits.decide("darling{nearly_full}!", 245, false) == :nothing
+
+  // The field has now been put right, so the caret says where an edit is.
+  expect edits.decide("dar!{nearly_full}", 4, false) == :part("dar{nearly_full}", "dar")
+  expect edits.decide("da{nearly_full}!", 240, false) == :all("da{nearly_full}!")
+}
+
 test count_erased {
   "For Zoë", "For Zo"       => 1
   "For Zoë", "For dear Zoë" => 0

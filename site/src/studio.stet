@@ -6,7 +6,7 @@ import ./history { Activity, Travel }
 import ./peel { Cutout, Peel }
 import ./printing { Centimetres, Printing }
 import ./remarks
-import ./spelling { Message, message_from, spell }
+import ./spelling { Message, spell }
 import ./spiral { Guide, thinnest }
 import ./variety { Variety }
 import ./wreath { Copies, Swirl }
@@ -41,9 +41,9 @@ live cut_depth = @peel.ribbon.spiral.bottom(@cut_rib.ceil().to_int_clamped())
 
 pub live width = @design.width(@peel.widest())
 
-pub fn write(typed: Str, was_trimmed: Bool = false) {
-  history.hear(:edited(count_erased(@design.message, typed), was_trimmed))
-  change(:writing, it => it.write(message_from(typed)))
+pub fn write(message: Message, was_trimmed: Bool = false) {
+  history.hear(:edited(count_erased(@design.message, message), was_trimmed))
+  change(:writing, it => it.write(message))
 }
 
 pub fn choose_variety(variety: Variety) { change(:one_off, it => it.variety = variety) }

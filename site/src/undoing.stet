@@ -26,11 +26,6 @@ pub fn hear_key(event: KeyEvent) {
   if @listener.press(KeyEvent { ..event, in_text_field: false }, known) is some(way) { travel(way) }
 }
 
-// The browser keeps a history of the field too, which knows nothing of the page's.
-pub fn is_browsers_own(event: TextEvent) -> Bool {
-  event.input_type is "historyUndo" | "historyRedo"
-}
-
 // A finger can go to another control and leave the focus where it was.
 pub fn hear_press(handle: EventHandle) { reach(browser.event_of(handle)?.target) }
 

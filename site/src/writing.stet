@@ -1,13 +1,10 @@
 // The controls for the message and the paper.
-import ./editing { Gap }
+import ./editing { Editing, Taken }
 import ./spelling { longest_message }
 import ./studio
-import ./undoing
 import ./variety { Variety }
 
-// Where an input method last began a word, and whether the field still has more of it than fits.
-var word_gap = Gap {}
-var is_overfull = false
+var edits = Editing()
 
 pub view Writing() {
   <section class="writing">
@@ -17,9 +14,9 @@ pub view Writing() {
       rows="2"
       placeholder="Who would you peel an apple for?"
       value={studio.design.message[..]}
-      on.beforeinput={if undoing.is_browsers_own(event) { event.prevent_default() }}
+      on.beforeinput={if is_browsers_undo(event) { event.prevent_default() }}
       on.compositionstart={start_word(value, event.selection)}
-      on.compositionend={@is_overfull = false}
+      on.compositionend={@edits.end_word()}
       on.input={hear_edit(value, event)}
     ></textarea>
     <div class="row">
@@ -41,26 +38,30 @@ pub view Writing() {
 
 fn start_word(text: Str, selection: (Int, Int)?) {
   (start, end) = selection else (text.size, text.size)
-  @word_gap = Gap { before: text[..start], after: text[end..] }
+  @edits.start_word(text, start, end)
 }
 
-// What's typed or pasted ends at the caret, but an input method can put the caret anywhere.
+// The browser keeps a history of the field too, which knows nothing of the page's. Its menu's Undo
+// and Redo are prevented before they act. A script's give no warning, and are ignored afterwards.
+fn is_browsers_undo(event: TextEvent) -> Bool { event.input_type is "historyUndo" | "historyRedo" }
+
+// The field shows the design's message, so an edit that isn't written is taken out of it again.
 fn hear_edit(typed: Str, event: TextEvent) {
   caret = event.selection.map(((_, end)) => end) else typed.size
-  gap = if event.is_composing or @is_overfull { @word_gap } else { Gap { after: typed[caret..] } }
-  fits = typed.char_count() <= longest_message
-  @is_overfull = event.is_composing and not fits
+  taken = @edits.decide(typed, caret, event.is_composing)
+  if not is_browsers_undo(event) { carry_out(taken, event.is_composing) }
+}
 
-  // An edit that isn't written is taken out of the field again.
-  if undoing.is_browsers_own(event) { return }
-  if fits { return studio.write(typed) }
-  message = gap.trim(typed) else return
+fn carry_out(taken: Taken, is_composing: Bool) {
+  match taken {
+    :all(message) => studio.write(message)
+    :part(message, through_edit) => {
+      studio.write(message, was_trimmed: true)
 
-  studio.write(message, was_trimmed: true)
-
-  // An input method has the field to itself until its word is finished.
-  if not event.is_composing {
-    Window.place_caret("message", message[..message.size - gap.after.size])
+      // An input method has the caret to itself until its word is finished.
+      if not is_composing { Window.place_caret("message", through_edit) }
+    }
+    :nothing => {}
   }
 }
 
