@@ -8,7 +8,7 @@
   --pencil: #a38a68;
   --ink: #43291f;
   --leaf: #3f6b35;
-  --guide: #2563a8;
+  --join-blue: #2563a8;
 }
 
 html { background: url(./grain.svg) #e9dcc0 }
@@ -110,25 +110,25 @@ body, .studio { background: none; color: var(--ink) }
   background: url(./grain.svg);
   pointer-events: none;
 }
-.stage, .sheet { display: block; width: 100% }
-.sheet { aspect-ratio: 297 / 210 }
+.stage, .keepsake { display: block; width: 100% }
+.keepsake { aspect-ratio: 297 / 210 }
 
-.joins rect { fill: none; stroke: var(--guide); stroke-width: 14; stroke-dasharray: 70 50 }
+.joins rect { fill: none; stroke: var(--join-blue); stroke-width: 14; stroke-dasharray: 70 50 }
 .joins text {
   font: 600 200px var(--font-sans);
-  fill: var(--guide);
+  fill: var(--join-blue);
   stroke: var(--cream);
   stroke-width: 60;
   stroke-linejoin: round;
   paint-order: stroke;
 }
 
-.sheet .paper, .landed .paper { filter: drop-shadow(14px 28px 22px #46230a66) }
+.keepsake .paper, .landed .paper { filter: drop-shadow(14px 28px 22px #46230a66) }
 .raised { filter: drop-shadow(30px 60px 45px #46230a59) }
 .knife { transition: transform 0.3s ease-out }
 
-.lines-only :is(.sheet, .window) path { fill: white; stroke: black; stroke-width: var(--edge-pen); filter: none }
-.lines-only :is(.sheet, .window) .holes { fill: none; stroke-width: var(--hole-pen) }
+.lines-only :is(.keepsake, .window) path { fill: white; stroke: black; stroke-width: var(--edge-pen); filter: none }
+.lines-only :is(.keepsake, .window) .holes { fill: none; stroke-width: var(--hole-pen) }
 
 .stage .holes { fill: var(--cream) }
 .landed .paper, .hanging .paper { fill: url(#peel-skin); stroke: url(#peel-skin); stroke-width: 6 }
@@ -189,10 +189,10 @@ body, .studio { background: none; color: var(--ink) }
 .on-letter { --sheet-width: 279.4mm; --sheet-height: 215.9mm }
 .pages { display: none }
 
-.guides { fill: var(--guide); font: 140px var(--font-sans); dominant-baseline: central }
-.guides .name { font-size: 200px; font-weight: 600 }
-.guides .advice { font-size: 110px; text-anchor: end }
-.guides .neighbour { text-anchor: middle }
+.margins { fill: var(--join-blue); font: 140px var(--font-sans); dominant-baseline: central }
+.margins .name { font-size: 200px; font-weight: 600 }
+.margins .advice { font-size: 110px; text-anchor: end }
+.margins .neighbour { text-anchor: middle }
 
 @media print {
   html, .frame, .frame div { background: none; box-shadow: none }
@@ -203,13 +203,13 @@ body, .studio { background: none; color: var(--ink) }
   }
   .easel { position: static; width: min(100%, 140vh); margin: auto }
   .easel [role="tabpanel"] { padding: 0 }
-  .sheet .paper { filter: none }
+  .keepsake .paper { filter: none }
 
   /* A page is a little shorter than its sheet, so that rounding can't spill it onto a blank one. */
   .is-keepsake.on-a4 { page: a4 }
   .is-keepsake.on-letter { page: letter }
   .is-keepsake .easel, .page { width: 100%; height: calc(var(--sheet-height) - 2mm); overflow: hidden }
-  .sheet, .page > svg { display: block; width: var(--sheet-width); height: var(--sheet-height); max-width: none }
+  .keepsake, .page > svg { display: block; width: var(--sheet-width); height: var(--sheet-height); max-width: none }
   .pages { display: block }
   .page + .page { break-before: page }
 

@@ -52,8 +52,8 @@ def look(browser, address, folder):
             browser.wait_for(".lines-only")
         browser.save(file)
         browser.call("Emulation.setEmulatedMedia", media="print")
-        expect_to_show(browser, f"The peel in the {kind} printout", ".sheet .paper")
-        expect_to_show(browser, f"The words in the {kind} printout", ".sheet .holes")
+        expect_to_show(browser, f"The peel in the {kind} printout", ".keepsake .paper")
+        expect_to_show(browser, f"The words in the {kind} printout", ".keepsake .holes")
         browser.call("Emulation.setEmulatedMedia", media="")
 
     for kind, file in files.items():

@@ -1,13 +1,13 @@
 import json
 import test_tabs { BrowserTab, css, open_tab, wait }
 import ./design { Design }
-import ./peel { Cutout }
-import ./ribbon { Place }
-import ./wreath { Wreath }
 import ./globe
 import ./helpers { area_of, encloses, guides_for }
+import ./peel { Cutout }
 import ./point { Point, bounds }
+import ./ribbon { Place }
 import ./steps { drawn, open_pared, open_studio, point_at, press_at, write }
+import ./wreath { Wreath }
 
 with test_tabs
 
@@ -230,7 +230,7 @@ test "clearing removes every cutout, shown or set aside, for good" {
   expect saved_picture(tab) == saved_picture(bare)
   expect tab.count(notice) == 0 and tab.is_disabled("Clear all cutouts")
   write(tab, "Hi")
-  expect drawn(tab, ".sheet .holes").size == 4
+  expect drawn(tab, ".keepsake .holes").size == 4
 }
 
 test "discarding and clearing change only the cutouts, and each is undone by itself" {

@@ -3,8 +3,8 @@ import extra/zoomable { Zoom, Zoomable }
 import widgets/tabs
 import ./hand
 import ./keepsake
+import ./keepsake_view { KeepsakeView }
 import ./remarks
-import ./sheet_view { Sheet }
 import ./stage { Stage }
 import ./studio
 import ./undoing { UndoButtons }
@@ -64,7 +64,11 @@ pub view Easel() {
       } else {
         <div class="frame" class.lines-only={viewing.is_outline}>
           <Zoomable label="Close-up" zoom={edit @zoom}>
-            <Sheet pieces={keepsake.pieces} layout={keepsake.layout} label={keepsake.caption}/>
+            <KeepsakeView
+              pieces={keepsake.pieces}
+              layout={keepsake.layout}
+              label={keepsake.caption}
+            />
           </Zoomable>
         </div>
         if viewing.picture == :wreath {

@@ -10,7 +10,7 @@ test "a wreath has as many copies as were asked for, evenly spaced and all on th
   tab.click("Wreath")
   tab.type("Copies", "5")
   tab.type("Swirl", "60")
-  expect tab.name_of(css(".sheet")) == "A wreath that says: HI" and tab.count(css(".piece")) == 5
+  expect tab.name_of(css(".keepsake")) == "A wreath that says: HI" and tab.count(css(".piece")) == 5
 
   copies = List.filled_by(5, i => drawn(tab, ".piece:nth-of-type({i + 1}) .paper")[0])
   spacing = copies[0][0].distance_to(copies[1][0])
@@ -81,7 +81,7 @@ test "Outline only leaves just the Apple tab, and is no part of the design" {
 
 fn is_close_up(tab: BrowserTab) -> Bool {
   wait(1s)
-  tab.bounding_box(css(".sheet")).width > tab.bounding_box(css(".frame")).width
+  tab.bounding_box(css(".keepsake")).width > tab.bounding_box(css(".frame")).width
 }
 
 test "going to another tab or saving ends a close-up" {

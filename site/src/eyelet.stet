@@ -3,12 +3,12 @@
 // It's the same size on paper however large the peel is printed, so it's no mark of the peel's. It
 // takes what room the marks leave, and they never give way to it.
 import math { tau }
+import ./drawings { Cuts, Drawing }
 import ./layout { Layout, caution }
 import ./peel { Peel }
 import ./point { Outline, Placement, Point, bounds, fine_corners, heading, mix, shares }
 import ./printing { mm, snippable }
 import ./ribbon { Spot, kerf }
-import ./sheet { Cuts, Drawing }
 import ./stencil { Patch, breadth }
 import ./ties { Clearance, squared_distance }
 
@@ -63,10 +63,10 @@ pub fn eyelet_for(peel: Peel, drawing: Drawing, layout: Layout) -> Eyelet? {
     // Passing over what's plainly too thin saves measuring every square of a fine peel.
     if width * (1.0 - 2.0 * kerf) < 2.0 * (radius + F64(snippable) * hundredth) { continue }
 
-    for along in whole_up(from.along)..whole_up(to.along) {
+    for along in rounded_up(from.along)..rounded_up(to.along) {
       centre = from.middle.toward(to.middle, (F64(along) - from.along) / (to.along - from.along))
       if centre.distance_to(top) >= reach { continue }
-      patch = room_for(radius, along, width, peel, placement) else continue
+      patch = patch_holding(radius, along, width, peel, placement) else continue
       paper = clearance.round(centre, at_most: width) - radius - rounding
       tie = (caution * paper / hundredth).floor().to_int() else panic("a tie has a size")
       if tie < snippable { continue }
@@ -94,11 +94,11 @@ fn Rib.new(peel: Peel, placement: Placement, rib: F64) -> Rib {
 // A square patch that holds a circle in the ribbon's middle, if the knife has room for one. It
 // starts as it would be on a straight ribbon of this width, and grows where a bend or a taper
 // squeezes it.
-fn room_for(radius: F64, along: Int, width: F64, peel: Peel, placement: Placement) -> Patch? {
+fn patch_holding(radius: F64, along: Int, width: F64, peel: Peel, placement: Placement) -> Patch? {
   claim if result is some(patch) { peel.has_room_for(patch) }
 
   middle = breadth / 2
-  for half in whole_up(radius / width * F64(breadth))..middle {
+  for half in rounded_up(radius / width * F64(breadth))..middle {
     patch = Patch {
       left: along - half,
       top: middle - half,
@@ -127,4 +127,4 @@ fn drawn(square: Point, peel: Peel, placement: Placement) -> Point {
   placement.of(peel.flat.at(peel.ribbon.spot_of(square)))
 }
 
-fn whole_up(squares: F64) -> Int { squares.ceil().to_int() else panic("a ribbon has a size") }
+fn rounded_up(squares: F64) -> Int { squares.ceil().to_int() else panic("a ribbon has a size") }

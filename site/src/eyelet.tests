@@ -1,11 +1,11 @@
 import math { pi }
+import ./drawings { ornament }
 import ./helpers { area_of, distance_to_edge, encloses, guides_for, meeting_in }
 import ./layout { Survey }
 import ./motifs { Punch }
 import ./peel { Cutout }
 import ./printing { Printing }
 import ./ribbon { Place }
-import ./sheet { ornament }
 import ./spelling { longest_message, spell }
 import ./spiral { Width, broadest, thinnest }
 import ./wreath { Wreath }

@@ -1,9 +1,9 @@
 // The hole to hang it by, as the page shows, saves and prints it.
 import test_tabs { BrowserTab, css, open_blank_tab, wait }
+import ./drawings { cream }
 import ./helpers { area_of, distance_to_edge, encloses, least_paper, meeting_in }
 import ./painting { Paper, inside, layers_in, numbers_in, on_paper, paint_at }
 import ./point { Outline, Point, bounds }
-import ./sheet { cream }
 import ./steps {
   choose_own_size, drawn, hole_to_hang, open_ornament, open_pared, open_studio, outline_only, save,
   saved_paper, write,
@@ -71,7 +71,7 @@ test "the sample gains one cream hole at the top of its coil, and unticking take
   expect holes_in(paper).size == 93 + 1
   expect_eyelet_at(paper, 51.3, 22.9)
   expect paint_at(paper.layers, eyelet_in(paper)) == [cream]
-  expect drawn(tab, ".sheet .holes") == layers_in(save(tab))[1].outlines
+  expect drawn(tab, ".keepsake .holes") == layers_in(save(tab))[1].outlines
   expect outcome(tab) == said and hangs_by(tab, "the hole")
 
   tab.click(hole_to_hang)
@@ -140,10 +140,10 @@ test "ticking on the Apple tab shows the ornament, and Undo, Redo and a reload f
   tab = open_studio()
   tab.click(hole_to_hang)
   for (button, is_ticked) in [("Ornament", true), ("Undo", false), ("Redo", true)] {
-    expect tab.is_visible(css(".sheet"))
+    expect tab.is_visible(css(".keepsake"))
     tab.click(button)
     expect tab.is_checked(hole_to_hang) == is_ticked
-    expect drawn(tab, ".sheet .holes").size == if is_ticked { 94 } else { 93 }
+    expect drawn(tab, ".keepsake .holes").size == if is_ticked { 94 } else { 93 }
   }
 
   tab.reload()
@@ -185,13 +185,13 @@ test "no letter or cutout gives way to it, and it changes no size and brings no 
 test "Clear all cutouts leaves it, and cutouts are added as if it weren't there" {
   tab = open_ornament()
   for button in ["Fill the gaps", "Ornament"] { tab.click(button) }
-  filled = drawn(tab, ".sheet .holes")
+  filled = drawn(tab, ".keepsake .holes")
   for button in [hole_to_hang, "Clear all cutouts"] { tab.click(button) }
   expect holes_in(saved_paper(tab)).size == 93 + 1
   expect_eyelet_at(saved_paper(tab), 51.3, 22.9)
 
   for button in ["Fill the gaps", "Ornament"] { tab.click(button) }
-  holes = drawn(tab, ".sheet .holes")
+  holes = drawn(tab, ".keepsake .holes")
   expect holes[..holes.size - 1] == filled and meeting_in(holes) == none
 }
 

@@ -24,7 +24,7 @@ test "the saved picture is the whole peel in one piece, on A4, even if it isn't 
   expect not crosses_itself(outline) and holes.size == 2 + 2 + 2
   expect holes.all(hole => hole.all(point => encloses(outline, point)))
   expect outline.all(point => 600.0 <= point.x <= 11_280.0 and 600.0 <= point.y <= 7800.0)
-  expect holes == drawn(tab, ".sheet .holes")
+  expect holes == drawn(tab, ".keepsake .holes")
 }
 
 test "the wreath is saved while it's showing, in color or as an outline" {
@@ -47,7 +47,7 @@ test "a printout has the ornament, and none of the controls" {
   tab.click("Print")
   expect tab.is_visible("Save the picture") and tab.is_visible("Zoom in")
   tab.set_printing(true)
-  expect tab.is_visible(css(".sheet"))
+  expect tab.is_visible(css(".keepsake"))
   expect not tab.is_visible("Save the picture") and not tab.is_visible("Zoom in")
 }
 
@@ -56,21 +56,21 @@ test "the browser's own Print has the whole ornament, even from a close-up" {
   for button in ["Ornament", "Zoom in"] { tab.click(button) }
   wait(1s)
   tab.set_printing(true)
-  expect tab.bounding_box(css(".sheet")).width <= tab.bounding_box(css(".frame")).width
+  expect tab.bounding_box(css(".keepsake")).width <= tab.bounding_box(css(".frame")).width
 }
 
 test "a printout is laid out the same however the picture was zoomed and moved" {
   tab = open_studio()
   tab.click(each("Ornament", "Wreath"))
   tab.set_printing(true)
-  whole = tab.bounding_box(css(".sheet"))
+  whole = tab.bounding_box(css(".keepsake"))
   for key in ["+", "left", "+", "down", "+", "-"] {
     tab.set_printing(false)
     tab.press_in(role(:group, "Close-up"), key)
     wait(1s)
-    expect tab.bounding_box(css(".sheet")).width > tab.bounding_box(css(".frame")).width
+    expect tab.bounding_box(css(".keepsake")).width > tab.bounding_box(css(".frame")).width
     tab.set_printing(true)
-    expect tab.bounding_box(css(".sheet")) == whole
+    expect tab.bounding_box(css(".keepsake")) == whole
   }
 }
 
@@ -93,7 +93,7 @@ test "a printout has exactly the cuts of the saved file" {
     for part in ["paper", "holes"] { printed.push(drawn(tab, ".piece:nth-of-type({i}) .{part}")) }
   }
 
-  expect printed == paths_in(tab.downloads()[0].text())[tab.count(css(".sheet .leaf"))..]
+  expect printed == paths_in(tab.downloads()[0].text())[tab.count(css(".keepsake .leaf"))..]
 }
 
 test "names are cut with their own letters, and no two of their cuts meet" {

@@ -1,7 +1,7 @@
 // The picture to keep, which is the wreath if that's showing, and otherwise the ornament.
+import ./drawings { ornament }
 import ./eyelet { eyelet_for }
 import ./layout { Layout, Survey }
-import ./sheet
 import ./studio { Shaping }
 import ./viewing
 import ./wreath { Wreath }
@@ -11,11 +11,7 @@ pub live name: Text = if @is_wreath { "wreath" } else { "ornament" }
 live noun: Text = if @is_wreath { "wreath" } else { "peel" }
 pub live caption = "A {@noun} that says: {studio.spelling.words()}"
 
-live drawing = if @is_wreath {
-  studio.wreath.drawing(studio.peel)
-} else {
-  sheet.ornament(studio.peel)
-}
+live drawing = if @is_wreath { studio.wreath.drawing(studio.peel) } else { ornament(studio.peel) }
 
 // These lack the eyelet, so that a change of size doesn't write out every letter again.
 live marked_pieces = @drawing.pieces(studio.variety, is_mixed: studio.wreath.is_mixed)

@@ -1,9 +1,9 @@
 // Lays a drawing on paper: how large it comes out, and which sheets carry it.
 //
 // The drawing itself is the same at every size. Each sheet, and the saved file, is a window on it.
+import ./drawings { Drawing, frame }
 import ./point { Bounds, Outline, Point, bounds }
 import ./printing { Finish, Printing, Proportions, Stock, billion, margin }
-import ./sheet { Drawing, frame }
 import ./ties { thinnest_tie }
 import ./tiling { Tiling, overlap }
 
@@ -17,15 +17,15 @@ pub fn Survey.new(drawing: Drawing) -> Survey {
   edges = drawing.leaves + drawing.peels.map(cuts => cuts.edge)
   extent = bounds(edges.flat_map(edge => edge)).extent()
   proportions = Proportions {
-    height: whole(extent.y / extent.x * F64(billion)),
-    tie: thinnest_tie(drawing.peels).map(tie => whole(caution * tie / extent.x * F64(billion))),
-    life_width: whole(extent.x * drawing.life_scale),
+    height: to_size(extent.y / extent.x * F64(billion)),
+    tie: thinnest_tie(drawing.peels).map(tie => to_size(caution * tie / extent.x * F64(billion))),
+    life_width: to_size(extent.x * drawing.life_scale),
   }
 
   Survey { edges, width: extent.x, proportions }
 }
 
-fn whole(number: F64) -> Size { number.round().to_int() else panic("a drawing has a size") }
+fn to_size(number: F64) -> Size { number.round().to_int() else panic("a drawing has a size") }
 
 // One sheet's place among the rest, counting from 0.
 pub data Tile { row: Int, column: Int }

@@ -1,7 +1,7 @@
+import ./drawings { ornament }
 import ./helpers { area_of, encloses, guides_for }
 import ./peel { Peel }
 import ./printing { mm }
-import ./sheet { ornament }
 import ./spelling { spell }
 import ./spiral { Width, steps_per_turn }
 import ./wreath { Wreath }

@@ -84,19 +84,19 @@ pub fn Bounds.view_box(self) -> Text {
 // To four places, and with no point if it's whole.
 pub fn brief(number: F64) -> Text {
   rounded = number.round_to(4)
-  if rounded == rounded.round() { "{whole(rounded)}" } else { "{rounded}" }
+  if rounded == rounded.round() { "{nearest_int(rounded)}" } else { "{rounded}" }
 }
 
 // An outline as SVG's path data, for a picture that moves.
 pub fn path(outline: [Point]) -> Text {
   if outline.is_empty() { return "" }
   var text = "M"
-  for point in outline { text.add("{whole(point.x)},{whole(point.y)} ") }
+  for point in outline { text.add("{nearest_int(point.x)},{nearest_int(point.y)} ") }
   text + "Z"
 }
 
 // The pictures are some ten thousand units wide, since whole numbers are much quicker to write.
-fn whole(coordinate: F64) -> Int { coordinate.round().to_int_clamped() }
+fn nearest_int(coordinate: F64) -> Int { coordinate.round().to_int_clamped() }
 
 // A picture that will be cut out needs finer corners, since its finest bridges of paper are less
 // than one unit wide. Corners that crowd together are left out, since rounding could tangle them.

@@ -57,16 +57,16 @@ pub fn Pose.new(peel: Peel, off: F64, turned: Globe = Globe {}) -> Pose {
 
 // The peel lies aslant. If it would reach the apple's corner, it shrinks toward the opposite one.
 fn plan_for(peel: Peel) -> Placement {
-  whole = fit(peel.flat.outline, table_slope - peel.flat.axis(), table_frame)
+  fitted = fit(peel.flat.outline, table_slope - peel.flat.axis(), table_frame)
   corner = Point(0.0, table_frame.high.y + 1.0)
   room = apple_corner.minus(corner)
   var scale = 1.0
   for point in peel.flat.outline {
-    reach = whole.of(point).minus(corner)
+    reach = fitted.of(point).minus(corner)
     scale = min(scale, max(room.x / reach.x, room.y / reach.y))
   }
 
-  Placement { turn: whole.turn.times(scale), shift: corner.toward(whole.shift, scale) }
+  Placement { turn: fitted.turn.times(scale), shift: corner.toward(fitted.shift, scale) }
 }
 
 // Where the part that has landed is, when it has drifted this share of the way from the knife to

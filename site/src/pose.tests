@@ -1,5 +1,5 @@
+import ./drawings
 import ./helpers { encloses, guides_for }
-import ./sheet
 import ./spiral { Width }
 
 test "the peel is unbroken from the apple, through the air, to the table" (
@@ -21,7 +21,7 @@ test "what has landed stays in the picture" (widths: [Width], step: u8) {
   pose = Pose(peel, F64(step) / 255.0 * settled)
   for spot in peel.ribbon.border(0.0, pose.landed) {
     point = pose.at(peel, :table, spot)
-    expect 0.0 < point.x < sheet.width and 0.0 < point.y < sheet.height
+    expect 0.0 < point.x < drawings.width and 0.0 < point.y < drawings.height
   }
 }
 

@@ -7,7 +7,7 @@ pub const mm = 40
 pub const cm = 10 * mm
 pub const margin = 15 * mm
 
-// The sheets that a printer takes, lying landscape.
+// The sheets that a printer takes, lying landscape. This is what the page's Sheet menu chooses.
 pub table Stock | label: Str | width: Int | height: Int {
   a4            | "A4"       | 11_880     | 8400
   letter        | "Letter"   | 11_176     | 8636

@@ -1,16 +1,16 @@
 // Printing, and the pages of a picture that takes several sheets. Each page is drawn in fortieths
 // of a millimetre.
 import browser
+import ./drawings { Pens, Piece }
 import ./keepsake
+import ./keepsake_view { Pieces }
 import ./layout { Layout, Tile, join }
 import ./point { Outline }
 import ./printing { margin, mm }
-import ./sheet { Pens, Piece }
-import ./sheet_view { Pieces }
 import ./viewing
 
-// The guides lie along the middle of the 10 mm between the picture and the 5 mm that a printer
-// can't reach.
+// What's printed in a margin lies along the middle of the 10 mm between the picture and the 5 mm
+// that a printer can't reach.
 const track = 10 * mm
 
 // Keeping many pages up to date would slow typing, so they're drawn only while they're wanted.
@@ -69,7 +69,7 @@ view Printout(pieces: [Piece], edges: [Outline], layout: Layout) {
               page={i + 1}
             />
           </svg>
-          <Guides tile={tile} layout={layout}/>
+          <Margins tile={tile} layout={layout}/>
         </svg>
       </div>
     }
@@ -86,11 +86,12 @@ fn pieces_on(tile: Tile, pieces: [Piece], edges: [Outline], layout: Layout) -> L
   carried
 }
 
-view Guides(tile: Tile, layout: Layout) {
+// The names, the bar and the diamonds that a sheet is joined by.
+view Margins(tile: Tile, layout: Layout) {
   (width, height) = (layout.stock.width, layout.stock.height)
   (left, right) = (layout.neighbour(tile, 0, -1), layout.neighbour(tile, 0, 1))
 
-  <g class="guides">
+  <g class="margins">
     <text class="name" x={30 * mm} y={track}>"Sheet {tile.name()}"</text>
     <text class="advice" x={width - 30 * mm} y={track}>
       "Trim and line up by the diamonds: the left side first, then the top."

@@ -21,10 +21,10 @@ test "the sample at 60 cm prints on five pages, each naming its printed neighbou
   ]
 
   expect tab.texts(css(".page .bar-label")) == List<Text>.filled(5, "50 mm")
-  expect not tab.is_visible(css(".sheet")) and not tab.is_visible("Print")
+  expect not tab.is_visible(css(".keepsake")) and not tab.is_visible("Print")
 }
 
-test "every guide is in a margin, and 5 mm or more from the paper's edge" {
+test "every name, bar and diamond is in a margin, and 5 mm or more from the paper's edge" {
   (sheet, width, height) = each(("A4", 297.0, 210.0), ("Letter", 279.4, 215.9))
   tab = open_studio()
   write(tab, "")
@@ -39,14 +39,14 @@ test "every guide is in a margin, and 5 mm or more from the paper's edge" {
   expect (paper.width * to_mm).is_near(width, 0.01) and (paper.height * to_mm).is_near(height, 0.01)
   expect (tab.bounding_box(css(".page:nth-child(5) .bar")).width * to_mm).is_near(50.0, 0.01)
 
-  guides = tab.bounding_boxes(css(".page:nth-child(5) .guides > *"))
-  expect guides.size == 4 + 4 + 8
-  for i, box in guides {
+  boxes = tab.bounding_boxes(css(".page:nth-child(5) .margins > *"))
+  expect boxes.size == 4 + 4 + 8
+  for i, box in boxes {
     (left, top) = ((box.x - paper.x) * to_mm, (box.y - paper.y) * to_mm)
     (right, bottom) = (width - left - box.width * to_mm, height - top - box.height * to_mm)
     expect min(min(left, right), min(top, bottom)) >= 5.0
     expect max(max(left, right) - width, max(top, bottom) - height) > -15.0
-    expect not guides[..i].any(other => other.overlaps(box))
+    expect not boxes[..i].any(other => other.overlaps(box))
   }
 }
 
@@ -70,11 +70,11 @@ test "every diamond points along a line that's 20 mm from the paper's edge" {
   }
 }
 
-test "a picture that fits one sheet prints with no guides" {
+test "a picture that fits one sheet prints with nothing in its margins" {
   tab = open_ornament()
   choose_own_size(tab, 20)
   tab.set_printing(true)
-  expect tab.is_visible(css(".sheet")) and tab.count(css(".page, .joins")) == 0
+  expect tab.is_visible(css(".keepsake")) and tab.count(css(".page, .joins")) == 0
 }
 
 test "Print goes from the apple to the ornament's pages, which are dropped afterwards" {
@@ -93,7 +93,7 @@ test "the browser's own Print measures afresh, however soon after typing it come
   tab.type("Print size", "Easy to snip")
   write(tab, "")
   tab.set_printing(true)
-  expect tab.is_visible(css(".sheet")) and tab.count(css(".page, .joins")) == 0
+  expect tab.is_visible(css(".keepsake")) and tab.count(css(".page, .joins")) == 0
 }
 
 test "the page says to print at 100%, and to join the sheets if there are several" {

@@ -85,7 +85,7 @@ test "under a picture to keep, a remark stays, but is never saved or printed" {
   file = save(tab)
   expect line(tab) == no_gap and not file.contains("no gap")
   tab.set_printing(true)
-  expect tab.is_visible(css(".sheet")) and not tab.is_visible(no_gap)
+  expect tab.is_visible(css(".keepsake")) and not tab.is_visible(no_gap)
 }
 
 test "the usual line says how to use the tool that's in hand" {

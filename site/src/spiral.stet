@@ -157,19 +157,19 @@ pub const most_words = 32_500
 
 // The widest that the knife may pare, for words that are this many squares long.
 pub fn widest_for(words: Size) -> Width {
-  claim result == thinnest or has_room(result, words)
+  claim result == thinnest or is_thin_enough(result, words)
   claim every width: Width {
-    if width > result { not has_room(width, words) }
+    if width > result { not is_thin_enough(width, words) }
   }
 
   var width: Width = broadest
-  while width > thinnest and not has_room(width, words) { width -= 1 }
+  while width > thinnest and not is_thin_enough(width, words) { width -= 1 }
 
   width
 }
 
 // A fifth is added to the words, to leave gaps for cutouts.
-fn has_room(width: Width, words: Size) -> Bool {
+fn is_thin_enough(width: Width, words: Size) -> Bool {
   coils + words + words / 5 <= skin / (width * width)
 }
 

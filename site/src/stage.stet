@@ -1,14 +1,14 @@
 // The picture of the table, with the apple and its peel.
 import ./apple { Apple, Knife }
 import ./bench
+import ./drawings { height, width }
 import ./hand
 import ./peel { Trial }
 import ./pose { Pose, settled }
-import ./scene { Stretch, holes_of, in_air, stretch }
-import ./sheet { height, width }
-import ./studio
 import ./punching
 import ./ribbon { Spot }
+import ./scene { Stretch, holes_of, in_air, stretch }
+import ./studio
 
 pub view Stage() {
   live paper = studio.design.variety

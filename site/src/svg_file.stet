@@ -1,9 +1,9 @@
 // Writes a picture as an SVG file, which prints at its finished size.
 import markup
+import ./drawings { Pens, Piece, cream, ink, sage }
 import ./layout { Layout }
 import ./point { brief }
 import ./printing { mm }
-import ./sheet { Pens, Piece, cream, ink, sage }
 import ./variety { Variety }
 
 // With `is_outline`, it has just the lines to cut along, for printing on colored paper.

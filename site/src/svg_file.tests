@@ -1,5 +1,6 @@
 // These read a saved file back, and so see its corners as they were rounded.
 import math { pi }
+import ./drawings { ornament }
 import ./helpers { area_of, encloses, guides_for, meeting_in, outlines_in }
 import ./layout { Survey }
 import ./motifs { Punch }
@@ -8,7 +9,6 @@ import ./peel { Cutout, Peel }
 import ./point { bounds }
 import ./printing { Printing }
 import ./ribbon { Place }
-import ./sheet { ornament }
 import ./spelling { longest_message, spell }
 import ./spiral { Width, broadest, thinnest }
 import ./wreath { Wreath }
@@ -71,7 +71,7 @@ test "any ornament or wreath is saved in one piece" (
 }
 
 // An ornament and a wreath. The last piece of each lies on top.
-fn each_sheet(paper: Variety) -> List<Piece> {
+fn each_keepsake(paper: Variety) -> List<Piece> {
   peel = Peel(spell("Oh, hi").letters, [], [])
   drawing = if each(false, true) { Wreath {}.drawing(peel) } else { ornament(peel) }
   drawing.pieces(paper)
@@ -79,7 +79,7 @@ fn each_sheet(paper: Variety) -> List<Piece> {
 
 test "the colored file shows cream words on the chosen paper, inside a dark line" {
   paper = each(Variety.all)
-  pieces = each_sheet(paper)
+  pieces = each_keepsake(paper)
   (layers, top) = (layers_in(on_a4(pieces, false)), pieces[pieces.size - 1])
   skin: List<Text> = [paper.blush, paper.skin, paper.deep]
   edge = outlines_in(top.outline)[0]
@@ -97,7 +97,7 @@ test "the colored file shows cream words on the chosen paper, inside a dark line
 }
 
 test "the outline file shows a black line along every cut, with white on both sides" {
-  pieces = each_sheet(:scarlet)
+  pieces = each_keepsake(:scarlet)
   (layers, top) = (layers_in(on_a4(pieces, true)), pieces[pieces.size - 1])
   cuts = outlines_in(top.outline) + outlines_in(top.holes)
   expect cuts.size == 1 + 10

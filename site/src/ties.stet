@@ -1,8 +1,8 @@
 // Measures a peel's thinnest tie: the least paper between two holes, or a hole and the edge.
 //
 // It reads the very corners that are saved and printed, so their rounding can't mislead it.
+import ./drawings { Cuts }
 import ./point { Bounds, Point, bounds }
-import ./sheet { Cuts }
 
 // A cut, or a part of one. The box lets most pairs be passed over.
 data Line { corners: List<Point>, box: Bounds }

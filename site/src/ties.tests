@@ -1,10 +1,10 @@
 import math { pi }
+import ./drawings { Drawing, ornament }
 import ./helpers { bar, guides_for, least_paper, outline_of, outlines_in }
 import ./motifs { Punch }
 import ./peel { Cutout, Peel }
 import ./point { Outline }
 import ./ribbon { Place }
-import ./sheet { Drawing, ornament }
 import ./spelling { spell }
 import ./spiral { Width, broadest, thinnest }
 import ./wreath { Wreath }

@@ -1,9 +1,9 @@
 // Copies of a peel, arranged on a ring of paper leaves.
 import json { Json }
 import math { pi, tau }
+import ./drawings { Drawing, cuts_of, frame, life_scale }
 import ./peel { Peel }
 import ./point { Outline, Placement, Point, bounds, fine_corners, fit, heading, shares }
-import ./sheet { Drawing, cuts_of, frame, life_scale }
 
 pub type Copies = Int where 4 <= it <= 12
 
@@ -18,13 +18,13 @@ const leaves_in_ring = 45
 pub fn Wreath.drawing(self, peel: Peel) -> Drawing {
   (copies, leaves) = (@placements(peel), ring_of_leaves())
   corners = copies.flat_map(placement => peel.flat.outline.map(point => placement.of(point)))
-  onto_sheet = fit(corners + leaves.flat_map(leaf => leaf), 0.0, frame)
+  into_frame = fit(corners + leaves.flat_map(leaf => leaf), 0.0, frame)
 
   Drawing {
     kind: :wreath,
-    leaves: leaves.map(leaf => fine_corners(leaf.map(point => onto_sheet.of(point)))),
-    peels: copies.map(placement => cuts_of(peel, placement.followed_by(onto_sheet))),
-    life_scale: life_scale(peel, copies[0].followed_by(onto_sheet)),
+    leaves: leaves.map(leaf => fine_corners(leaf.map(point => into_frame.of(point)))),
+    peels: copies.map(placement => cuts_of(peel, placement.followed_by(into_frame))),
+    life_scale: life_scale(peel, copies[0].followed_by(into_frame)),
   }
 }
 

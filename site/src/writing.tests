@@ -12,11 +12,11 @@ test "what's typed is snipped along the peel" {
   tab = open_tab("/")
   tab.click("Ornament")
   write(tab, "Oh, hi")
-  expect tab.name_of(css(".sheet")) == "A peel that says: OH, HI"
-  expect drawn(tab, ".sheet .holes").size == 2 + 3 + 1 + 3 + 1
+  expect tab.name_of(css(".keepsake")) == "A peel that says: OH, HI"
+  expect drawn(tab, ".keepsake .holes").size == 2 + 3 + 1 + 3 + 1
   expect tab.texts(css(".count")) == ["6 of 240"]
   write(tab, "")
-  expect drawn(tab, ".sheet .holes").is_empty() and drawn(tab, ".sheet .paper").size == 1
+  expect drawn(tab, ".keepsake .holes").is_empty() and drawn(tab, ".keepsake .paper").size == 1
 }
 
 test "the page says what it couldn't cut" {
@@ -32,7 +32,7 @@ test "the paper can be another color" {
   tab = open_tab("/")
   tab.click("Ornament")
   tab.click("Green paper")
-  expect tab.attribute(css(".sheet .paper"), "fill") == some("url(#paper-{Int(Variety.green)})")
+  expect tab.attribute(css(".keepsake .paper"), "fill") == some("url(#paper-{Int(Variety.green)})")
 }
 
 test "the letters run from left to right, and the right way up" {
@@ -40,7 +40,7 @@ test "the letters run from left to right, and the right way up" {
   tab.click("Ornament")
   write(tab, "I.")
   [stem, dot] =
-    drawn(tab, ".sheet .holes").map(hole => bounds(hole)) else panic("two holes are cut")
+    drawn(tab, ".keepsake .holes").map(hole => bounds(hole)) else panic("two holes are cut")
   expect stem.extent().y > 4.0 * dot.extent().y
   expect dot.middle().x > stem.middle().x and dot.low.y > stem.middle().y
 }
@@ -51,18 +51,18 @@ test "the field takes 240 characters as the counter counts them, and no more" {
   write(tab, "")
   tab.paste(field, full)
   expect tab.texts(css(".count")) == ["240 of 240"]
-  expect tab.name_of(css(".sheet")) == "A peel that says: {"A".repeat(230)}"
+  expect tab.name_of(css(".keepsake")) == "A peel that says: {"A".repeat(230)}"
   expect tab.texts(css(".writing .notes p"))
     == ["The stencil can’t cut these, so they’re left out: 🍎"]
 
-  holes = drawn(tab, ".sheet .holes")
+  holes = drawn(tab, ".keepsake .holes")
   expect holes.size == 3 * 230
   for key in ["x", "left", "left", "x"] {
     tab.press(key)
     expect tab.value(field) == full and tab.texts(css(".count")) == ["240 of 240"]
   }
 
-  expect drawn(tab, ".sheet .holes") == holes
+  expect drawn(tab, ".keepsake .holes") == holes
 }
 
 // The characters are of one to four bytes. The pasted text begins and ends as the selected text
@@ -100,13 +100,13 @@ test "on a thin ornament, I LOVE YOU lies evenly about the middle" {
   write(tab, "I love you")
   tab.type("Width", "70")
   tab.click("Ornament")
-  holes = drawn(tab, ".sheet .holes")
+  holes = drawn(tab, ".keepsake .holes")
   expect holes.size == 1 + 10 + 6
   (first, second) = (gap_between(holes[..1], holes[1..11]), gap_between(holes[1..11], holes[11..]))
   expect max(first, second) <= 1.2 * min(first, second)
 
   // An even S is the same upside down, so its halfway point is the middle of its bounds.
-  halfway = bounds(drawn(tab, ".sheet .paper")[0]).middle()
+  halfway = bounds(drawn(tab, ".keepsake .paper")[0]).middle()
   expect holes[0][0].x < halfway.x < holes[16][0].x
 }
 

@@ -1,13 +1,13 @@
+import ./drawings { Pens, Piece, cream, ink, sage }
 import ./layout { Layout }
-import ./sheet { Pens, Piece, cream, ink, sage }
 import ./variety { Variety }
 
-// The whole picture. If it's on one sheet, this is also what's printed.
-pub view Sheet(pieces: [Piece], layout: Layout, label: Str) {
+// The whole picture, however many sheets it takes. If that's one, this is also what's printed.
+pub view KeepsakeView(pieces: [Piece], layout: Layout, label: Str) {
   // The lines of a larger picture would be too fine to see on the screen.
   pens = Pens(if layout.is_tiled() { 1.0 } else { layout.scale })
 
-  <svg class="sheet" viewBox={layout.all_sheets().view_box()} role="img" aria-label={label}>
+  <svg class="keepsake" viewBox={layout.all_sheets().view_box()} role="img" aria-label={label}>
     <Pieces pieces={pieces} pens={pens}/>
     if layout.is_tiled() { <Joins layout={layout}/> }
   </svg>

@@ -1,4 +1,5 @@
-// Pictures to keep. Each is drawn to fit a sheet of A4, in fortieths of a millimetre.
+// The drawings of the pictures to keep. Each is made to fit a sheet of A4, in fortieths of a
+// millimetre, and layout.stet then scales it to the size that's chosen.
 import ./peel { Peel }
 import ./point { Bounds, Outline, Placement, Point, fine_corners, fine_path, fit }
 import ./printing { mm }
@@ -50,7 +51,7 @@ pub data Drawing {
   life_scale: F64,
 }
 
-// The peel by itself, turned so that it's as large as the sheet allows.
+// The peel by itself, turned so that it's as large as the frame allows.
 pub fn ornament(peel: Peel) -> Drawing {
   choices = List.filled_by(10, i => fit(peel.flat.outline, F64(i) * 0.08 - peel.flat.axis(), frame))
   largest = choices.max_by(choice => choice.turn.length()) else panic("there are ten choices")
