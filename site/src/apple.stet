@@ -23,9 +23,9 @@ pub view Apple() {
     cy={middle.y - 0.5 * radius}
     r={1.65 * radius}
   >
-    <stop offset="0" stop-color={@paper.blush}/>
-    <stop offset="0.45" stop-color={@paper.skin}/>
-    <stop offset="1" stop-color={@paper.deep}/>
+    for stop in @paper.gradient().stops key stop.offset {
+      <stop offset={stop.offset} stop-color={stop.color}/>
+    }
   </radialGradient>
   <radialGradient id="apple-light" cx="0.36" cy="0.3" r="0.75">
     <stop offset="0" stop-color="#fff" stop-opacity="0.16"/>

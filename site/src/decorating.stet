@@ -1,7 +1,7 @@
 // The controls for the cutouts.
 import icons { Icon }
 import ./easel
-import ./motifs { Motif, Punch }
+import ./motifs { Motif, Punch, largest_scale, most_lean, smallest_scale }
 import ./point { path }
 import ./punching { Tool }
 import ./studio
@@ -32,8 +32,8 @@ pub view Decorating() {
         "Size"
         <input
           type="range"
-          min="70"
-          max="130"
+          min={smallest_scale}
+          max={largest_scale}
           step="10"
           value={punching.punch.scale}
           on.input={punching.set_scale(value)}
@@ -43,8 +43,8 @@ pub view Decorating() {
         "Lean"
         <input
           type="range"
-          min="-180"
-          max="180"
+          min={-most_lean}
+          max={most_lean}
           step="15"
           value={punching.punch.lean}
           on.input={punching.set_lean(value)}

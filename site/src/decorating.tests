@@ -89,6 +89,17 @@ test "Size and Lean shape the next cutout" {
   expect bounds(lying).extent().x > bounds(lying).extent().y
 }
 
+test "the sliders reach from end to end of what a design may hold" {
+  tab = open_studio()
+  tab.click("Wreath")
+  ranges = [
+    ("Copies", "4", "12"), ("Swirl", "0", "60"), ("Size", "70", "130"), ("Lean", "-180", "180"),
+  ]
+  for (label, least, most) in ranges {
+    expect tab.attribute(label, "min") == some(least) and tab.attribute(label, "max") == some(most)
+  }
+}
+
 test "a cutout gives way to new words, and comes back when there's room" {
   tab = open_pared("")
   tab.click("Pip")

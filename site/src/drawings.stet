@@ -2,17 +2,13 @@
 // millimetre, and layout.stet then scales it to the size that's chosen.
 import ./peel { Peel }
 import ./point { Bounds, Outline, Placement, Point, fine_corners, fine_path, fit }
-import ./printing { mm }
+import ./printing { Stock, margin, mm }
 import ./variety { Variety }
 
-pub const width = 11_880.0
-pub const height = 8400.0
-const margin = 600.0
+pub const a4_size = Point(F64(Stock.a4.width), F64(Stock.a4.height))
 
-pub const frame = Bounds {
-  low: Point(margin, margin),
-  high: Point(width - margin, height - margin),
-}
+// A sheet of A4, less its margins.
+pub const frame = Bounds { low: Point(0.0, 0.0), high: a4_size }.grown_by(-F64(margin))
 
 pub const cream: Literal = "#fbf3df"
 pub const sage: Literal = "#c3cb9b"

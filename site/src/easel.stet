@@ -9,7 +9,7 @@ import ./stage { Stage }
 import ./studio
 import ./undoing { UndoButtons }
 import ./viewing { Picture }
-import ./wreath { Wreath }
+import ./wreath { Wreath, fewest_copies, least_swirl, most_copies, most_swirl }
 
 var zoom = Zoom.new()
 
@@ -96,15 +96,15 @@ view WreathDials(wreath: Wreath) {
       "Copies"
       <input
         type="range"
-        min="4"
-        max="12"
+        min={fewest_copies}
+        max={most_copies}
         value={wreath.copies}
         on.input={studio.set_copies(value)}
       />
     </label>
     <label>
       "Swirl"
-      <input type="range" min="0" max="60" value={wreath.swirl} on.input={studio.set_swirl(value)}/>
+      <input type="range" min={least_swirl} max={most_swirl} value={wreath.swirl} on.input={studio.set_swirl(value)}/>
     </label>
     <label>
       <input type="checkbox" checked={wreath.is_mixed} on.change={studio.mix_papers(checked)}/>

@@ -1,9 +1,9 @@
 // What the pointer and the keys do on the table.
 import ./bench
-import ./drawings
 import ./globe
 import ./picking { pick }
 import ./point { Point }
+import ./pose { stage_size }
 import ./punching
 import ./remarks
 import ./ribbon { Spot }
@@ -50,7 +50,7 @@ pub live hint: Text = match punching.tool {
 }
 
 fn point_of(event: PointerEvent) -> Point {
-  Point(event.x, event.y).times(drawings.width / event.width)
+  Point(event.x, event.y).times(stage_size.x / event.width)
 }
 
 // This takes in the knife too.

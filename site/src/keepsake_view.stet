@@ -19,10 +19,11 @@ pub view Pieces(pieces: [Piece], pens: Pens, page: Int = 0) {
 
   <g style.--edge-pen="{pens.edge}" style.--hole-pen="{pens.hole}">
     for paper in Variety.all {
-      <linearGradient id="paper-{first_id + Int(paper)}" x2="1" y2="1">
-        <stop offset="0" stop-color={paper.blush}/>
-        <stop offset="0.45" stop-color={paper.skin}/>
-        <stop offset="1" stop-color={paper.deep}/>
+      gradient = paper.gradient()
+      <linearGradient id="paper-{first_id + Int(paper)}" x2={gradient.x2} y2={gradient.y2}>
+        for stop in gradient.stops key stop.offset {
+          <stop offset={stop.offset} stop-color={stop.color}/>
+        }
       </linearGradient>
     }
     for i, piece in pieces key i {

@@ -15,10 +15,13 @@ pub table Motif | label: Str {
 Motif is Json
 
 // In percent. The smallest still leaves a good tie of paper down the middle of a leaf.
-pub type Scale = Int where 70 <= it <= 130
+pub const smallest_scale = 70
+pub const largest_scale = 130
+pub type Scale = Int where smallest_scale <= it <= largest_scale
 
 // In degrees clockwise.
-pub type Lean = Int where -180 <= it <= 180
+pub const most_lean = 180
+pub type Lean = Int where -most_lean <= it <= most_lean
 
 pub data Punch { motif: Motif, scale: Scale = 100, lean: Lean = 0 }
 Punch is Json

@@ -51,7 +51,7 @@ pub fn Peel.new(letters: [Letter], guides: [Guide], cutouts: [Cutout]) -> Peel {
   var blocks = letters.map(block_for)
   ribbon = Ribbon(Spiral(guides, widest_for(length_of(blocks))))
   proof holds_its_words(ribbon.length(), length_of(blocks))
-  spread_words(edit blocks, guides, ribbon)
+  spread_words(edit blocks, letters, guides, ribbon)
 
   strip = set_letters(blocks, ribbon.length())
   var snips = List<Snip>()
@@ -177,10 +177,10 @@ fn block_for(letter: Letter) -> Block {
   Block { width: shape.width, top: shape.top, bottom: shape.top + shape.height, gap }
 }
 
-fn spread_words(edit blocks: List<Block>, guides: [Guide], ribbon: Ribbon) {
+fn spread_words(edit blocks: List<Block>, letters: [Letter], guides: [Guide], ribbon: Ribbon) {
   claim total(blocks) == total(old blocks)
 
-  wishes = wishes_for(blocks, guides, ribbon)
+  wishes = wishes_for(letters, blocks, guides, ribbon)
   for i, edit block in blocks { block.wish = wishes[i] }
 }
 

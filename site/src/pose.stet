@@ -2,6 +2,7 @@
 //
 // The first coil grows at the knife and drifts to its place on the table. From then on the peel is
 // laid along its own outline, and a length of it hangs in the air between there and the knife.
+import ./drawings { a4_size }
 import ./globe { Globe }
 import ./peel { Peel }
 import ./point { Bounds, Placement, Point, fit, heading, mix }
@@ -10,6 +11,9 @@ import ./ribbon { Spot }
 // How much has come off runs from 0, through 1 as the knife leaves the base, to this once the tail
 // has fallen.
 pub const settled = 1.45
+
+// The table is drawn as large as a picture to keep, so that every tab's picture has the same shape.
+pub const stage_size = a4_size
 
 const table_frame = Bounds { low: Point(450.0, 900.0), high: Point(10_900.0, 8050.0) }
 const table_slope = 0.62

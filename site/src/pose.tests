@@ -1,4 +1,3 @@
-import ./drawings
 import ./helpers { encloses, guides_for }
 import ./spiral { Width }
 
@@ -21,7 +20,7 @@ test "what has landed stays in the picture" (widths: [Width], step: u8) {
   pose = Pose(peel, F64(step) / 255.0 * settled)
   for spot in peel.ribbon.border(0.0, pose.landed) {
     point = pose.at(peel, :table, spot)
-    expect 0.0 < point.x < drawings.width and 0.0 < point.y < drawings.height
+    expect 0.0 < point.x < stage_size.x and 0.0 < point.y < stage_size.y
   }
 }
 

@@ -4,7 +4,7 @@ import math { pi }
 import ./lettering { Block, length_of }
 import ./point { shares }
 import ./ribbon { Ribbon, Spot }
-import ./spelling { word_gap }
+import ./spelling { Letter, word_gap }
 import ./spiral { Guide, Spiral, width_at }
 
 // The words keep this many squares from the end, since lengths are only estimated here.
@@ -15,14 +15,15 @@ const margin = 200.0
 data Word { first: Int, start: F64, rank: F64 }
 
 // Where each letter would like to start. One that's inside a word just follows the one before.
+// `blocks` has the room that each takes.
 //
 // A word starts as soon as the cut is as deep as that word would be on an even peel, of the width
 // that the knife has there. That never looks ahead, so guiding the knife moves no word behind it.
-pub fn wishes_for(blocks: [Block], guides: [Guide], ribbon: Ribbon) -> List<Int> {
+pub fn wishes_for(letters: [Letter], blocks: [Block], guides: [Guide], ribbon: Ribbon) -> List<Int> {
   if blocks.is_empty() { return [] }
   (widest, length) = (ribbon.spiral.widest, F64(length_of(blocks)))
   room = F64(Ribbon(Spiral([], widest)).length())
-  words = words_in(blocks)
+  words = words_in(letters, blocks)
   var wishes = List.filled(blocks.size, 0), rib = 0
   var width = widest, spread = Spread(words, length, room, 1.0)
   for word in words {
@@ -46,12 +47,12 @@ pub fn wishes_for(blocks: [Block], guides: [Guide], ribbon: Ribbon) -> List<Int>
   wishes
 }
 
-fn words_in(blocks: [Block]) -> List<Word> {
-  middle = F64(blocks.count(block => block.gap == word_gap)) / 2.0
+fn words_in(letters: [Letter], blocks: [Block]) -> List<Word> {
+  middle = F64(letters.count(letter => letter.follows_space)) / 2.0
   var words = List<Word>(), start = -F64(length_of(blocks)) / 2.0
   for i, block in blocks {
     if i > 0 { start += F64(blocks[i - 1].width + block.gap) }
-    if i == 0 or block.gap == word_gap {
+    if i == 0 or letters[i].follows_space {
       words.push(Word { first: i, start, rank: F64(words.size) - middle })
     }
   }

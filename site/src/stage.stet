@@ -1,10 +1,9 @@
 // The picture of the table, with the apple and its peel.
 import ./apple { Apple, Knife }
 import ./bench
-import ./drawings { height, width }
 import ./hand
 import ./peel { Trial }
-import ./pose { Pose, settled }
+import ./pose { Pose, settled, stage_size }
 import ./punching
 import ./ribbon { Spot }
 import ./scene { Stretch, holes_of, in_air, stretch }
@@ -17,7 +16,7 @@ pub view Stage() {
 
   <svg
     class="stage with-{punching.tool.name}"
-    viewBox="0 0 {width} {height}"
+    viewBox="0 0 {stage_size.x} {stage_size.y}"
     role="application"
     tabindex="0"
     aria-label="An apple whose peel says: {studio.spelling.words()}"
@@ -31,7 +30,7 @@ pub view Stage() {
     on.keydown.enter={hand.use_tool()}
     on.keydown={hand.hear_arrow(event)}
   >
-    <linearGradient id="peel-skin" gradientUnits="userSpaceOnUse" x2={width} y2={height}>
+    <linearGradient id="peel-skin" gradientUnits="userSpaceOnUse" x2={stage_size.x} y2={stage_size.y}>
       <stop offset="0.1" stop-color={@paper.blush}/>
       <stop offset="0.5" stop-color={@paper.skin}/>
       <stop offset="0.95" stop-color={@paper.deep}/>

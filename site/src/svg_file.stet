@@ -4,11 +4,11 @@ import ./drawings { Pens, Piece, cream, ink, sage }
 import ./layout { Layout }
 import ./point { brief }
 import ./printing { mm }
-import ./variety { Variety }
+import ./variety { Stop, Variety }
 
 // With `is_outline`, it has just the lines to cut along, for printing on colored paper.
 pub fn svg_file(pieces: [Piece], layout: Layout, title: Str, is_outline: Bool) -> Text {
-  gradients = Variety.all.map(paper => gradient(paper))
+  gradients = Variety.all.map(paper => gradient_of(paper))
   pens = Pens(layout.scale)
   shapes =
     pieces.map(piece => if is_outline { outlined(piece, pens) } else { colored(piece, pens) })
@@ -27,14 +27,17 @@ pub fn svg_file(pieces: [Piece], layout: Layout, title: Str, is_outline: Bool) -
 
 fn in_mm(length: Int) -> Text { "{brief(F64(length) / F64(mm))}mm" }
 
-fn gradient(paper: Variety) -> Html {
+fn gradient_of(paper: Variety) -> Html {
+  gradient = paper.gradient()
+  stops = gradient.stops.map(stop => line_for(stop))
   """
-    <linearGradient id="paper-{Int(paper)}" x2="1" y2="1">
-    <stop offset="0" stop-color="{paper.blush}"/>
-    <stop offset="0.45" stop-color="{paper.skin}"/>
-    <stop offset="1" stop-color="{paper.deep}"/>
-    </linearGradient>
+    <linearGradient id="paper-{Int(paper)}" x2="{gradient.x2}" y2="{gradient.y2}">
+    {stops}</linearGradient>
     """
+}
+
+fn line_for(stop: Stop) -> Html {
+  "<stop offset=\"{stop.offset}\" stop-color=\"{stop.color}\"/>\n"
 }
 
 fn colored(piece: Piece, pens: Pens) -> Html {

@@ -9,3 +9,19 @@ pub table Variety | label: Str | blush: Literal | skin: Literal | deep: Literal 
 }
 
 Variety is Json
+
+// A paper's shading, in SVG's terms. It runs from a piece's top left corner to `x2` and `y2`.
+pub data Gradient { x2: Int, y2: Int, stops: List<Stop> }
+pub data Stop { offset: Literal, color: Literal }
+
+pub fn Variety.gradient(self) -> Gradient {
+  Gradient {
+    x2: 1,
+    y2: 1,
+    stops: [
+      Stop { offset: "0", color: @blush },
+      Stop { offset: "0.45", color: @skin },
+      Stop { offset: "1", color: @deep },
+    ],
+  }
+}

@@ -5,10 +5,14 @@ import ./drawings { Drawing, cuts_of, frame, life_scale }
 import ./peel { Peel }
 import ./point { Outline, Placement, Point, bounds, fine_corners, fit, heading, shares }
 
-pub type Copies = Int where 4 <= it <= 12
+pub const fewest_copies = 4
+pub const most_copies = 12
+pub type Copies = Int where fewest_copies <= it <= most_copies
 
 // How far each copy leans out of the ring, in degrees.
-pub type Swirl = Int where 0 <= it <= 60
+pub const least_swirl = 0
+pub const most_swirl = 60
+pub type Swirl = Int where least_swirl <= it <= most_swirl
 
 pub data Wreath { copies: Copies = 8, swirl: Swirl = 48, is_mixed: Bool = false }
 Wreath is Json
