@@ -104,7 +104,13 @@ view WreathDials(wreath: Wreath) {
     </label>
     <label>
       "Swirl"
-      <input type="range" min={least_swirl} max={most_swirl} value={wreath.swirl} on.input={studio.set_swirl(value)}/>
+      <input
+        type="range"
+        min={least_swirl}
+        max={most_swirl}
+        value={wreath.swirl}
+        on.input={studio.set_swirl(value)}
+      />
     </label>
     <label>
       <input type="checkbox" checked={wreath.is_mixed} on.change={studio.mix_papers(checked)}/>

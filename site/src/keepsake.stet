@@ -41,7 +41,9 @@ task measure_after_pause {
 }
 
 pub fn measure() {
-  if not @is_measured { @measured = Measured { subject: @subject, survey: Survey(@drawing) } }
+  if not @is_measured {
+    @measured = Measured { subject: @subject, survey: Survey(@drawing) }
+  }
 }
 
 live needs_eyelet = studio.wants_eyelet and not @is_wreath

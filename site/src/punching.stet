@@ -51,7 +51,11 @@ fn cut_at(spot: Spot) {
 pub fn fill_gaps() {
   take_up(:punch)
   cutouts = studio.peel.fillers(@punch)
-  if cutouts.is_empty() { refuse_cut("There’s no gap left that’s large enough.") } else { add(cutouts) }
+  if cutouts.is_empty() {
+    refuse_cut("There’s no gap left that’s large enough.")
+  } else {
+    add(cutouts)
+  }
 }
 
 fn add(cutouts: [Cutout]) {

@@ -19,7 +19,12 @@ data Word { first: Int, start: F64, rank: F64 }
 //
 // A word starts as soon as the cut is as deep as that word would be on an even peel, of the width
 // that the knife has there. That never looks ahead, so guiding the knife moves no word behind it.
-pub fn wishes_for(letters: [Letter], blocks: [Block], guides: [Guide], ribbon: Ribbon) -> List<Int> {
+pub fn wishes_for(
+  letters: [Letter],
+  blocks: [Block],
+  guides: [Guide],
+  ribbon: Ribbon,
+) -> List<Int> {
   if blocks.is_empty() { return [] }
   (widest, length) = (ribbon.spiral.widest, F64(length_of(blocks)))
   room = F64(Ribbon(Spiral([], widest)).length())

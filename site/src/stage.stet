@@ -30,7 +30,12 @@ pub view Stage() {
     on.keydown.enter={hand.use_tool()}
     on.keydown={hand.hear_arrow(event)}
   >
-    <linearGradient id="peel-skin" gradientUnits="userSpaceOnUse" x2={stage_size.x} y2={stage_size.y}>
+    <linearGradient
+      id="peel-skin"
+      gradientUnits="userSpaceOnUse"
+      x2={stage_size.x}
+      y2={stage_size.y}
+    >
       <stop offset="0.1" stop-color={@paper.blush}/>
       <stop offset="0.5" stop-color={@paper.skin}/>
       <stop offset="0.95" stop-color={@paper.deep}/>
