@@ -1,5 +1,5 @@
 import unicode
-import ./helpers { distance_to_edge, encloses, expect_nothing_drops_out }
+import ./geometry { distance_to_edge, encloses, expect_nothing_drops_out }
 import ./point { bounds }
 import ./stencil { breadth, hem }
 

@@ -5,7 +5,7 @@ import ./design { Design }
 import ./globe
 import ./point { Point }
 import ./printing { Printing }
-import ./steps { kept_design, open_studio, point_at }
+import ./steps { field, kept_design, open_studio, point_at }
 
 with test_tabs
 
@@ -79,7 +79,7 @@ type Means = mouse | touch | keys
 
 // Lean changes no design, but going to it is still leaving another control.
 table Control | label: Str {
-  words       | "Write them a sentence"
+  words       | field
   width       | "Width"
   knife       | "Pare"
   copies      | "Copies"

@@ -1,12 +1,15 @@
 import json
 import test_tabs { BrowserTab, css, open_tab, wait }
 import ./design { Design }
+import ./geometry { area_of, encloses }
 import ./globe
-import ./helpers { area_of, encloses, guides_for }
 import ./peel { Cutout }
 import ./point { Point, bounds }
 import ./ribbon { Place }
-import ./steps { drawn, open_pared, open_studio, point_at, press_at, write }
+import ./samples { guides_for }
+import ./steps {
+  drawn, field, kept_design, open_pared, open_studio, point_at, press_at, save, write,
+}
 import ./wreath { Wreath }
 
 with test_tabs
@@ -182,7 +185,7 @@ const notice = css(".decorating .notes p")
 
 fn write_longest(tab: BrowserTab) {
   write(tab, "")
-  tab.paste("Write them a sentence", "W".repeat(240))
+  tab.paste(field, "W".repeat(240))
 }
 
 fn open_with_leaves_set_aside() -> BrowserTab {
@@ -194,17 +197,12 @@ fn open_with_leaves_set_aside() -> BrowserTab {
   tab
 }
 
-fn saved_picture(tab: BrowserTab) -> Text {
-  tab.click("Save the picture")
-  tab.downloads().last()?.text() else panic("a file should be saved")
-}
-
 test "discarding the cutouts that are set aside leaves the picture, and is one step of Undo" {
   tab = open_with_leaves_set_aside()
-  before = saved_picture(tab)
+  before = save(tab)
   tab.click("Discard them")
   expect tab.count(notice) == 0 and not tab.is_visible("Discard them")
-  expect tab.is_focused(css(".decorating")) and saved_picture(tab) == before
+  expect tab.is_focused(css(".decorating")) and save(tab) == before
   tab.click("Undo")
   expect tab.texts(notice) == ["Set aside until there’s room again: 23 cutouts."]
 }
@@ -238,7 +236,7 @@ test "clearing removes every cutout, shown or set aside, for good" {
 
   tab = open_with_leaves_set_aside()
   tab.click("Clear all cutouts")
-  expect saved_picture(tab) == saved_picture(bare)
+  expect save(tab) == save(bare)
   expect tab.count(notice) == 0 and tab.is_disabled("Clear all cutouts")
   write(tab, "Hi")
   expect drawn(tab, ".keepsake .holes").size == 4
@@ -258,11 +256,7 @@ test "discarding and clearing change only the cutouts, and each is undone by its
   tab = open_studio()
   tab.store(:local, "design", json.encode(design))
   tab.click(each("Discard them", "Clear all cutouts"))
-  expect stored_design(tab) == Design { ..design, cutouts: [] }
+  expect kept_design(tab) == Design { ..design, cutouts: [] }
   tab.press("ctrl+z")
-  expect stored_design(tab) == design and tab.is_disabled("Undo")
-}
-
-fn stored_design(tab: BrowserTab) -> Design {
-  json.decode<Design>(tab.stored(:local, "design") else panic("a design should be saved"))
+  expect kept_design(tab) == design and tab.is_disabled("Undo")
 }

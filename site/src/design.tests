@@ -1,10 +1,14 @@
-import ./helpers { guides_for }
 import ./motifs { Punch }
 import ./ribbon { Place, Spot }
+import ./samples { guides_for }
+
+// This doesn't call Design.peel, which mending and discarding go by.
+fn shown_for(design: Design) -> Peel {
+  Peel(spell(design.message).letters, design.guides, design.cutouts)
+}
 
 fn expect_a_whole_peel(design: Design) {
-  letters = spell(design.message).letters
-  peel = Peel(letters, design.guides, design.cutouts)
+  (letters, peel) = (spell(design.message).letters, shown_for(design))
   expect peel.snips.size + peel.set_aside == letters.size + design.cutouts.size
 }
 
@@ -16,10 +20,6 @@ test "any design makes a peel, and none of its marks goes missing" (design: Desi
 test "a saved cutout that's far off the apple is brought onto it" {
   saved = `{"cutouts": [{"punch": {"motif": "pip"}, "place": {"round": 1e300, "down": 1e300}}]}`
   expect_a_whole_peel(json.decode<Design>(saved))
-}
-
-fn peel_of(design: Design) -> Peel {
-  Peel(spell(design.message).letters, design.guides, design.cutouts)
 }
 
 fn shows(peel: Peel, holes: [List<Spot>]) -> Bool { peel.snips.any(snip => snip.holes == holes) }
@@ -37,18 +37,18 @@ test "mending or adding one cutout leaves every other mark just where it's shown
   set_time_limit(120s)
   cutouts = tries.map(((punch, round, down)) => Cutout { punch, place: near_waist(round, down) })
   var design = Design { message: "For my dearest friend", guides: guides_for(widths), cutouts }
-  before = peel_of(design)
+  before = shown_for(design)
   mended = before.snips.get(18 + pressed % max(before.snips.size - 18, 1)) else return
   :cutout(index) = mended.mark.source else panic("the message has 18 letters")
   design.mend(index)
-  after = peel_of(design)
+  after = shown_for(design)
   expect design.cutouts.size == cutouts.size - 1
   expect before.snips.all(snip => snip == mended or shows(after, snip.holes))
 
   trial = after.try_punch(Punch { motif: :pip, scale: 70 }, mended.holes[0][0])
   if trial.refusal is not none { return }
   design.cutouts.push(trial.cutout)
-  added = peel_of(design)
+  added = shown_for(design)
   expect shows(added, trial.snip.holes) and after.snips.all(snip => shows(added, snip.holes))
 }
 
@@ -64,7 +64,7 @@ test "discarding removes as many cutouts as were set aside, and changes nothing 
   var tidied = copy crowded
   tidied.discard_set_aside()
 
-  (before, after) = (peel_of(crowded), peel_of(tidied))
+  (before, after) = (shown_for(crowded), shown_for(tidied))
   expect after.snips.map(snip => snip.holes) == before.snips.map(snip => snip.holes)
   expect after.set_aside == 0 and tidied.cutouts.size == crowded.cutouts.size - before.set_aside
   expect tidied.cutouts.all(cutout => crowded.cutouts.has(cutout))

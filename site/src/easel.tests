@@ -1,5 +1,5 @@
 import test_tabs { BrowserTab, css, wait }
-import ./helpers { area_of }
+import ./geometry { area_of }
 import ./steps { choose_own_size, drawn, is_on, open_ornament, open_studio, outline_only, write }
 
 with test_tabs

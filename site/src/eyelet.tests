@@ -1,17 +1,13 @@
 import math { pi }
 import ./drawings { ornament }
-import ./helpers { area_of, distance_to_edge, encloses, guides_for, meeting_in }
+import ./geometry { area_of, distance_to_edge, encloses, meeting_in }
 import ./layout { Survey }
 import ./motifs { Punch }
 import ./peel { Cutout }
 import ./printing { Printing }
-import ./ribbon { Place }
-import ./spelling { longest_message, spell }
+import ./samples { cutouts_for, guides_for, pangram, peel_of, sample }
 import ./spiral { Width, broadest, thinnest }
 import ./wreath { Wreath }
-
-const sample = "I would peel you an apple every day of my life"
-const pangram = "Pack my box with 5 dozen quince & fig jars, love! "
 
 data Hung { peel: Peel, drawing: Drawing, layout: Layout, eyelet: Eyelet? }
 
@@ -19,10 +15,6 @@ fn Hung.new(take peel: Peel, choice: Printing) -> Hung {
   drawing = ornament(peel)
   layout = Layout(Survey(drawing), choice)
   Hung { eyelet: eyelet_for(peel, drawing, layout), peel, drawing, layout }
-}
-
-fn peel_of(message: Str, widths: [Width]) -> Peel {
-  Peel(spell(message).letters, guides_for(widths), [])
 }
 
 fn Hung.in_mm(self, length: F64) -> F64 { length * @layout.scale / 40.0 }
@@ -121,15 +113,10 @@ test "on any ornament it's in the nearest place that has room, and is left out o
   choice: Printing,
 ) {
   set_time_limit(120s)
-  letters = spell(pangram.repeat(5).first_bytes(min(length, longest_message))).letters
-  guides = guides_for(widths)
-  var cutouts = tries.map(((punch, round, down)) => Cutout {
-    punch,
-    place: Place { round: F64(round), down: F64(down) / 255.0 * pi },
-  })
-
-  if filler is some(punch) { cutouts += Peel(letters, guides, cutouts).fillers(punch) }
-  Hung(Peel(letters, guides, cutouts), choice).expect_the_nearest_room()
+  message = pangram(length)
+  var cutouts = cutouts_for(tries)
+  if filler is some(punch) { cutouts += peel_of(message, widths, cutouts).fillers(punch) }
+  Hung(peel_of(message, widths, cutouts), choice).expect_the_nearest_room()
 }
 
 test "it gives way to letters at the top of the coil, and keeps out of their middles" {

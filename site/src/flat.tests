@@ -1,4 +1,5 @@
-import ./helpers { area_of, crosses_itself, guides_for }
+import ./geometry { area_of, crosses_itself }
+import ./samples { guides_for }
 import ./spiral { Spiral, Width, broadest, steps_per_turn, thinnest }
 
 fn flat_of(widths: [Width]) -> Flat { Flat(Ribbon(Spiral(guides_for(widths), broadest))) }

@@ -1,7 +1,7 @@
 import json
 import test_tabs { BrowserTab, css, wait }
 import ./design { Design }
-import ./helpers { encloses }
+import ./geometry { encloses }
 import ./motifs { Punch }
 import ./peel { Peel }
 import ./point { bounds }

@@ -1,12 +1,13 @@
 // The hole to hang it by, as the page shows, saves and prints it.
 import test_tabs { BrowserTab, css, open_blank_tab, wait }
 import ./drawings { cream }
-import ./helpers { area_of, distance_to_edge, encloses, least_paper, meeting_in }
-import ./painting { Paper, inside, layers_in, numbers_in, on_paper, paint_at }
+import ./geometry { area_of, distance_to_edge, encloses, least_paper, meeting_in }
+import ./painting { Paper, layers_in, numbers_in, on_paper, paint_at }
 import ./point { Outline, Point, bounds }
+import ./samples { grandma }
 import ./steps {
-  choose_own_size, drawn, hole_to_hang, open_ornament, open_pared, open_studio, outline_only, save,
-  saved_paper, write,
+  choose_own_size, drawn, hole_to_hang, line, open_ornament, open_pared, open_studio, outcome,
+  outline_only, save, saved_paper, write,
 }
 
 with test_tabs
@@ -14,22 +15,14 @@ with test_tabs
 const no_room =
   "There's no room for a hole to hang it by. Try a larger Print size, or fewer cutouts."
 
-const grandma = "Grandma, you always gave me the bigger half, and you never once let the peel break. I still try every autumn, and I still think of your kitchen when I do."
-
 fn open_hung() -> BrowserTab {
   tab = open_ornament()
   tab.click(hole_to_hang)
   tab
 }
 
-fn outcome(tab: BrowserTab) -> List<Text> {
-  wait(200ms)
-  tab.texts(css(".outcome p"))
-}
-
 fn hangs_by(tab: BrowserTab, part: Str) -> Bool {
-  tab.texts(css("#hint"))
-    == ["The whole peel, as it will print. Cut round it, and hang it by {part}."]
+  line(tab) == "The whole peel, as it will print. Cut round it, and hang it by {part}."
 }
 
 fn holes_in(paper: Paper) -> List<Outline> { paper.layers[1].outlines }

@@ -1,14 +1,12 @@
 import codec
 import sha256 { sha256 }
 import test_tabs { css, role, wait }
-import ./helpers { crosses_itself, encloses, meeting_in }
-import ./painting { layers_in }
+import ./geometry { crosses_itself, encloses, meeting_in }
+import ./painting { paths_in }
 import ./point { Outline }
 import ./steps { drawn, hole_to_hang, open_studio, outline_only, write }
 
 with test_tabs
-
-fn paths_in(file: Str) -> List<List<Outline>> { layers_in(file).map(layer => layer.outlines) }
 
 test "the saved picture is the whole peel in one piece, on A4, even if it isn't pared yet" {
   tab = open_studio()

@@ -1,23 +1,13 @@
 import ./drawings { ornament }
-import ./helpers { area_of, encloses, guides_for }
+import ./geometry { area_of, encloses }
 import ./peel { Peel }
 import ./printing { mm }
-import ./spelling { spell }
+import ./samples { drawing_of, guides_for, peel_of, sample }
 import ./spiral { Width, steps_per_turn }
 import ./wreath { Wreath }
 
-const sample = "I would peel you an apple every day of my life"
-
 fn sample_at(stock: Stock, own: Int) -> Layout {
-  Layout(Survey(ornament(Peel(spell(sample).letters, [], []))), Printing {
-    stock,
-    size: :my_own,
-    own,
-  })
-}
-
-fn drawing_of(peel: Peel, ring: Wreath?) -> Drawing {
-  if ring is some(wreath) { wreath.drawing(peel) } else { ornament(peel) }
+  Layout(Survey(ornament(peel_of(sample))), Printing { stock, size: :my_own, own })
 }
 
 test "the sample takes the fewest rows and columns, and the sheets keep their names" {
@@ -33,7 +23,7 @@ test "the sample takes the fewest rows and columns, and the sheets keep their na
 }
 
 test "a square wreath that just fills its rows takes no more" {
-  survey = Survey(Wreath {}.drawing(Peel(spell(sample).letters, [], [])))
+  survey = Survey(Wreath {}.drawing(peel_of(sample)))
   for rows in 2..=8 {
     expect Layout(survey, Printing { size: :my_own, own: 17 * rows + 1 }).rows.count == rows
   }

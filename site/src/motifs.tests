@@ -1,4 +1,4 @@
-import ./helpers { expect_nothing_drops_out }
+import ./geometry { expect_nothing_drops_out }
 import ./stencil { breadth, hem }
 
 test "nothing drops out of a cutout, and it fits between the hems at any lean" {

@@ -1,9 +1,10 @@
-// Reads a saved SVG file back, and works out the color that it shows at a point of white paper.
+// Reads path data and saved SVG files back, and works out the color that a file shows at a point of
+// white paper.
 //
 // It knows only the little of SVG that the files use. Any other tag or attribute could hide
 // something, so it's refused.
 import html
-import ./helpers { distance_to_edge, encloses, outlines_in }
+import ./geometry { distance_to_edge, encloses }
 import ./point { Outline, Point }
 
 // One color, or each of a gradient's. It's empty if nothing is painted.
@@ -18,6 +19,18 @@ table attributes_of(tag: Str) -> Str? {
   "stop"            => "offset stop-color"
   "path"            => "d fill stroke stroke-width"
   else              => none
+}
+
+// Reads SVG path data back into its outlines.
+pub fn outlines_in(path: Str) -> List<Outline> {
+  shapes =
+    path.replace("Z", "").split('M').list().map(shape => shape.words().list().filter_map(corner))
+  shapes.filter(outline => not outline.is_empty())
+}
+
+fn corner(pair: Str) -> Point? {
+  (x, y) = pair.cut(',')
+  Point(try x.to_float(), try (try y).to_float())
 }
 
 // The paths that are drawn, from the bottom up.
@@ -43,6 +56,9 @@ pub fn layers_in(file: Str) -> List<Layer> {
 
   layers
 }
+
+// The outlines of each path that's drawn.
+pub fn paths_in(file: Str) -> List<List<Outline>> { layers_in(file).map(layer => layer.outlines) }
 
 // A file as it comes out on paper, in millimetres from its top left corner.
 pub data Paper { width: F64, height: F64, layers: List<Layer> }

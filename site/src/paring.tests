@@ -1,7 +1,7 @@
 import json
 import test_tabs { BrowserTab, css, wait }
 import ./design { Design }
-import ./steps { drawn, open_pared, open_studio, write }
+import ./steps { drawn, field, open_pared, open_studio, write }
 
 with test_tabs
 
@@ -37,7 +37,7 @@ test "more words hold the knife to a thinner cut" {
   var last = 251
   for count in [1, 10, 25] {
     write(tab, "")
-    tab.paste("Write them a sentence", "apple ".repeat(count))
+    tab.paste(field, "apple ".repeat(count))
     width = tab.value("Width").to_int() else panic("a slider holds a number")
     expect width < last and tab.attribute("Width", "max") == some("{width}")
     last = width
@@ -129,7 +129,7 @@ test "a width that's set on the sample holds for all of the apple that replaces 
 fn expect_width_to_outlast_words(tab: BrowserTab, last_set: Int) {
   for words in [40, 0, 12, 1] {
     write(tab, "")
-    tab.paste("Write them a sentence", "apple ".repeat(words))
+    tab.paste(field, "apple ".repeat(words))
     limit = tab.attribute("Width", "max")?.to_int() else panic("a slider has a limit")
     expect tab.value("Width") == "{min(last_set, limit)}"
   }

@@ -1,12 +1,9 @@
 import math { pi }
-import ./helpers { crosses_itself, encloses, guides_for }
+import ./geometry { crosses_itself, encloses }
 import ./point { bounds }
+import ./samples { cutouts_for, guides_for, peel_of }
 import ./spelling { Message, longest_message, message_from, spell }
 import ./spiral { base, broadest, thinnest }
-
-fn peel_of(message: Str, widths: [Width] = [], cutouts: [Cutout] = []) -> Peel {
-  Peel(spell(message).letters, guides_for(widths), cutouts)
-}
 
 fn try_at(peel: Peel, punch: Punch, along: Int, across: Int) -> Trial {
   peel.try_punch(punch, peel.ribbon.spot_of(Point(F64(along), F64(across))))
@@ -209,12 +206,7 @@ test "on the flat peel, no hole reaches the edge, itself or another" (
   tries: [(Punch, u8, u8)],
 ) {
   set_time_limit(120s)
-  cutouts = tries.map(((punch, round, down)) => Cutout {
-    punch,
-    place: Place { round: F64(round), down: F64(down) / 255.0 * pi },
-  })
-
-  peel = peel_of("Bob & Zoë", widths, cutouts)
+  peel = peel_of("Bob & Zoë", widths, cutouts_for(tries))
   holes = peel.snips.flat_map(snip => snip.holes.map(hole => hole.map(spot => peel.flat.at(spot))))
   for i, hole in holes {
     expect not crosses_itself(hole) and hole.all(point => encloses(peel.flat.outline, point))

@@ -1,6 +1,6 @@
 import ./globe { Globe }
-import ./helpers { guides_for }
 import ./pose { globe_for, settled }
+import ./samples { guides_for }
 import ./spiral { Width }
 
 test "pointing at a spot finds it, on the apple and on the ribbon" (

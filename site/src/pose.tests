@@ -1,4 +1,5 @@
-import ./helpers { encloses, guides_for }
+import ./geometry { encloses }
+import ./samples { guides_for }
 import ./spiral { Width }
 
 test "the peel is unbroken from the apple, through the air, to the table" (

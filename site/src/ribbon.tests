@@ -1,4 +1,4 @@
-import ./helpers { guides_for }
+import ./samples { guides_for }
 import ./spiral { Width, broadest, widest_for }
 
 test "a square of the stencil has one place on the apple, which leads back to it" (

@@ -1,7 +1,9 @@
 import math { tau }
+import ./geometry { area_of }
 import ./globe { Globe }
-import ./helpers { area_of, guides_for, outlines_in }
+import ./painting { outlines_in }
 import ./pose { settled }
+import ./samples { guides_for }
 import ./spelling { spell }
 import ./spiral { Width }
 

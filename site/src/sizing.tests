@@ -1,9 +1,11 @@
 import test_tabs { BrowserTab, css, open_blank_tab, wait }
-import ./helpers { distance_to_edge, least_paper }
-import ./painting { Paper, layers_in, numbers_in }
-import ./point { Bounds, Outline, Point, bounds }
+import ./geometry { distance_to_edge, least_paper }
+import ./painting { Paper, numbers_in, paths_in }
+import ./point { Bounds, Point, bounds }
+import ./samples { grandma }
 import ./steps {
-  choose_own_size, open_ornament, open_studio, outline_only, save, saved_paper, write,
+  choose_own_size, field, open_ornament, open_studio, outcome, outline_only, save, saved_paper,
+  write,
 }
 
 with test_tabs
@@ -11,13 +13,10 @@ with test_tabs
 const too_fine = "The holes are too fine to snip by hand."
 const fell_short = "This size fell short, since nothing is over 150 cm across."
 
-fn after_pause(tab: BrowserTab, selector: Str) -> List<Text> {
-  wait(200ms)
-  tab.texts(css(selector))
+fn cautions(tab: BrowserTab) -> List<Text> {
+  _ = outcome(tab)
+  tab.texts(css(".outcome .caution"))
 }
-
-fn outcome(tab: BrowserTab) -> List<Text> { after_pause(tab, ".outcome p") }
-fn cautions(tab: BrowserTab) -> List<Text> { after_pause(tab, ".outcome .caution") }
 
 fn said_tie(tab: BrowserTab) -> F64 {
   expect outcome(tab)[1].starts_with("Its thinnest tie is ") and outcome(tab)[1].ends_with(" mm.")
@@ -109,10 +108,7 @@ test "Easy to snip follows the words, and with none it's one sheet" {
   set_time_limit(120s)
   tab = open_ornament()
   tab.type("Print size", "Easy to snip")
-  write(
-    tab,
-    "Grandma, you always gave me the bigger half, and you never once let the peel break. I still try every autumn, and I still think of your kitchen when I do.",
-  )
+  write(tab, grandma)
   paper = saved_paper(tab)
   expect 1010.0 <= paper.width <= 1130.0
     and numbers_in(outcome(tab)[0])[0] * 10.0 + 30.0 == paper.width
@@ -144,14 +140,12 @@ test "cutouts count toward the tie, and no choice disturbs them" {
     for size in ["Life size", "Easy to snip", "My own", "One sheet"] {
       tab.type("Print size", size)
       expect tab.count(css(".decorating .notes p")) == 0
-      expect outlines_of(save(tab)) == outlines_of(before)
+      expect paths_in(save(tab)) == paths_in(before)
     }
   }
 
   expect save(tab) == before
 }
-
-fn outlines_of(file: Str) -> List<List<Outline>> { layers_in(file).map(layer => layer.outlines) }
 
 test "a saved file has the size and the tie that the page says, its margins, and lines as fine as ever" {
   set_time_limit(120s)
@@ -242,7 +236,7 @@ test "an older design opens on A4 and One sheet" {
     `{"message":"For Ada","variety":"green","guides":[],"pared":1.0,"cutouts":[],"wreath":{"copies":5,"swirl":9,"is_mixed":true}}`,
   )
   tab.visit("/")
-  expect tab.value("Write them a sentence") == "For Ada"
+  expect tab.value(field) == "For Ada"
   expect tab.value("Sheet") == "a4" and tab.value("Print size") == "one_sheet"
 }
 

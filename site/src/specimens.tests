@@ -4,7 +4,7 @@
 // its new picture before you paste it in.
 import unicode
 import ./alphabet
-import ./helpers { encloses }
+import ./geometry { encloses }
 import ./motifs { Motif, Punch }
 import ./point { Point }
 import ./shape { Shape }

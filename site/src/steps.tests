@@ -2,14 +2,14 @@
 import json
 import test_tabs { BrowserTab, css, open_tab, role, wait }
 import ./design { Design }
-import ./helpers { outlines_in }
-import ./painting { Paper, on_paper }
+import ./painting { Paper, on_paper, outlines_in }
 import ./point { Outline, Point }
 
+pub const field = "Write them a sentence"
 pub const outline_only = "Outline only, to cut from your own paper"
 pub const hole_to_hang = "A hole to hang it by"
 
-pub fn write(tab: BrowserTab, message: Str) { tab.type("Write them a sentence", message) }
+pub fn write(tab: BrowserTab, message: Str) { tab.type(field, message) }
 
 // What a reload would bring back.
 pub fn kept_design(tab: BrowserTab) -> Design {
@@ -22,6 +22,12 @@ pub fn is_on(tab: BrowserTab, picture: Str) -> Bool {
 
 // The line under the picture.
 pub fn line(tab: BrowserTab) -> Text { tab.texts(css("#hint")).join("") }
+
+// What Keep it says of the picture, once it has been measured.
+pub fn outcome(tab: BrowserTab) -> List<Text> {
+  wait(200ms)
+  tab.texts(css(".outcome p"))
+}
 
 // The outlines that one <path> draws.
 pub fn drawn(tab: BrowserTab, selector: Str) -> List<Outline> {

@@ -1,9 +1,8 @@
 import test_tabs { BrowserTab, css, open_blank_tab, role, wait }
-import ./steps { drawn, open_pared, open_studio }
+import ./samples { sample }
+import ./steps { drawn, field, open_pared, open_studio }
 
 with test_tabs
-
-const field = "Write them a sentence"
 
 test "the peel is just as it was left after a reload" {
   tab = open_studio()
@@ -23,7 +22,7 @@ test "a saved design that's damaged gives way to the sample" {
   tab = open_blank_tab()
   tab.store(:local, "design", each("[", `{"pared": 7}`, `{"guides": [{"depth": 0, "width": 0}]}`))
   tab.visit("/")
-  expect tab.value(field) == "I would peel you an apple every day of my life"
+  expect tab.value(field) == sample
 }
 
 test "Undo takes back the cutouts, then the paring, then the whole sentence" {

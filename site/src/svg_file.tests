@@ -1,19 +1,16 @@
 // These read a saved file back, and so see its corners as they were rounded.
-import math { pi }
 import ./drawings { ornament }
-import ./helpers { area_of, encloses, guides_for, meeting_in, outlines_in }
+import ./geometry { area_of, encloses, meeting_in }
 import ./layout { Survey }
 import ./motifs { Punch }
-import ./painting { brightness, inside, layers_in, paint_at }
-import ./peel { Cutout, Peel }
+import ./painting { brightness, inside, layers_in, outlines_in, paint_at, paths_in }
+import ./peel { Peel }
 import ./point { bounds }
 import ./printing { Printing }
-import ./ribbon { Place }
+import ./samples { cutouts_for, drawing_of, guides_for, pangram, peel_of }
 import ./spelling { longest_message, spell }
 import ./spiral { Width, broadest, thinnest }
 import ./wreath { Wreath }
-
-const pangram = "Pack my box with 5 dozen quince & fig jars, love! "
 
 // Every drawing has the same layout on one sheet of A4, as far as its file goes.
 const one_sheet = Layout(Survey(ornament(Peel([], [], []))), Printing {})
@@ -23,8 +20,7 @@ fn on_a4(pieces: [Piece], is_outline: Bool) -> Text { svg_file(pieces, one_sheet
 // No cut meets another, and every hole is inside the edge. Of a wreath, this takes the last copy.
 fn expect_one_piece(peel: Peel, pieces: [Piece], is_outline: Bool = false) {
   file = on_a4(pieces[pieces.size - 1..], is_outline)
-  paths = layers_in(file).map(layer => layer.outlines)
-  [[edge], holes] = paths else panic("a peel should be one outline and its holes")
+  [[edge], holes] = paths_in(file) else panic("a peel should be one outline and its holes")
   expect holes.size == peel.snips.sum(snip => snip.holes.size)
   expect meeting_in(holes + [edge]) == none
   expect holes.all(hole => area_of(hole) != 0.0 and encloses(edge, hole[0]))
@@ -59,20 +55,13 @@ test "any ornament or wreath is saved in one piece" (
   is_outline: Bool,
 ) {
   set_time_limit(120s)
-  cutouts = tries.map(((punch, round, down)) => Cutout {
-    punch,
-    place: Place { round: F64(round), down: F64(down) / 255.0 * pi },
-  })
-
-  letters = spell(pangram.repeat(5).first_bytes(min(length, longest_message))).letters
-  peel = Peel(letters, guides_for(widths), cutouts)
-  drawing = if ring is some(copies) { copies.drawing(peel) } else { ornament(peel) }
-  expect_one_piece(peel, drawing.pieces(:green), is_outline)
+  peel = peel_of(pangram(length), widths, cutouts_for(tries))
+  expect_one_piece(peel, drawing_of(peel, ring).pieces(:green), is_outline)
 }
 
 // An ornament and a wreath. The last piece of each lies on top.
 fn each_keepsake(paper: Variety) -> List<Piece> {
-  peel = Peel(spell("Oh, hi").letters, [], [])
+  peel = peel_of("Oh, hi")
   drawing = if each(false, true) { Wreath {}.drawing(peel) } else { ornament(peel) }
   drawing.pieces(paper)
 }
@@ -117,7 +106,7 @@ test "a wreath's leaves show between its copies" {
 }
 
 test "a saved letter isn't mirrored or upside down" {
-  file = on_a4(ornament(Peel(spell("L").letters, [], [])).pieces(:scarlet), each(false, true))
+  file = on_a4(ornament(peel_of("L")).pieces(:scarlet), each(false, true))
   [stem, foot] =
     layers_in(file)[1].outlines.map(hole => bounds(hole)) else panic("an L has two slots")
   expect stem.extent().y > stem.extent().x and foot.extent().x > foot.extent().y

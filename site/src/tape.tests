@@ -1,5 +1,5 @@
 import math { pi, tau }
-import ./helpers { guides_for }
+import ./samples { guides_for }
 
 test "the girth is the sine, to within ten millionths" {
   for level in 0..=lowest by 10 {

@@ -1,11 +1,11 @@
-import math { pi }
 import ./drawings { Drawing, ornament }
-import ./helpers { bar, guides_for, least_paper, outline_of, outlines_in }
+import ./geometry { bar, least_paper, outline_of }
 import ./motifs { Punch }
-import ./peel { Cutout, Peel }
+import ./painting { outlines_in }
+import ./peel { Cutout }
 import ./point { Outline }
 import ./ribbon { Place }
-import ./spelling { spell }
+import ./samples { cutouts_for, peel_of }
 import ./spiral { Width, broadest, thinnest }
 import ./wreath { Wreath }
 
@@ -52,19 +52,15 @@ test "the tie is the least paper in any ornament's path data" (
   tries: [(Punch, u8, u8); 3],
 ) {
   set_time_limit(120s)
-  cutouts = tries[..letters % 4].map(((punch, round, down)) => Cutout {
-    punch,
-    place: Place { round: F64(round), down: F64(down) / 255.0 * pi },
-  })
-
+  cutouts = cutouts_for(tries[..letters % 4])
   message = "I.B&8Q".first_bytes(letters % 7)
-  expect_the_least_paper(ornament(Peel(spell(message).letters, guides_for(widths), cutouts)))
+  expect_the_least_paper(ornament(peel_of(message, widths, cutouts)))
 }
 
 // Each copy's corners are rounded differently, and near the tip a cutout is squeezed very small.
 test "the tie is the least paper in any copy of a wreath, however fine" {
   set_time_limit(120s)
   near_tip = Cutout { punch: Punch { motif: :blossom }, place: Place { round: 0.0, down: 0.05 } }
-  peel = Peel(spell("B&8").letters, guides_for([each(thinnest, broadest)]), each([], [near_tip]))
+  peel = peel_of("B&8", [each(thinnest, broadest)], each([], [near_tip]))
   expect_the_least_paper(Wreath { copies: 12 }.drawing(peel))
 }

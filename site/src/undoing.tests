@@ -1,12 +1,10 @@
 import random
 import test_tabs { BrowserTab, css, wait }
 import ./design { Design }
-import ./steps { kept_design, open_studio, write }
+import ./samples { sample }
+import ./steps { field, kept_design, open_studio, write }
 
 with test_tabs
-
-const field = "Write them a sentence"
-const sample = "I would peel you an apple every day of my life"
 
 fn shows_half_pared_sample(tab: BrowserTab) -> Bool {
   tab.value(field) == sample and tab.is_enabled("Pare") and tab.is_enabled("Wind it back")

@@ -1,4 +1,6 @@
-import ./helpers { encloses, guides_for, outlines_in }
+import ./geometry { encloses }
+import ./painting { outlines_in }
+import ./samples { guides_for }
 import ./spiral { Width }
 
 test "a wreath that's cut round as a whole is one piece" (widths: [Width], wreath: Wreath) {

@@ -1,12 +1,10 @@
 import test_tabs { css, open_tab }
-import ./helpers { distance_to_edge }
+import ./geometry { distance_to_edge }
 import ./point { Outline, bounds }
-import ./steps { drawn, write }
+import ./steps { drawn, field, write }
 import ./variety { Variety }
 
 with test_tabs
-
-const field = "Write them a sentence"
 
 test "what's typed is snipped along the peel" {
   tab = open_tab("/")

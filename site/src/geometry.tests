@@ -1,7 +1,6 @@
 // Plain geometry for the tests, which shares nothing with the code that draws.
 import ./point { Outline, Point }
 import ./shape { Shape }
-import ./spiral { Guide, Width, base }
 
 // Whether a closed outline crosses itself, or so much as touches itself.
 pub fn crosses_itself(outline: [Point]) -> Bool { meeting_in([outline.list()]) is not none }
@@ -179,11 +178,6 @@ test "the check refuses two holes that cross, nest or nearly meet" {
   expect flaw_in(Shape([stem, bar(43.0, 25.0, 60.0, 30.0)])) == none
 }
 
-// A hand that holds the knife at each width in turn, for an equal part of the way down.
-pub fn guides_for(widths: [Width]) -> List<Guide> {
-  List.filled_by(widths.size, i => Guide { depth: base * i / widths.size, width: widths[i] })
-}
-
 pub fn area_of(outline: [Point]) -> F64 {
   var twice = 0.0
   for i, point in outline {
@@ -191,16 +185,4 @@ pub fn area_of(outline: [Point]) -> F64 {
   }
 
   twice / 2.0
-}
-
-// Reads SVG path data back into its outlines.
-pub fn outlines_in(path: Str) -> List<Outline> {
-  shapes =
-    path.replace("Z", "").split('M').list().map(shape => shape.words().list().filter_map(corner))
-  shapes.filter(outline => not outline.is_empty())
-}
-
-fn corner(pair: Str) -> Point? {
-  (x, y) = pair.cut(',')
-  Point(try x.to_float(), try (try y).to_float())
 }
