@@ -45,7 +45,7 @@ fn ends_step(interruption: Interruption) -> Bool {
   }
 }
 
-var steps = undo.History<Design>.new(max_steps: 200)
+var designs = undo.History<Design>.new(max_steps: 200)
 
 // The last change's activity, until its step is ended.
 var open_step: Activity? = none
@@ -53,7 +53,7 @@ var open_step: Activity? = none
 // `before` is the design as it was until this change.
 pub fn record(before: Design, activity: Activity) {
   does_join = @open_step is some(last) and is_one_step(last, activity)
-  if not does_join { @steps.record(before) }
+  if not does_join { @designs.record(before) }
   @open_step = activity
 }
 
@@ -64,17 +64,17 @@ pub fn hear(interruption: Interruption) {
 pub type Travel = undo | redo
 
 pub fn can_travel(way: Travel) -> Bool {
-  if way == :undo { @steps.can_undo() } else { @steps.can_redo() }
+  if way == :undo { @designs.can_undo() } else { @designs.can_redo() }
 }
 
 // Returns false if there's no step that way.
 pub fn travel(way: Travel, edit design: Design) -> Bool {
   hear(:undid_or_redid)
-  if way == :undo { @steps.undo(edit design) } else { @steps.redo(edit design) }
+  if way == :undo { @designs.undo(edit design) } else { @designs.redo(edit design) }
 }
 
 // This is for a change in another tab, whose work Undo would otherwise erase.
 pub fn forget() {
   hear(:changed_elsewhere)
-  @steps.clear()
+  @designs.clear()
 }

@@ -205,29 +205,6 @@ test "no figure outlives its peel, and a file that's saved at once is measured a
   expect said_tie(tab) >= 0.8 and save(tab) == at_once
 }
 
-test "Undo takes back each choice by itself, and a slide of Across at once" {
-  tab = open_ornament()
-  tab.type("Sheet", "Letter")
-  for size in ["Life size", "My own"] { tab.type("Print size", size) }
-  for across in ["61", "62", "63"] { tab.type("Across", across) }
-  for (label, value) in [
-    ("Across", "60"), ("Print size", "life_size"), ("Print size", "one_sheet"), ("Sheet", "a4"),
-  ] {
-    expect tab.value(label) != value
-    tab.click("Undo")
-    expect tab.value(label) == value
-  }
-
-  expect tab.is_disabled("Undo")
-}
-
-test "Ctrl+Z takes back a choice that still has the focus" {
-  tab = open_ornament()
-  tab.type("Sheet", "Letter")
-  tab.press_in("Sheet", "ctrl+z")
-  expect tab.value("Sheet") == "a4"
-}
-
 test "an older design opens on A4 and One sheet" {
   tab = open_blank_tab()
   tab.store(

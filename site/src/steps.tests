@@ -76,3 +76,9 @@ pub fn press_at(tab: BrowserTab, point: Point) {
   tab.pointer_down()
   tab.pointer_up()
 }
+
+// Hiding a tab is how a test takes the focus from its window. Once it's shown, it has frames again.
+pub fn leave_in_view(tab: BrowserTab) {
+  tab.hide()
+  tab.show()
+}

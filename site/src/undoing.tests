@@ -1,8 +1,9 @@
+// Asking for Undo and Redo, by button or by key. history.tests has where their steps end.
 import random
 import test_tabs { BrowserTab, css, wait }
 import ./design { Design }
 import ./samples { sample }
-import ./steps { field, kept_design, open_studio, write }
+import ./steps { drawn, field, kept_design, open_ornament, open_studio, write }
 
 with test_tabs
 
@@ -39,6 +40,37 @@ test "with nothing to redo, the keys for it don't stop the knife" {
   wait(1s)
   tab.press(each("ctrl+shift+z", "ctrl+y"))
   expect tab.is_visible("Pause")
+}
+
+test "Undo stops the knife" {
+  tab = open_studio()
+  before = drawn(tab, ".landed .paper")
+  tab.click("Pare")
+  wait(1s)
+  tab.focus("Undo")
+  wait(1s)
+  tab.click("Undo")
+  wait(3s)
+  expect drawn(tab, ".landed .paper") == before
+}
+
+test "after Undo, an apple that was turned by hand faces the knife again" {
+  tab = open_studio()
+  before = drawn(tab, ".uncut .holes")
+  tab.click("Pare")
+  wait(10s)
+  for _ in 0..8 { tab.press_in(css(".stage"), "left") }
+  wait(1s)
+  tab.click("Undo")
+  wait(5s)
+  expect drawn(tab, ".uncut .holes") == before
+}
+
+test "Ctrl+Z takes back a choice that still has the focus" {
+  tab = open_ornament()
+  tab.type("Sheet", "Letter")
+  tab.press_in("Sheet", "ctrl+z")
+  expect tab.value("Sheet") == "a4"
 }
 
 table Asking   | way: Travel | keys: Str? {

@@ -107,12 +107,3 @@ test "on a thin ornament, I LOVE YOU lies evenly about the middle" {
   halfway = bounds(drawn(tab, ".keepsake .paper")[0]).middle()
   expect holes[0][0].x < halfway.x < holes[16][0].x
 }
-
-test "Ctrl+Z in the field takes back a paste that was too long" {
-  tab = open_tab("/")
-  write(tab, "For Ada")
-  tab.paste(field, " and".repeat(100))
-  expect tab.texts(css(".count")) == ["240 of 240"]
-  tab.press("ctrl+z")
-  expect tab.value(field) == "For Ada"
-}

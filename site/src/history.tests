@@ -1,13 +1,121 @@
-// Where one step of Undo ends and the next begins, as a person goes from control to control.
+// Where one step of Undo ends and the next begins. undoing.tests has the ways of asking for it.
 import json
 import test_tabs { BrowserTab, css, wait }
 import ./design { Design }
 import ./globe
 import ./point { Point }
 import ./printing { Printing }
-import ./steps { field, kept_design, open_studio, point_at }
+import ./steps {
+  drawn, field, kept_design, leave_in_view, open_ornament, open_pared, open_studio, point_at, write,
+}
 
 with test_tabs
+
+test "Undo takes back the cutouts, then the paring, then the whole sentence" {
+  tab = open_pared("Hi")
+  tab.click("Fill the gaps")
+  filled = drawn(tab, ".landed .holes")
+  tab.click("Undo")
+  expect filled.size > 4 and drawn(tab, ".landed .holes").size == 4
+  tab.press("ctrl+z")
+  expect tab.is_enabled("Pare") and tab.value(field) == "Hi"
+  tab.click("Undo")
+  expect tab.value(field).starts_with("I would") and tab.is_disabled("Undo")
+
+  for _ in 0..3 { tab.click("Redo") }
+  wait(5s)
+  expect drawn(tab, ".landed .holes") == filled
+}
+
+test "Undo brings back a sentence that was written over" {
+  tab = open_studio()
+  write(tab, "For Ada")
+  tab.click("Save the picture")
+  write(tab, "x")
+  tab.click("Undo")
+  expect tab.value(field) == "For Ada"
+}
+
+test "a slip that's corrected while typing is undone with its sentence" {
+  tab = open_studio()
+  write(tab, "For Ads")
+  for key in ["backspace", "a"] { tab.press(key) }
+  expect tab.value(field) == "For Ada"
+  tab.click("Undo")
+  expect tab.is_disabled("Undo")
+}
+
+test "Ctrl+Z in the field takes back a paste that was too long" {
+  tab = open_studio()
+  write(tab, "For Ada")
+  tab.paste(field, " and".repeat(100))
+  expect tab.texts(css(".count")) == ["240 of 240"]
+  tab.press("ctrl+z")
+  expect tab.value(field) == "For Ada"
+}
+
+test "typing is two steps if the window was left, or a key didn't fit, in between" {
+  (tab, full) = (open_studio(), " ".repeat(240))
+  write(tab, "")
+  tab.paste(field, full)
+  if each(false, true) { leave_in_view(tab) } else { tab.press("x") }
+  tab.press("backspace")
+  tab.click("Undo")
+  expect tab.value(field) == full
+}
+
+test "Undo takes back each choice by itself, and a slide of Across at once" {
+  tab = open_ornament()
+  tab.type("Sheet", "Letter")
+  for size in ["Life size", "My own"] { tab.type("Print size", size) }
+  for across in ["61", "62", "63"] { tab.type("Across", across) }
+  for (label, value) in [
+    ("Across", "60"), ("Print size", "life_size"), ("Print size", "one_sheet"), ("Sheet", "a4"),
+  ] {
+    expect tab.value(label) != value
+    tab.click("Undo")
+    expect tab.value(label) == value
+  }
+
+  expect tab.is_disabled("Undo")
+}
+
+type Tweak = write_over | wipe | add_word | erase_letter | set_width | set_copies | set_swirl | mix
+
+// Each is what a person would call one change. Only writing over and wiping stay in the field.
+// Typing straight into a field that was just wiped would be part of the same change.
+fn carry_out(tab: BrowserTab, tweak: Tweak, turn: Int) {
+  if tweak is not (:write_over | :wipe) or tab.value(field).is_empty() { tab.focus("Print") }
+  match tweak {
+    :write_over => write(tab, "{turn}".repeat(3))
+    :wipe => write(tab, "")
+    :add_word => tab.paste(field, " and another word")
+    :erase_letter => tab.press_in(field, "backspace")
+    :set_width => tab.type("Width", "{70 + turn}")
+    :set_copies => tab.type("Copies", "{4 + turn}")
+    :set_swirl => tab.type("Swirl", "{turn}")
+    :mix => tab.click("Mix the papers")
+  }
+}
+
+test "Undo goes back through everything that was made, one change at a time" {
+  set_time_limit(120s)
+  tab = open_studio()
+  for button in ["Green paper", "Wreath"] { tab.click(button) }
+  var made: List<Text?> = [tab.stored(:local, "design")]
+  for turn, tweak in [each(Tweak.all), each(Tweak.all)] {
+    carry_out(tab, tweak, turn)
+    latest = tab.stored(:local, "design")
+    if latest != made[made.size - 1] { made.push(latest) }
+  }
+
+  for earlier in reverse made {
+    expect tab.stored(:local, "design") == earlier
+    tab.click("Undo")
+  }
+
+  expect tab.is_disabled("Undo")
+}
 
 // `share` is how far along the slider it's pressed.
 fn click_slider(tab: BrowserTab, label: Str, share: F64) {
