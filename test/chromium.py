@@ -1,6 +1,7 @@
 """Drives Chromium for the scripts in this folder."""
 import functools
 import http.server
+import itertools
 import json
 import os
 import pathlib
@@ -12,6 +13,13 @@ import tempfile
 import threading
 import time
 
+FIELD = "#message"
+OUTLINE_ONLY = "Outline only, to cut from your own paper"
+
+CLICK_LABELED = """text => {
+  [...document.querySelectorAll("button, label")].find(it => it.textContent == text).click()
+}"""
+
 MIDDLE_OF = """selector => {
   const box = document.querySelector(selector).getBoundingClientRect()
   return JSON.stringify([box.x + box.width / 2, box.y + box.height / 2])
@@ -19,9 +27,10 @@ MIDDLE_OF = """selector => {
 
 
 class Browser:
-    """One tab, driven through the DevTools protocol."""
+    """One tab, driven through the DevTools protocol. `site` is the built page's address."""
 
-    def __init__(self, program, profile):
+    def __init__(self, program, profile, site):
+        self.site, self.visits = site, itertools.count()
         flags = ["--headless", "--remote-debugging-pipe", "--disable-background-networking",
                  "--window-size=1600,1200", f"--user-data-dir={profile}"]
         if os.geteuid() == 0:
@@ -55,6 +64,27 @@ class Browser:
         is_there = "s => document.readyState == 'complete' && !!document.querySelector(s)"
         wait_until(lambda: self.run(is_there, selector))
 
+    def visit(self, address):
+        self.call("Page.navigate", url=address)
+        wait_until(lambda: self.run("() => location.href") == address)
+
+    def load(self):
+        """Each load has an address of its own, so that the last can't be mistaken for it."""
+        self.visit(f"{self.site}?{next(self.visits)}")
+        self.wait_for(FIELD)
+
+    def open_page(self, design=None):
+        """A first visit, or else one that finds this design kept."""
+        self.call("Storage.clearDataForOrigin", origin=self.site, storageTypes="local_storage")
+        self.load()
+        if design:
+            self.run("design => localStorage.setItem('design', design)", json.dumps(design))
+            self.load()
+
+    def click_labeled(self, text):
+        """Presses the button, the tab or the tick box that has just these words."""
+        self.run(CLICK_LABELED, text)
+
     def click(self, selector):
         self.wait_for(selector)
         self.run("s => document.querySelector(s).click()", selector)
@@ -74,7 +104,7 @@ class Browser:
     def save(self, file):
         """Presses Save the picture, and waits for it to arrive as this file."""
         self.call("Browser.setDownloadBehavior", behavior="allow", downloadPath=str(file.parent))
-        self.click(".keeping button")
+        self.click_labeled("Save the picture")
         wait_until(lambda: file.exists() and b"</svg>" in file.read_bytes())
 
     def close(self):
@@ -96,7 +126,7 @@ class Site(http.server.SimpleHTTPRequestHandler):
 
 
 def drive(check):
-    """Calls `check` with a browser, the built site's address and an empty folder."""
+    """Calls `check` with a browser and an empty folder."""
     names = [os.environ.get("CHROME_PATH", ""), "chromium", "chromium-browser", "google-chrome"]
     program = next(filter(None, map(shutil.which, names)), None) or sys.exit("No Chromium found")
     signal.signal(signal.SIGALRM, lambda *_: sys.exit("It took too long"))
@@ -106,8 +136,8 @@ def drive(check):
     server = http.server.ThreadingHTTPServer(("127.0.0.1", 0), handler)
     threading.Thread(target=server.serve_forever, daemon=True).start()
     with tempfile.TemporaryDirectory(ignore_cleanup_errors=True) as name:
-        browser = Browser(program, f"{name}/profile")
+        browser = Browser(program, f"{name}/profile", f"http://127.0.0.1:{server.server_port}/")
         try:
-            check(browser, f"http://127.0.0.1:{server.server_port}/", pathlib.Path(name))
+            check(browser, pathlib.Path(name))
         finally:
             browser.close()

@@ -1,33 +1,23 @@
 #!/usr/bin/env python3
 """Works the sentence's field as a page test can't: by an input method, and the browser's Undo."""
-import itertools
 import json
 import random
 import sys
 
 sys.dont_write_bytecode = True
-from chromium import drive, wait_until
+from chromium import FIELD, drive
 
 SAMPLE = "I would peel you an apple every day of my life"
-FIELD, UNDO, REDO = "#message", ".undoing button:first-child", ".undoing button:last-child"
+UNDO, REDO = ".undoing button:first-child", ".undoing button:last-child"
 ORNAMENT = "[role=tab]:nth-of-type(2)"
 
 
 class Page:
     """A first visit."""
 
-    visits = itertools.count()
-
-    def __init__(self, browser, address):
-        self.browser, self.address = browser, address
-        browser.call("Storage.clearDataForOrigin", origin=address, storageTypes="local_storage")
-        self.load()
-
-    def load(self):
-        query = f"?{next(self.visits)}"
-        self.browser.call("Page.navigate", url=self.address + query)
-        wait_until(lambda: self.browser.run("() => location.search") == query)
-        self.browser.wait_for(FIELD)
+    def __init__(self, browser):
+        self.browser = browser
+        browser.open_page()
 
     def click(self, selector):
         self.browser.click_by_mouse(selector)
@@ -175,7 +165,7 @@ def only_the_new_word_is_trimmed(page, seed):
                 page.use_menu("undo")
                 page.click("h1")
             case "reload":
-                page.load()
+                page.browser.load()
             case "type at the end":
                 page.select(999, 999)
                 page.type("x")
@@ -184,18 +174,18 @@ def only_the_new_word_is_trimmed(page, seed):
         assert page.words() == expected, (seed, turn, word)
 
 
-def check_all(browser, address, _):
+def check_all(browser, _):
     browser.call("Emulation.setFocusEmulationEnabled", enabled=True)
     for use_command in [Page.use_menu, Page.use_script]:
-        undo_after_the_button(Page(browser, address), use_command)
-        undo_with_nothing_to_undo(Page(browser, address), use_command)
+        undo_after_the_button(Page(browser), use_command)
+        undo_with_nothing_to_undo(Page(browser), use_command)
     for seed in range(6):
-        commands_change_nothing(Page(browser, address), seed)
-    for leave in [lambda page: page.click(ORNAMENT), Page.load]:
-        leave_a_word_unfinished(Page(browser, address), leave)
-    go_on_after_a_key_elsewhere(Page(browser, address))
+        commands_change_nothing(Page(browser), seed)
+    for leave in [lambda page: page.click(ORNAMENT), lambda page: page.browser.load()]:
+        leave_a_word_unfinished(Page(browser), leave)
+    go_on_after_a_key_elsewhere(Page(browser))
     for seed in range(5):
-        only_the_new_word_is_trimmed(Page(browser, address), seed)
+        only_the_new_word_is_trimmed(Page(browser), seed)
 
 
 drive(check_all)

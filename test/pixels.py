@@ -7,7 +7,7 @@ picture counts as showing if hiding it plainly changes the pixels.
 import sys
 
 sys.dont_write_bytecode = True
-from chromium import drive, wait_until
+from chromium import OUTLINE_ONLY, drive
 
 LEAST_PIXELS = 200
 
@@ -39,8 +39,8 @@ def expect_to_show(browser, name, selector):
     assert pixels >= LEAST_PIXELS, f"{name} can't be seen"
 
 
-def look(browser, address, folder):
-    browser.call("Page.navigate", url=address)
+def look(browser, folder):
+    browser.open_page()
     for place, group in [("the apple", ".uncut"), ("the table", ".landed")]:
         expect_to_show(browser, f"The peel on {place}", f"{group} .paper")
         expect_to_show(browser, f"The words on {place}", f"{group} .holes")
@@ -48,7 +48,7 @@ def look(browser, address, folder):
     files = {kind: folder / kind / "one-long-peel-ornament.svg" for kind in ["colored", "outline"]}
     for kind, file in files.items():
         if kind == "outline":
-            browser.click(".keeping [type=checkbox]")
+            browser.click_labeled(OUTLINE_ONLY)
             browser.wait_for(".lines-only")
         browser.save(file)
         browser.call("Emulation.setEmulatedMedia", media="print")
@@ -57,8 +57,7 @@ def look(browser, address, folder):
         browser.call("Emulation.setEmulatedMedia", media="")
 
     for kind, file in files.items():
-        browser.call("Page.navigate", url=file.as_uri())
-        wait_until(lambda: browser.run("() => location.href") == file.as_uri())
+        browser.visit(file.as_uri())
         expect_to_show(browser, f"The peel in the {kind} file", "path:first-of-type")
         expect_to_show(browser, f"The words in the {kind} file", "path:last-of-type")
 

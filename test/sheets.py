@@ -12,7 +12,7 @@ import time
 import zlib
 
 sys.dont_write_bytecode = True
-from chromium import drive, wait_until
+from chromium import OUTLINE_ONLY, drive
 
 SHEETS = {"a4": 297 + 210j, "letter": 279.4 + 215.9j}
 MARGINS = 15 + 15j
@@ -188,15 +188,11 @@ def expect_one_eyelet(pages, sheet, is_outline, place):
     assert place is None or abs((centre - place).real) < 2 and abs((centre - place).imag) < 0.5
 
 
-def check(browser, address, folder, title, design, picture, is_outline, names, eyelet_at=None):
-    browser.call("Page.navigate", url=address)
-    browser.wait_for("#message")
-    browser.run("design => localStorage.setItem('design', design)", json.dumps(design))
-    browser.call("Page.navigate", url=f"{address}?again")
-    wait_until(lambda: browser.run("() => location.search") == "?again")
-    browser.click(f"[role=tab]:nth-of-type({2 if picture == 'ornament' else 3})")
+def check(browser, folder, title, design, picture, is_outline, names, eyelet_at=None):
+    browser.open_page(design)
+    browser.click_labeled(picture.capitalize())
     if is_outline:
-        browser.click(".keeping [type=checkbox]")
+        browser.click_labeled(OUTLINE_ONLY)
     file = folder / title / f"one-long-peel-{picture}.svg"
     browser.save(file)
 
@@ -233,9 +229,9 @@ CASES = [
 ]
 
 
-def check_all(browser, address, folder):
+def check_all(browser, folder):
     for case in CASES:
-        check(browser, address, folder, *case)
+        check(browser, folder, *case)
 
 
 drive(check_all)
