@@ -1,7 +1,21 @@
 import test_tabs { css, open_blank_tab, role, wait }
-import ./steps { drawn, open_studio }
+import ./steps { drawn, hole_to_hang, is_on, open_pared, open_studio, outcome, saved_paper }
 
 with test_tabs
+
+test "README.md's example runs as it's shown" {
+  tab = open_pared("I love you")
+  expect tab.has_text(css(".measures"), "The whole peel is 81 cm long, and goes 5.0 times round.")
+  tab.click(hole_to_hang)
+  expect is_on(tab, "Ornament") and outcome(tab).has("The holes are too fine to snip by hand.")
+  tab.type("Print size", "Easy to snip")
+  expect outcome(tab) == [
+    "The ornament is 39.0 by 25.6 cm, on 4 sheets out of 2 rows and 2 columns.",
+    "Its thinnest tie is 0.81 mm.",
+  ]
+
+  expect saved_paper(tab).width == 420.0 and tab.downloads()[0].name == "one-long-peel-ornament.svg"
+}
 
 test "the page fits a small phone" {
   tab = open_studio()
